@@ -1,0 +1,125 @@
+// A household: its members, the papers that it holds and the ones that it wants.
+import unicode
+import ./catalog { Catalog, Count, Group, Language, PaperId }
+import ./catalog_file
+import ./entries { Entry, Field, Place, Source }
+
+pub type PersonId = index of Household.people
+
+pub data Person { name: Text, is_child: Bool }
+
+// A paper and whose it is. One that belongs to the whole household has no owner.
+pub data Document { paper: PaperId, owner: PersonId? }
+
+pub data Household {
+  name: Text,
+  language: Language,
+  people: List<Person>,
+  held: Map<Document, Count> = Map(),
+  goals: List<Document> = [],  // In the file's order. If two goals compete, the earlier one wins.
+}
+
+pub fn Household.members(self, group: Group) -> List<PersonId> {
+  var members = List<PersonId>()
+  for id: PersonId, person in @people {
+    is_member = match group {
+      :everyone => true
+      :adults => not person.is_child
+      :children => person.is_child
+    }
+
+    if is_member { members.push(id) }
+  }
+
+  members
+}
+
+// Reads a household's file. README.md describes the format.
+pub fn parse(known: Catalog, source: Source) -> Household {
+  all = entries.parse(source)
+  top = all.first() else fail Place { file: source.file, line: 1 }.mistake(no_heading)
+  if top.kind != "household" { fail top.place.mistake(no_heading) }
+  top.allow_only(["language", "holds", "wants"])
+
+  code = top.required("language")
+  language = known.language(code.value)
+    else fail code.place.mistake("the catalog has no language '{code.value}'")
+
+  var family = Household { name: top.label, language, people: parse_people(all[1..]) }
+  if family.people.is_empty() {
+    fail top.place.mistake("the household has no 'adult' or 'child'")
+  }
+
+  family.add_papers(known, top, none)
+  for id in family.members(:everyone) { family.add_papers(known, all[Int(id) + 1], id) }
+  if family.goals.is_empty() { fail top.place.mistake("nobody 'wants' a paper") }
+
+  family
+}
+
+const no_heading = "the file has to begin with 'household' and a name"
+
+fn parse_people(listed: [Entry]) -> List<Person> {
+  var people = List<Person>(), names = Set<Text>()
+  for entry in listed {
+    if entry.kind != "adult" and entry.kind != "child" {
+      fail entry.place.mistake("expected 'adult' or 'child', not '{entry.kind}'")
+    }
+
+    entry.allow_only(["holds", "wants"])
+    key = unicode.name_key(entry.label)
+    if names.has(key) {
+      fail entry.place.mistake("the booklet couldn't tell two people called '{entry.label}' apart")
+    }
+
+    names.add(key)
+    people.push(Person { name: entry.label, is_child: entry.kind == "child" })
+  }
+
+  people
+}
+
+// Adds what the entry of one person, or else of the household, holds and wants.
+fn Household.add_papers(edit self, known: Catalog, entry: Entry, person: PersonId?) {
+  for field in entry.fields {
+    if field.key == "language" { continue }
+    for part in field.parts() {
+      (paper, count) = catalog_file.parse_copies(known, part, field.place)
+      for document in @documents(known, paper, person, field) {
+        if field.key == "wants" {
+          if count > 1 {
+            fail field.place.mistake("a goal is one copy of a paper, not '{part}'")
+          }
+
+          @goals.push_unique(document)
+        } else if @held.has(document) {
+          // Adding the two up could count on a copy that doesn't exist.
+          fail field.place.mistake("'{known.papers[paper].label.id}' is already listed as held")
+        } else {
+          @held[document] = count
+        }
+      }
+    }
+  }
+}
+
+// A personal paper that's listed under the household's heading stands for each member's copy.
+fn Household.documents(
+  self,
+  known: Catalog,
+  paper: PaperId,
+  person: PersonId?,
+  field: Field,
+) -> List<Document> {
+  is_personal = known.papers[paper].is_personal
+  if is_personal and person is none {
+    return @members(:everyone).map(owner => Document { paper, owner })
+  }
+
+  if not is_personal and person is not none {
+    id = known.papers[paper].label.id
+    fail field.place.mistake("'{id}' is a household paper, so list it under 'household'")
+  }
+
+  [Document { paper, owner: person }]
+}

@@ -1,0 +1,66 @@
+const papers = """
+  language en
+    name: English
+  paper photo
+    for: each person
+    name: Foto
+  paper permit
+    for: each person
+    name: Titel
+  paper lease
+    for: household
+    name: Mietvertrag
+  """
+
+const sample = """
+  household Familie Haddad
+    language: en
+    holds: lease
+    wants: permit
+  adult Amal Haddad
+    holds: 2 photo
+    wants: permit, photo
+  child Omar
+  """
+
+fn parsed(text: Str) -> Household {
+  parse(catalog_file.parse([Source { file: "c", text: papers }]), Source { file: "h", text })
+}
+
+fn complaint(right: Str, wrong: Str) -> Text {
+  _ = parsed(sample.replace(right, wrong)) catch mistake { return mistake.text() }
+  ""
+}
+
+fn numbers(document: Document) -> (Int, Int?) {
+  (Int(document.paper), document.owner.map(id => Int(id)))
+}
+
+test "a personal paper under the household's heading means everyone's" {
+  family = parsed(sample)
+  expect family.name == "Familie Haddad" and family.language.name == "English"
+  expect family.members(:adults).map(id => family.people[id].name) == ["Amal Haddad"]
+  expect family.members(:children).map(id => family.people[id].name) == ["Omar"]
+  expect family.goals.map(goal => numbers(goal)) == [(1, 0), (1, 1), (0, 0)]
+  expect family.held.map((document, count) => (numbers(document), count))
+    == [((2, none), 1), ((0, 0), 2)]
+}
+
+test "German needs no entry in the catalog" { expect complaint(": en", ": de") == "" }
+
+test "a mistake in a household is refused" {
+  expect complaint(sample, "") == "h:1: the file has to begin with 'household' and a name"
+  expect complaint("household", "family")
+    == "h:1: the file has to begin with 'household' and a name"
+  expect complaint(": en", ": fr") == "h:2: the catalog has no language 'fr'"
+  expect complaint("child", "baby") == "h:8: expected 'adult' or 'child', not 'baby'"
+  expect complaint("Omar", "amal haddad")
+    == "h:8: the booklet couldn't tell two people called 'amal haddad' apart"
+  expect complaint("2 photo", "lease")
+    == "h:6: 'lease' is a household paper, so list it under 'household'"
+  expect complaint("lease", "photo") == "h:6: 'photo' is already listed as held"
+  expect complaint(", photo", ", 2 photo") == "h:7: a goal is one copy of a paper, not '2 photo'"
+  expect complaint("wants", "#") == "h:1: nobody 'wants' a paper"
+  expect complaint(sample, "household A\n language: en")
+    == "h:1: the household has no 'adult' or 'child'"
+}

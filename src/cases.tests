@@ -1,0 +1,50 @@
+// A short way to write a catalog and a household in a test.
+import ./catalog { Catalog }
+import ./catalog_file
+import ./entries { Source }
+import ./household { Household }
+import ./paperwork { DocumentId, ErrandId, Paperwork }
+
+pub data Case { known: Catalog, family: Household, work: Paperwork }
+
+// `papers` lists ids, and those in capitals are the household's. Each procedure is a line such as
+// "apply at hall for each person; needs: show a; gives: b". `people` is the household's file from
+// its second field on, with a semicolon before each field.
+pub fn of(papers: Str, procedures: [Str], people: Str) -> Case {
+  var text = "", offices = Set<Text>()
+  for id in papers.words() {
+    owner = if id == id.upper_ascii() { "household" } else { "each person" }
+    text.add("paper {id}\n name: {id}\n for: {owner}\n")
+  }
+
+  for line in procedures {
+    (id, some(rest)) = line.cut_text(" at ") else panic("a procedure has an office")
+    (office, some(fields)) = rest.cut_text(" for ") else panic("a procedure is for someone")
+    text.add("procedure {id}\n name: {id}\n office: {office}\n for: {fields.replace(";", "\n")}\n")
+    offices.add(office)
+  }
+
+  for id in offices { text.add("office {id}\n name: {id}\n address: Markt 1\n") }
+
+  known = catalog_file.parse([Source { file: "catalog", text }])
+  listed = "household Test\n language: de\n{people.replace(";", "\n")}"
+  family = household.parse(known, Source { file: "household", text: listed })
+  work = paperwork.of(known, family)
+  Case { known, family, work }
+}
+
+fn Case.owned(self, id: Str, owner: household.PersonId?) -> Text {
+  if owner is some(person) { "{id}/{@family.people[person].name}" } else { id }
+}
+
+// Returns "LEASE" or "photo/Ann".
+pub fn Case.document(self, id: DocumentId) -> Text {
+  document = @work.documents[id]
+  @owned(@known.papers[document.paper].label.id, document.owner)
+}
+
+// Returns "register" or "apply/Ann".
+pub fn Case.errand(self, id: ErrandId) -> Text {
+  errand = @work.errands[id]
+  @owned(@known.procedures[errand.procedure].label.id, errand.person)
+}

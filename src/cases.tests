@@ -48,3 +48,11 @@ pub fn Case.errand(self, id: ErrandId) -> Text {
   errand = @work.errands[id]
   @owned(@known.procedures[errand.procedure].label.id, errand.person)
 }
+
+pub fn Case.find_errand(self, name: Str) -> ErrandId {
+  for id: ErrandId, _ in @work.errands {
+    if @errand(id) == name { return id }
+  }
+
+  panic("the test names an errand that exists")
+}

@@ -202,3 +202,38 @@ pub fn checked(work: Paperwork, goals: [DocumentId], visits: [Visit]) -> Roadmap
 
   Roadmap { work, goals, visits }
 }
+
+// How many copies of each document to bring to the visit at `v`.
+pub fn Roadmap.packing_list(self, v: Size) -> Map<DocumentId, Int> {
+  require v < @visits.size
+
+  // With only these in the folder, nothing is missing at the counter.
+  claim every s, step in @visits[v].steps {
+    every use in step.uses {
+      is_enough(@work, @visits[v], s, use, result.get(use.document) else 0)
+    }
+  }
+
+  // All of them are held by then.
+  claim every document, count in result { 1 <= count <= held_after(@work, @visits[..v], document) }
+
+  visit = @visits[v]
+  var list = Map<DocumentId, Int>()
+  for s, step in visit.steps {
+    for use in step.uses {
+      count = count_to_bring(@work, visit, s, use)
+      if count > (list.get(use.document) else 0) { list[use.document] = count }
+    }
+  }
+
+  list
+}
+
+// If the visit at `v` can't have `count` copies without something that comes by post, returns the
+// latest visit that has a copy sent.
+pub fn Roadmap.awaited_from(self, v: Size, document: DocumentId, count: Int) -> Size? {
+  earlier = @visits[..v]
+  by_post = earlier.sum(visit => count_posted(@work, visit.steps, document))
+  if count_held_after(@work, earlier, document) - by_post >= count { return none }
+  earlier.find_last_where(visit => count_posted(@work, visit.steps, document) > 0)
+}

@@ -64,3 +64,45 @@ test "the check refuses a requirement that's skipped, or met with the wrong pape
 
   expect checked(case.work, case.work.goals, visits) is none
 }
+
+// Each visit's list, with the visit whose post has to be waited for.
+fn packing_lists(case: Case, text: Str) -> List<Text> {
+  map = checked(case.work, [], visits_of(case, text)) else panic("the test's visits are sound")
+  List.filled_by(
+    map.visits.size,
+    v => map.packing_list(v)
+      .map((document, count) => {
+        wait = if map.awaited_from(v, document, count) is some(from) { " after {from}" } else { "" }
+        "{count} {case.document(document)}{wait}"
+      })
+      .join(", "),
+  )
+}
+
+test "what's handed over during a visit isn't on its list" {
+  expect packing_lists(sample(), "fill/Ann apply/Ann") == ["1 pass/Ann, 1 photo/Ann"]
+  expect packing_lists(sample(), "fill/Ann, apply/Ann") == ["1 pass/Ann", "1 form/Ann, 1 photo/Ann"]
+}
+
+test "a list has a copy for each that's surrendered, and one to show afterwards" {
+  case = cases.of(
+    "FORM card",
+    [
+      "apply at hall for each person; needs: surrender FORM; gives: card",
+      "ask at hall for household; needs: show FORM; gives: card",
+    ],
+    "; holds: 5 FORM; wants: card\nadult Ann\nchild Bo",
+  )
+
+  expect packing_lists(case, "ask apply/Ann apply/Bo") == ["2 FORM"]
+  expect packing_lists(case, "apply/Ann apply/Bo ask") == ["3 FORM"]
+}
+
+test "post is waited for only if there's no other copy" {
+  expect packing_lists(sample(), "fill/Ann, enroll/Ann")[1] == "1 number/Ann after 0"
+
+  var case = sample()
+  number = case.work.errands[case.find_errand("enroll/Ann")].needs[0].choices[0].document
+  case.work.held[number] = 1
+  expect packing_lists(case, "fill/Ann, enroll/Ann")[1] == "1 number/Ann"
+}

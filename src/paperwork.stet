@@ -32,8 +32,29 @@ pub data Paperwork {
   goals: List<DocumentId> = [],
 }
 
+pub fn Paperwork.all_errands(self) -> List<ErrandId> {
+  List.filled_by(@errands.size, index => ErrandId.at(@errands, index))
+}
+
 pub fn Errand.issues(self, document: DocumentId) -> Bool {
   @grants.any(grant => grant.document == document)
+}
+
+pub fn Errand.accepts(self, document: DocumentId) -> Bool {
+  @needs.any(need => need.choices.any(use => use.document == document))
+}
+
+pub fn Use.is_in(self, held: Counts) -> Bool { held[@document] >= @count }
+
+pub fn Need.is_met_by(self, held: Counts) -> Bool { @choices.any(use => use.is_in(held)) }
+
+// Whether there are copies for all the uses of one step. A copy can be shown and then surrendered,
+// but it can't be surrendered twice.
+pub fn can_afford(uses: [Use], held: Counts) -> Bool {
+  uses.all(use => {
+    same = uses.filter(other => other.is_surrendered and other.document == use.document)
+    use.is_in(held) and same.sum(other => Int(other.count)) <= held[use.document]
+  })
 }
 
 type Builder {

@@ -1,0 +1,233 @@
+// Finds a route: errands, one after another, that lead to the goals. Offices and the post don't
+// matter yet, since every step could be a visit of its own.
+//
+// The search misses no route. Most errands can't spoil anything, so it just runs them. It only
+// tries alternatives where an office keeps a paper that may be needed again.
+import ./paperwork { Counts, DocumentId, Errand, ErrandId, Need, Paperwork, Use }
+import ./roadmap { Step }
+
+// What could be done if offices never kept a paper. No real route does more.
+pub data Reach {
+  supply: Counts,
+  possible: List<ErrandId>,  // Each comes after those that make it possible.
+  blocked: List<ErrandId>,
+}
+
+// `open` has the errands that haven't been run, and may still help.
+data Position { held: Counts, open: List<ErrandId> }
+
+type Search {
+  work: read Paperwork,
+  goals: List<DocumentId>,
+  steps: List<Step> = [],
+  dead_ends: Set<(List<ErrandId>, List<Int>)> = Set(),
+}
+
+// Returns a route that runs only `allowed` errands, or none if there isn't one. It may have steps
+// that could be left out.
+pub fn find(work: Paperwork, goals: [DocumentId], allowed: [ErrandId]) -> List<Step>? {
+  // Finishing with one person before the next lets different attempts meet in the same position.
+  by_person = goals.sorted_by(goal => work.documents[goal].owner.map(id => Int(id)) else -1)
+  var search = Search { work, goals: by_person }
+  if search.finish_from(Position { held: work.held, open: allowed }) {
+    take search.steps
+  } else {
+    none
+  }
+}
+
+// Drops steps until there's no route without any of those that are left.
+pub fn trimmed(work: Paperwork, goals: [DocumentId], take route: List<Step>) -> List<Step> {
+  for errand in route.reversed().map(step => step.errand) {
+    others = route.map(step => step.errand).filter(other => other != errand)
+    if others.size < route.size and find(work, goals, others) is some(shorter) { route = shorter }
+  }
+
+  route
+}
+
+pub fn reach(work: Paperwork, held: Counts, errands: [ErrandId]) -> Reach {
+  var found = Reach { supply: held, possible: [], blocked: errands }
+  loop {
+    before = found.possible.size
+    for id in replace(edit found.blocked, []) {
+      errand = work.errands[id]
+      if errand.needs.all(need => need.is_met_by(found.supply)) {
+        found.possible.push(id)
+        for grant in errand.grants { found.supply[grant.document] += grant.count }
+      } else {
+        found.blocked.push(id)
+      }
+    }
+
+    if found.possible.size == before { return found }
+  }
+}
+
+// For each document, a number of copies that can't run short, whatever the open errands ask for.
+fn Search.plenty(self, open: [ErrandId]) -> Counts {
+  var plenty = Counts.filled(@work.documents, 0), shown = Counts.filled(@work.documents, 0)
+  for goal in @goals { shown[goal] = 1 }
+  for id in open {
+    for need in @work.errands[id].needs {
+      for use in need.choices {
+        if use.is_surrendered {
+          plenty[use.document] += use.count
+        } else {
+          shown[use.document] = max(shown[use.document], Size(use.count))
+        }
+      }
+    }
+  }
+
+  for id: DocumentId, _ in @work.documents { plenty[id] += shown[id] }
+  plenty
+}
+
+// Whether a use is possible now, and can't stand in the way of anything later.
+fn is_harmless(use: Use, held: Counts, plenty: Counts) -> Bool {
+  held[use.document] >= if use.is_surrendered { plenty[use.document] } else { use.count }
+}
+
+// Closes the errands that can't be run any more, and those whose results nothing is short of.
+fn Search.narrow(self, edit at: Position) {
+  possible = reach(@work, at.held, at.open).possible
+  plenty = @plenty(possible)
+  var is_short = SideTable<DocumentId, Bool>.filled(@work.documents, false)
+  for goal in @goals { is_short[goal] = at.held[goal] < plenty[goal] }
+
+  var helps = SideTable<ErrandId, Bool>.filled(@work.errands, false), has_grown = true
+  while has_grown {
+    has_grown = false
+    for _, id in reverse possible {
+      errand = @work.errands[id]
+      if helps[id] or not errand.grants.any(grant => is_short[grant.document]) { continue }
+      helps[id] = true
+      has_grown = true
+      for need in errand.needs {
+        if need.choices.any(use => at.held[use.document] >= plenty[use.document]) { continue }
+        for use in need.choices { is_short[use.document] = true }
+      }
+    }
+  }
+
+  at.open = possible.filter(id => helps[id])
+}
+
+fn Search.run(edit self, edit held: Counts, take step: Step) {
+  for use in step.uses {
+    if use.is_surrendered { held[use.document] -= use.count }
+  }
+
+  for grant in @work.errands[step.errand].grants { held[grant.document] += grant.count }
+  @steps.push(step)
+}
+
+// Runs the errands that are harmless, and closes the useless ones, until there are none of either.
+fn Search.settle(edit self, edit at: Position) {
+  loop {
+    before = at.open.size
+    @narrow(edit at)
+    plenty = @plenty(at.open)
+    for id in replace(edit at.open, []) {
+      needs = @work.errands[id].needs
+      uses =
+        needs.filter_map(need => need.choices.first_where(use => is_harmless(use, at.held, plenty)))
+      if uses.size == needs.size {
+        @run(edit at.held, Step { errand: id, uses })
+      } else {
+        at.open.push(id)
+      }
+    }
+
+    if at.open.size == before { return }
+  }
+}
+
+// Adds the steps that reach the goals, or else leaves the steps as they were and returns false.
+fn Search.finish_from(edit self, take at: Position) -> Bool {
+  start = @steps.size
+  @settle(edit at)
+  missing = @goals.first_where(goal => at.held[goal] == 0) else return true
+
+  // Spare copies make no difference to what can still be done.
+  plenty = @plenty(at.open)
+  key = (
+    copy at.open,
+    List.filled_by(plenty.items.size, d => min(at.held.items[d], plenty.items[d])),
+  )
+  if not @dead_ends.has(key)
+      and @goals.all(goal => at.held[goal] > 0 or @issuers(at, goal).size > 0) {
+    settled = @steps.size
+    for id in @contenders(at, missing) {
+      for uses in ways_to_run(@work.errands[id], at.held, plenty) {
+        var next = Position { held: at.held, open: at.open.filter(other => other != id) }
+        @run(edit next.held, Step { errand: id, uses })
+        if @finish_from(next) { return true }
+        @steps.truncate(settled)
+      }
+    }
+
+    @dead_ends.add(key)
+  }
+
+  @steps.truncate(start)
+  false
+}
+
+fn Search.issuers(self, at: Position, document: DocumentId) -> List<ErrandId> {
+  at.open.filter(id => @work.errands[id].issues(document))
+}
+
+// The errands that are worth trying next. If there's a route from here, there's one that begins
+// with one of them (they're a "stubborn set"), so unrelated errands aren't tried in every order.
+fn Search.contenders(self, at: Position, missing: DocumentId) -> List<ErrandId> {
+  var found = @issuers(at, missing), next = 0
+  while found.get(next) is some(id) {
+    next += 1
+    needs = @work.errands[id].needs
+    if needs.first_where(need => not need.is_met_by(at.held)) is some(unmet) {
+      // It has to wait for one of these.
+      for use in unmet.choices {
+        for other in @issuers(at, use.document) { found.push_unique(other) }
+      }
+
+      continue
+    }
+
+    for need in needs {
+      if need.choices.any(use => not use.is_surrendered and use.is_in(at.held)) { continue }
+
+      // It may be better to fetch another choice first, or to let others use this one first.
+      for use in need.choices {
+        for other in at.open {
+          errand = @work.errands[other]
+          if errand.issues(use.document) or (use.is_surrendered and errand.accepts(use.document)) {
+            found.push_unique(other)
+          }
+        }
+      }
+    }
+  }
+
+  found
+}
+
+// The ways to meet all of an errand's needs now. A harmless choice makes the others pointless.
+fn ways_to_run(errand: Errand, held: Counts, plenty: Counts) -> List<List<Use>> {
+  var ways: List<List<Use>> = [[]]
+  for need in errand.needs {
+    choices: List<Use> = if need.choices.first_where(use => is_harmless(use, held, plenty))
+        is some(use) {
+      [use]
+    } else {
+      need.choices.filter(use => use.is_in(held))
+    }
+
+    ways = ways
+      .flat_map(way => choices.map(use => way + [use]))
+      .filter(way => paperwork.can_afford(way, held))
+  }
+
+  ways
+}

@@ -1,0 +1,71 @@
+import ./cases
+
+fn route(papers: Str, procedures: [Str], people: Str) -> Text {
+  case = cases.of(papers, procedures, people)
+  found = find(case.work, case.work.goals, case.work.all_errands()) else return "no route"
+  trimmed(case.work, case.work.goals, found).map(step => case.errand(step.errand)).join(" ")
+}
+
+const chain: [Str] = [
+  "bank at a for each person; needs: show REGISTERED, show pass or show card; gives: account",
+  "embassy at b for each person; gives: pass",
+  "register at c for household; gives: REGISTERED",
+  "library at d for each person; gives: ticket",
+]
+
+test "a route has what the goals need, and nothing else" {
+  papers = "account pass card ticket REGISTERED"
+  expect route(papers, chain, "; wants: account\nadult Ann; holds: card\nadult Bo")
+    == "embassy/Bo register bank/Ann bank/Bo"
+  expect route(papers, chain, "\nadult Ann; holds: account; wants: account") == ""
+  expect route(papers, chain, "\nadult Ann; wants: card") == "no route"
+}
+
+test "a substitute breaks a circle" {
+  procedures: [Str] = [
+    "rent at a for each person; needs: show account or show cash; gives: lease",
+    "bank at b for each person; needs: show lease; gives: account",
+  ]
+
+  expect route("lease account cash", procedures, "\nadult Ann; wants: account") == "no route"
+  expect route("lease account cash", procedures, "\nadult Ann; holds: cash; wants: account")
+    == "rent/Ann bank/Ann"
+}
+
+test "a paper is shown everywhere before it's surrendered" {
+  procedures: [Str] = [
+    "swap at a for each person; needs: surrender visa; gives: permit",
+    "bank at b for each person; needs: show visa; gives: account",
+  ]
+
+  expect route(
+    "visa permit account",
+    procedures,
+    "\nadult Ann; holds: visa; wants: permit, account",
+  ) == "bank/Ann swap/Ann"
+  expect route("visa permit account", procedures, "\nadult Ann; holds: visa; wants: permit, visa")
+    == "no route"
+}
+
+test "the only copy goes to the office that accepts nothing else" {
+  procedures: [Str] = [
+    "first at a for each person; needs: surrender original or surrender duplicate; gives: x",
+    "second at b for each person; needs: surrender original; gives: y",
+    "notary at c for each person; needs: show original; gives: duplicate",
+  ]
+
+  expect route("original duplicate x y", procedures, "\nadult Ann; holds: original; wants: x, y")
+    == "notary/Ann first/Ann second/Ann"
+}
+
+test "a surrendered paper is fetched again, but only once" {
+  procedures: [Str] = [
+    "one at a for each person; needs: surrender 2 photo; gives: x",
+    "two at b for each person; needs: surrender 2 photo; gives: y",
+    "studio at c for each person; gives: 3 photo",
+  ]
+
+  expect route("photo x y", procedures, "\nadult Ann; holds: photo; wants: x, y")
+    == "studio/Ann one/Ann two/Ann"
+  expect route("photo x y", procedures, "\nadult Ann; wants: x, y") == "no route"
+}

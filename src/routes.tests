@@ -1,4 +1,5 @@
 import ./cases
+import ./model
 
 fn route(papers: Str, procedures: [Str], people: Str) -> Text {
   case = cases.of(papers, procedures, people)
@@ -68,4 +69,29 @@ test "a surrendered paper is fetched again, but only once" {
   expect route("photo x y", procedures, "\nadult Ann; holds: photo; wants: x, y")
     == "studio/Ann one/Ann two/Ann"
   expect route("photo x y", procedures, "\nadult Ann; wants: x, y") == "no route"
+}
+
+test "there's a route exactly if trying everything finds one, and it has no step to spare" {
+  var with_route = 0
+  for seed in 0..1500 {
+    town = model.town(u64(seed))
+    work = town.case.work
+    found = find(work, work.goals, work.all_errands())
+    expect (seed, found is not none) == (seed, town.can_reach(town.goals, town.jobs))
+
+    steps = trimmed(work, work.goals, found else continue)
+    visits =
+      steps.map(step => roadmap.Visit { office: work.errands[step.errand].office, steps: [step] })
+    expect roadmap.checked(work, work.goals, visits) is not none
+
+    names = steps.map(step => town.case.errand(step.errand))
+    for spared in names {
+      others = town.jobs.filter(job => names.has(job.name) and job.name != spared)
+      expect (seed, town.can_reach(town.goals, others)) == (seed, false)
+    }
+
+    with_route += 1
+  }
+
+  expect with_route > 400
 }

@@ -36,14 +36,16 @@ fn random_copies(edit rng: random.Rng, marked_in_six: Int) -> Copies {
   }
 }
 
-// Returns a random procedure's line for `cases.of`, and adds its jobs.
+// Returns a random procedure's line for `cases.of`, and adds its jobs. It gives a receipt that no
+// other does, so that goals often force errands that compete for a paper.
 fn add_procedure(edit rng: random.Rng, edit jobs: List<Job>, name: Str) -> Text {
   office = "office{rng.below(3)}"
   needs = List.filled_by(
     rng.below(3),
     _ => List.filled_by(1 + rng.below(2), _ => random_copies(edit rng, 4)),
   )
-  results = List.filled_by(1 + rng.below(2), _ => random_copies(edit rng, 2))
+  receipt = Copies { name: "got-{name}", count: 1, is_marked: false }
+  results = [receipt] + List.filled_by(rng.below(3), _ => random_copies(edit rng, 2))
   subject = [
     "household", "household", "each person", "each person", "each adult", "each child",
   ][rng.below(6)]
@@ -93,26 +95,31 @@ pub fn town(seed: u64) -> Town {
   var rng = random.new(seed), jobs = List<Job>(), held = Folder(), goals = List<Text>()
   lines = List.filled_by(2 + rng.below(5), n => add_procedure(edit rng, edit jobs, "p{n}"))
 
+  receipts = List.filled_by(lines.size, n => "got-p{n}")
   var listed = ""
   for heading in ["", "adult Ann", "child Bo"] {
     person = heading.words().last() else ""
     listed.add("\n{heading}")
-    for paper in papers {
+    for paper in papers + receipts {
       if is_shared(paper) != person.is_empty() { continue }
-      if rng.below(5) < 2 {
-        count = 1 + rng.below(2)
-        held[owned(paper, person)] = count
-        listed.add("; holds: {count} {paper}")
+      name = owned(paper, person)
+      if papers.has(paper) and rng.below(5) < 3 {
+        held[name] = if rng.below(4) == 0 { 2 } else { 1 }
+        listed.add("; holds: {held[name]} {paper}")
       }
 
-      if rng.below(3) == 0 or (goals.is_empty() and owned(paper, person) == "c/Bo") {
-        goals.push(owned(paper, person))
+      is_issued = jobs.any(job => job.results.any(result => result.name == name))
+      is_last_chance = goals.is_empty() and name == "{receipts[receipts.size - 1]}/Bo"
+      if rng.below(12) < (if is_issued { 5 } else if held.has(name) { 1 } else { 0 })
+          or is_last_chance {
+        goals.push(name)
         listed.add("; wants: {paper}")
       }
     }
   }
 
-  Town { case: cases.of(papers.join(" "), lines.map(line => line[..]), listed), jobs, held, goals }
+  case = cases.of((papers + receipts).join(" "), lines.map(line => line[..]), listed)
+  Town { case, jobs, held, goals }
 }
 
 // Puts the papers on the counter. Returns what's left, or none if something is missing.

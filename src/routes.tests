@@ -95,3 +95,14 @@ test "there's a route exactly if trying everything finds one, and it has no step
 
   expect with_route > 400
 }
+
+test "an errand that's possible now may have to wait for a substitute" {
+  procedures: [Str] = [
+    "apply at a for each person; needs: surrender original or surrender duplicate; gives: x",
+    "late at b for each person; needs: show x, surrender voucher; gives: duplicate",
+    "notary at c for each person; needs: surrender voucher; gives: duplicate",
+  ]
+
+  people = "\nadult Ann; holds: original, voucher; wants: x, original"
+  expect route("original duplicate voucher x", procedures, people) == "notary/Ann apply/Ann"
+}

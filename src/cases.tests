@@ -4,6 +4,7 @@ import ./catalog_file
 import ./entries { Source }
 import ./household { Household }
 import ./paperwork { DocumentId, ErrandId, Paperwork }
+import ./roadmap { Visit }
 
 pub data Case { known: Catalog, family: Household, work: Paperwork }
 
@@ -55,4 +56,9 @@ pub fn Case.find_errand(self, name: Str) -> ErrandId {
   }
 
   panic("the test names an errand that exists")
+}
+
+// Returns "register apply/Ann, collect/Ann", with a comma between visits.
+pub fn Case.outline(self, visits: [Visit]) -> Text {
+  visits.map(visit => visit.steps.map(step => @errand(step.errand)).join(" ")).join(", ")
 }

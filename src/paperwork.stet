@@ -36,6 +36,17 @@ pub fn Paperwork.all_errands(self) -> List<ErrandId> {
   List.filled_by(@errands.size, index => ErrandId.at(@errands, index))
 }
 
+// Takes out what an errand surrenders, and puts in what it's given.
+pub fn Paperwork.apply(self, edit held: Counts, errand: ErrandId, uses: [Use], with_post: Bool) {
+  for use in uses {
+    if use.is_surrendered { held[use.document] -= use.count }
+  }
+
+  for grant in @errands[errand].grants {
+    if with_post or not grant.is_by_post { held[grant.document] += grant.count }
+  }
+}
+
 pub fn Errand.issues(self, document: DocumentId) -> Bool {
   @grants.any(grant => grant.document == document)
 }

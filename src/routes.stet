@@ -115,11 +115,7 @@ fn Search.narrow(self, edit at: Position) {
 }
 
 fn Search.run(edit self, edit held: Counts, take step: Step) {
-  for use in step.uses {
-    if use.is_surrendered { held[use.document] -= use.count }
-  }
-
-  for grant in @work.errands[step.errand].grants { held[grant.document] += grant.count }
+  @work.apply(edit held, step.errand, step.uses, with_post: true)
   @steps.push(step)
 }
 

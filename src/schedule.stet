@@ -1,0 +1,117 @@
+// Combines a route's steps into few visits.
+import ./catalog { OfficeId }
+import ./paperwork { Counts, DocumentId, ErrandId, Paperwork, Use }
+import ./roadmap { Step, Visit }
+
+// How many unfinished schedules are followed at a time. Up to this many, every order of offices is
+// tried. It only affects how many visits are needed.
+const beam_width = 32
+
+// The visits so far. The steps that are `left` always lead to the goals, in the order they're in.
+data Draft { visits: List<Visit> = [], held: Counts, left: List<Step> }
+
+pub fn visits(work: Paperwork, goals: [DocumentId], route: [Step]) -> List<Visit> {
+  var drafts: List<Draft> = [Draft { held: work.held, left: route }]
+  loop {
+    if drafts[0].left.is_empty() { return drafts[0].visits }
+
+    var next = List<Draft>(), seen = Set<List<ErrandId>>()
+    for draft in drafts {
+      for longer in take draft.continuations(work, goals) {
+        key = longer.left.map(step => step.errand)
+        if not seen.has(key) { next.push(longer) }
+        seen.add(key)
+      }
+    }
+
+    next.sort_by(draft => (draft.offices_left(work).size, draft.left.size))
+    next.truncate(beam_width)
+    drafts = next
+  }
+}
+
+fn Draft.offices_left(self, work: Paperwork) -> Set<OfficeId> {
+  Set.of(@left.map(step => work.errands[step.errand].office))
+}
+
+// The drafts with one more visit. There's always one, since the first step that's left can be
+// taken.
+fn Draft.continuations(self, work: Paperwork, goals: [DocumentId]) -> List<Draft> {
+  var found = List<Draft>()
+  for office in @offices_left(work) {
+    longer = @after_visit(work, goals, office) else continue
+
+    // Nothing is gained by putting off a visit that settles everything at its office.
+    if not longer.offices_left(work).has(office) { return [longer] }
+    found.push(longer)
+  }
+
+  found
+}
+
+// Goes to the office, and does all that can be done there. Returns none if nothing can.
+fn Draft.after_visit(self, work: Paperwork, goals: [DocumentId], office: OfficeId) -> Draft? {
+  var steps = List<Step>(), left = @left
+  var at_hand = @held, with_post = @held
+  while next_step(work, goals, office, at_hand, with_post, left) is some(step) {
+    left.retain(other => other.errand != step.errand)
+    work.apply(edit at_hand, step.errand, step.uses, with_post: false)
+    work.apply(edit with_post, step.errand, step.uses, with_post: true)
+    steps.push(step)
+  }
+
+  if steps.is_empty() { return none }
+  Draft { visits: @visits + [Visit { office, steps }], held: with_post, left }
+}
+
+// A step at this office that can be taken with what's at hand, and doesn't spoil the others.
+fn next_step(
+  work: Paperwork,
+  goals: [DocumentId],
+  office: OfficeId,
+  at_hand: Counts,
+  with_post: Counts,
+  left: [Step],
+) -> Step? {
+  for planned in left {
+    if work.errands[planned.errand].office != office { continue }
+    step = adapted(work, planned, at_hand) else continue
+    if step.uses.all(use => not use.is_surrendered) { return step }
+    if leads_to(
+      work,
+      goals,
+      with_post,
+      [step] + left.filter(other => other.errand != step.errand),
+    ) {
+      return step
+    }
+  }
+
+  none
+}
+
+// The step with substitutes for any planned papers that aren't at hand yet, if it's possible now.
+fn adapted(work: Paperwork, planned: Step, at_hand: Counts) -> Step? {
+  var uses = List<Use>()
+  for n, need in work.errands[planned.errand].needs {
+    use = planned.uses[n]
+    uses.push(
+      if use.is_in(at_hand) {
+        use
+      } else {
+        try need.choices.first_where(choice => choice.is_in(at_hand))
+      }
+    )
+  }
+
+  if paperwork.can_afford(uses, at_hand) { Step { errand: planned.errand, uses } } else { none }
+}
+
+fn leads_to(work: Paperwork, goals: [DocumentId], take held: Counts, steps: [Step]) -> Bool {
+  for step in steps {
+    if not paperwork.can_afford(step.uses, held) { return false }
+    work.apply(edit held, step.errand, step.uses, with_post: true)
+  }
+
+  goals.all(goal => held[goal] > 0)
+}

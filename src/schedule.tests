@@ -1,0 +1,63 @@
+import ./cases
+import ./routes
+
+fn scheduled(papers: Str, procedures: [Str], people: Str) -> Text {
+  case = cases.of(papers, procedures, people)
+  work = case.work
+  route = routes.find(work, work.goals, work.all_errands()) else panic("the case has a route")
+  found = visits(work, work.goals, routes.trimmed(work, work.goals, route))
+  expect roadmap.checked(work, work.goals, found) is not none
+  case.outline(found)
+}
+
+test "a visit waits until everything at its office can be done" {
+  procedures: [Str] = [
+    "easy at hall for each person; gives: x",
+    "studio at shop for each person; gives: photo",
+    "hard at hall for each person; needs: surrender photo; gives: y",
+  ]
+
+  expect scheduled("x y photo", procedures, "; wants: x, y\nadult Ann\nchild Bo")
+    == "studio/Ann studio/Bo, easy/Ann easy/Bo hard/Ann hard/Bo"
+}
+
+test "a paper from the counter is used in the same visit, but one by post takes another" {
+  second = "second at hall for household; needs: show X; gives: Y"
+  people = "; wants: Y\nadult Ann"
+  expect scheduled("X Y", [second, "first at hall for household; gives: X"], people)
+    == "first second"
+  expect scheduled("X Y", [second, "first at hall for household; posts: X"], people)
+    == "first, second"
+}
+
+test "visits aren't combined if that would surrender a paper too soon" {
+  procedures: [Str] = [
+    "register at hall for household; gives: X",
+    "swap at hall for household; needs: surrender VISA; gives: Y",
+    "bank at bank for household; needs: show X, show VISA; gives: Z",
+  ]
+
+  expect scheduled("X Y Z VISA", procedures, "; holds: VISA; wants: Y, Z\nadult Ann")
+    == "register, bank, swap"
+}
+
+test "the first office is the one that saves a visit later" {
+  procedures: [Str] = [
+    "a1 at a for household; gives: P",
+    "a2 at a for household; needs: show Q; gives: R",
+    "b1 at b for household; gives: Q",
+    "b2 at b for household; needs: show R; gives: S",
+  ]
+
+  expect scheduled("P Q R S", procedures, "; wants: P, S\nadult Ann") == "b1, a1 a2, b2"
+}
+
+test "a substitute that's at hand saves waiting for the post" {
+  procedures: [Str] = [
+    "order at hall for household; posts: CARD",
+    "enroll at hall for household; needs: show CARD or show SLIP; gives: X",
+  ]
+
+  expect scheduled("CARD SLIP X", procedures, "; holds: SLIP; wants: CARD, X\nadult Ann")
+    == "order enroll"
+}

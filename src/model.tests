@@ -142,9 +142,17 @@ fn combinations(needs: [List<Copies>]) -> List<List<Copies>> {
   combinations(needs[1..]).flat_map(rest => first.map(choice => [choice] + rest))
 }
 
+pub fn has_all(folder: Folder, goals: [Text]) -> Bool {
+  goals.all(goal => (folder.get(goal) else 0) > 0)
+}
+
+fn summary(jobs: [Job], folder: Folder) -> Text {
+  "{jobs.map(job => job.name)} {folder.map((name, count) => (name, count)).sorted()}"
+}
+
 fn explore(jobs: [Job], folder: Folder, goals: [Text], edit seen: Set<Text>) -> Bool {
-  if goals.all(goal => (folder.get(goal) else 0) > 0) { return true }
-  key = "{jobs.map(job => job.name)} {folder.map((name, count) => (name, count)).sorted()}"
+  if has_all(folder, goals) { return true }
+  key = summary(jobs, folder)
   if seen.has(key) { return false }
   seen.add(key)
 
@@ -165,4 +173,52 @@ fn explore(jobs: [Job], folder: Folder, goals: [Text], edit seen: Set<Text>) -> 
 pub fn Town.can_reach(self, goals: [Text], jobs: [Job]) -> Bool {
   var seen = Set<Text>()
   explore(jobs, @held, goals, edit seen)
+}
+
+// The fewest visits that reach the goals by any route, which has to exist.
+pub fn Town.fewest_visits(self, goals: [Text]) -> Int {
+  var days: List<Progress> = [Progress { left: @jobs, folder: @held }]
+  var seen = Set<Text>(), count = 0
+  while not days.any(day => has_all(day.folder, goals)) {
+    var next = List<Progress>()
+    for day in days {
+      for office in Set.of(@jobs.map(job => job.office)) {
+        go_to(office, day, [], edit next, edit seen)
+      }
+    }
+
+    days = next
+    count += 1
+  }
+
+  count
+}
+
+data Progress { left: List<Job>, folder: Folder }
+
+// Adds every way in which a visit to the office can go on and end, unless it has been seen.
+fn go_to(
+  office: Str,
+  now: Progress,
+  post: [Copies],
+  edit ends: List<Progress>,
+  edit seen: Set<Text>,
+) {
+  for job in now.left.filter(job => job.office == office) {
+    for uses in combinations(job.needs) {
+      var folder = presented(now.folder, uses) else continue
+      receive(edit folder, job.results.filter(result => not result.is_marked))
+      left = now.left.filter(other => other.name != job.name)
+      more_post = post + job.results.filter(result => result.is_marked)
+      during =
+        "{office} {summary(left, folder)} {more_post.map(it => (it.name, it.count)).sorted()}"
+      if seen.has(during) { continue }
+      seen.add(during)
+      go_to(office, Progress { left, folder }, more_post, edit ends, edit seen)
+
+      receive(edit folder, more_post)
+      if not seen.has(summary(left, folder)) { ends.push(Progress { left, folder }) }
+      seen.add(summary(left, folder))
+    }
+  }
 }

@@ -1,0 +1,118 @@
+import ./cases
+import ./model { Copies, Folder, Town }
+
+fn planned(papers: Str, procedures: [Str], people: Str) -> Text {
+  case = cases.of(papers, procedures, people)
+  case.outline(plan(case.work).visits)
+}
+
+test "a route that shares an office beats one that's listed first" {
+  procedures: [Str] = [
+    "far at embassy for household; gives: X",
+    "farther at court for household; gives: X",
+    "near at hall for household; gives: X",
+    "register at hall for household; gives: Y",
+  ]
+
+  expect planned("X Y", procedures, "; wants: X, Y\nadult Ann") == "near register"
+  expect planned("X Y", procedures, "; wants: X\nadult Ann") == "far"
+}
+
+test "if two goals compete for a paper, the earlier one wins" {
+  procedures: [Str] = [
+    "one at a for household; needs: surrender FORM; gives: X",
+    "two at b for household; needs: surrender FORM; gives: Y",
+  ]
+
+  expect planned("FORM X Y Z", procedures, "; holds: FORM; wants: X, Y\nadult Ann") == "one"
+  expect planned("FORM X Y Z", procedures, "; holds: FORM; wants: Z, Y, X\nadult Ann") == "two"
+  expect planned("FORM X Y Z", procedures, "; holds: FORM; wants: FORM, X\nadult Ann") == ""
+}
+
+// Makes the visits as the family would, carrying only what each list says. Returns what they hold.
+fn follow(town: Town, map: Roadmap) -> Folder {
+  var home = town.held, done = Set<Text>()
+  for v, visit in map.visits {
+    var folder = Folder(), post = List<Copies>()
+    for document, count in map.packing_list(v) {
+      name = town.case.document(document)
+      expect home[name] >= count
+      home[name] -= count
+      folder[name] = count
+    }
+
+    for step in visit.steps {
+      name = town.case.errand(step.errand)
+      job = town.jobs.first_where(job => job.name == name) else panic("{name} isn't on offer")
+      expect not done.has(name) and job.office == town.case.known.offices[visit.office].label.id
+      done.add(name)
+
+      uses = step.uses.map(use => Copies {
+        name: town.case.document(use.document),
+        count: use.count,
+        is_marked: use.is_surrendered,
+      })
+
+      expect uses.size == job.needs.size
+        and job.needs.all(need => need.any(choice => uses.has(choice)))
+      folder = model.presented(folder, uses) else panic("something is missing for {name}")
+      model.receive(edit folder, job.results.filter(result => not result.is_marked))
+      post.append(job.results.filter(result => result.is_marked))
+    }
+
+    model.receive(
+      edit home,
+      post + folder.map((name, count) => Copies { name, count, is_marked: false }),
+    )
+  }
+
+  home
+}
+
+test "a family that follows the roadmap gets every goal that it can" {
+  for seed in 0..1000 {
+    town = model.town(u64(seed))
+    var goals = List<Text>()
+    for goal in town.goals {
+      if town.can_reach(goals + [goal], town.jobs) { goals.push(goal) }
+    }
+
+    map = plan(town.case.work)
+    expect (seed, map.goals.map(goal => town.case.document(goal))) == (seed, goals)
+    expect model.has_all(follow(town, map), goals)
+  }
+}
+
+// The planner doesn't try every route. In the towns where it misses the best one, offices take a
+// paper and issue it again, or an extra errand would save waiting for the post.
+test "in 99 of 100 small towns, no route at all has fewer visits" {
+  set_time_limit(120s)
+  var missed = 0
+  for seed in 0..600 {
+    town = model.town(u64(seed))
+    map = plan(town.case.work)
+    fewest = town.fewest_visits(map.goals.map(goal => town.case.document(goal)))
+    expect fewest <= map.visits.size <= fewest + 1
+    if map.visits.size > fewest { missed += 1 }
+  }
+
+  expect missed <= 6
+}
+
+test "no two visits to one office could be made as one" {
+  for seed in 0..1000 {
+    map = plan(model.town(u64(seed)).case.work)
+    for late, second in map.visits {
+      for early, first in map.visits[..late] {
+        if first.office != second.office { continue }
+        for at in early..late {
+          var merged = copy map.visits
+          _ = merged.remove(late)
+          _ = merged.remove(early)
+          merged.insert(at, Visit { office: first.office, steps: first.steps + second.steps })
+          expect (seed, roadmap.checked(map.work, map.goals, merged) is none) == (seed, true)
+        }
+      }
+    }
+  }
+}

@@ -8,7 +8,12 @@ import ./roadmap { Step, Visit }
 const beam_width = 32
 
 // The visits so far. The steps that are `left` always lead to the goals, in the order they're in.
-data Draft { visits: List<Visit> = [], held: Counts, left: List<Step> }
+data Draft {
+  visits: List<Visit> = [],
+  held: Counts,  // This includes what's in the post.
+  posted: Set<DocumentId> = Set(),
+  left: List<Step>,
+}
 
 pub fn visits(work: Paperwork, goals: [DocumentId], route: [Step]) -> List<Visit> {
   var drafts: List<Draft> = [Draft { held: work.held, left: route }]
@@ -51,57 +56,54 @@ fn Draft.continuations(self, work: Paperwork, goals: [DocumentId]) -> List<Draft
 
 // Goes to the office, and does all that can be done there. Returns none if nothing can.
 fn Draft.after_visit(self, work: Paperwork, goals: [DocumentId], office: OfficeId) -> Draft? {
-  var steps = List<Step>(), left = @left
-  var at_hand = @held, with_post = @held
-  while next_step(work, goals, office, at_hand, with_post, left) is some(step) {
-    left.retain(other => other.errand != step.errand)
+  var next = self, at_hand = @held, steps = List<Step>()
+  while next.possible_step(work, goals, office, at_hand) is some(step) {
+    next.left.retain(other => other.errand != step.errand)
     work.apply(edit at_hand, step.errand, step.uses, with_post: false)
-    work.apply(edit with_post, step.errand, step.uses, with_post: true)
+    work.apply(edit next.held, step.errand, step.uses, with_post: true)
+    for grant in work.errands[step.errand].grants {
+      if grant.is_by_post { next.posted.add(grant.document) }
+    }
+
     steps.push(step)
   }
 
   if steps.is_empty() { return none }
-  Draft { visits: @visits + [Visit { office, steps }], held: with_post, left }
+  next.visits.push(Visit { office, steps })
+  next
 }
 
 // A step at this office that can be taken with what's at hand, and doesn't spoil the others.
-fn next_step(
+fn Draft.possible_step(
+  self,
   work: Paperwork,
   goals: [DocumentId],
   office: OfficeId,
   at_hand: Counts,
-  with_post: Counts,
-  left: [Step],
 ) -> Step? {
-  for planned in left {
+  for planned in @left {
     if work.errands[planned.errand].office != office { continue }
-    step = adapted(work, planned, at_hand) else continue
+    step = @adapted(work, planned, at_hand) else continue
     if step.uses.all(use => not use.is_surrendered) { return step }
-    if leads_to(
-      work,
-      goals,
-      with_post,
-      [step] + left.filter(other => other.errand != step.errand),
-    ) {
-      return step
-    }
+
+    others = @left.filter(other => other.errand != step.errand)
+    if leads_to(work, goals, @held, [step] + others) { return step }
   }
 
   none
 }
 
-// The step with substitutes for any planned papers that aren't at hand yet, if it's possible now.
-fn adapted(work: Paperwork, planned: Step, at_hand: Counts) -> Step? {
+// The step with the best choices that are at hand, if it's possible now. Showing a paper is better
+// than surrendering one, and the planned surrender is the one that's known to be safe. After that,
+// a paper is better if nobody has to wait for it.
+fn Draft.adapted(self, work: Paperwork, planned: Step, at_hand: Counts) -> Step? {
   var uses = List<Use>()
   for n, need in work.errands[planned.errand].needs {
-    use = planned.uses[n]
-    uses.push(
-      if use.is_in(at_hand) {
-        use
-      } else {
-        try need.choices.first_where(choice => choice.is_in(at_hand))
-      }
-    )
+    choices = need.choices.filter(use => use.is_in(at_hand))
+    uses.push(try choices.min_by(use => {
+      is_risky = use.is_surrendered and use != planned.uses[n]
+      (use.is_surrendered, is_risky, @posted.has(use.document))
+    }))
   }
 
   if paperwork.can_afford(uses, at_hand) { Step { errand: planned.errand, uses } } else { none }

@@ -61,3 +61,26 @@ test "a substitute that's at hand saves waiting for the post" {
   expect scheduled("CARD SLIP X", procedures, "; holds: SLIP; wants: CARD, X\nadult Ann")
     == "order enroll"
 }
+
+// The papers that are put on the counter in the last step.
+fn last_uses(papers: Str, procedures: [Str], people: Str) -> List<Text> {
+  case = cases.of(papers, procedures, people)
+  route = routes.find(case.work, case.work.goals, case.work.all_errands())
+    else panic("the case has a route")
+  steps = visits(case.work, case.work.goals, route).flat_map(visit => visit.steps)
+  steps[steps.size - 1].uses.map(use => case.document(use.document))
+}
+
+test "nothing is surrendered if showing a paper will do, and otherwise the first choice is taken" {
+  procedure = "apply at hall for household; needs: surrender A or show B or show C; gives: X"
+  expect last_uses("A B C X", [procedure], "; holds: A, B, C; wants: X\nadult Ann") == ["B"]
+}
+
+test "a later visit doesn't wait for the post if a substitute is at hand" {
+  procedures: [Str] = [
+    "order at hall for household; gives: SLIP; posts: CARD",
+    "enroll at school for household; needs: show CARD or show SLIP; gives: X",
+  ]
+
+  expect last_uses("CARD SLIP X", procedures, "; wants: X\nadult Ann") == ["SLIP"]
+}

@@ -1,4 +1,5 @@
 // What the volunteers have recorded: offices, papers, and the procedures that link them.
+import ./phrases { Phrase }
 
 pub type OfficeId = index of Catalog.offices
 pub type PaperId = index of Catalog.papers
@@ -7,10 +8,16 @@ pub type ProcedureId = index of Catalog.procedures
 // A number of copies of a paper.
 pub type Count = u32 where it >= 1
 
-// A German text, and its translations by language code.
-pub data Wording { german: Text, translations: Map<Text, Text> = Map() }
+// A German text, and its translations by language code. `origin` tells a volunteer where it's
+// recorded, as in "name of paper passport".
+pub data Wording { origin: Text, german: Text, translations: Map<Text, Text> = Map() }
 
-pub data Language { code: Text, name: Text, is_right_to_left: Bool }
+pub data Language {
+  code: Text,
+  name: Text,
+  is_right_to_left: Bool,
+  phrases: Map<Phrase, Text> = Map(),
+}
 
 // How any office, paper or procedure is known. Files refer to it by its `id`.
 pub data Label { id: Text, name: Wording, about: Wording? }
@@ -66,4 +73,23 @@ pub fn Catalog.find_office(self, id: Str) -> OfficeId? {
 
 pub fn Catalog.find_paper(self, id: Str) -> PaperId? {
   PaperId.at(@papers, try @papers.find_where(paper => paper.label.id == id))
+}
+
+pub fn Language.wording(self, phrase: Phrase) -> Wording {
+  var wording = Wording { origin: "phrase {phrase.name}", german: phrase.german }
+  if @phrases.get(phrase) is some(text) { wording.translations[@code] = text }
+  wording
+}
+
+// Every text that a booklet in this language might need, and that has no translation.
+pub fn Catalog.untranslated(self, language: Language) -> List<Wording> {
+  var all = Phrase.all.map(phrase => language.wording(phrase))
+  labels =
+    @offices.map(it => it.label) + @papers.map(it => it.label) + @procedures.map(it => it.label)
+  for label in labels {
+    all.push(label.name)
+    if label.about is some(about) { all.push(about) }
+  }
+
+  all.filter(wording => not wording.translations.has(language.code))
 }

@@ -5,6 +5,7 @@ import ./catalog {
   Requirement, Wording,
 }
 import ./entries { Entry, Field, Place, Source }
+import ./phrases { Phrase }
 
 // The kinds of entry. Each refers only to the kinds before it.
 type Kind = language | office | paper | procedure
@@ -54,7 +55,7 @@ fn check_headings(all: [Entry]) {
 
 fn parse_language(entry: Entry) -> Language {
   if entry.label == "de" { fail entry.place.mistake("German is built in") }
-  entry.allow_only(["name", "direction"])
+  entry.allow_only(["name", "direction"], ["phrase"])
 
   var is_right_to_left = false
   if entry.optional("direction") is some(direction) {
@@ -65,11 +66,27 @@ fn parse_language(entry: Entry) -> Language {
     }
   }
 
-  Language { code: entry.label, name: entry.required("name").value, is_right_to_left }
+  var language = Language {
+    code: entry.label,
+    name: entry.required("name").value,
+    is_right_to_left,
+  }
+
+  for field in entry.all("phrase") {
+    phrase = Phrase.from_name(field.qualifier)
+      else fail field.place.mistake("the booklet has no '{field.head()}'")
+    language.phrases[phrase] = entry.required(field.head()).value
+  }
+
+  language
 }
 
 fn parse_wording(known: Catalog, entry: Entry, key: Str) -> Wording {
-  var wording = Wording { german: entry.required(key).value }
+  var wording = Wording {
+    origin: "{key} of {entry.kind} {entry.label}",
+    german: entry.required(key).value,
+  }
+
   for field in entry.all(key) {
     code = field.qualifier
     if code.is_empty() { continue }

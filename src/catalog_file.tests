@@ -21,6 +21,7 @@ const sample = """
   language ar
     name: العربية
     direction: right to left
+    phrase visit: الزيارة
   """
 
 fn parsed(text: Str) -> Catalog { parse([Source { file: "c", text }]) }
@@ -91,6 +92,7 @@ test "a mistake in another field is refused" {
   expect complaint("gives: lease\n  posts", "#") == "c:1: procedure apply has no 'gives' or 'posts'"
   expect complaint("household", "all") == "c:15: expected 'household' or 'each person'"
   expect complaint("right to left", "rtl") == "c:22: expected 'left to right' or 'right to left'"
+  expect complaint("phrase visit", "phrase trip") == "c:23: the booklet has no 'phrase trip'"
 }
 
 test "a damaged catalog is read or refused" (position: u16, new_byte: u8?) {

@@ -1,0 +1,128 @@
+// Puts an obstacle into words for a volunteer: German in the booklet, and English in the terminal.
+// Papers and procedures keep their German names in both, since those are what an office knows.
+import ./catalog { Catalog, PaperId, ProcedureId }
+import ./household { Document, Household }
+import ./obstacles { Cause, Link, Obstacle, Shortage }
+import ./paperwork { Paperwork }
+
+pub data Note { heading: Text, lines: List<Text> }
+
+pub data Narrator { known: read Catalog, family: read Household, is_german: Bool }
+
+fn Narrator.say(self, german: Str, english: Str) -> Text {
+  if @is_german { german } else { english }
+}
+
+fn Narrator.quoted(self, name: Str) -> Text { @say("„{name}“", "\"{name}\"") }
+
+fn Narrator.paper(self, id: PaperId) -> Text { @quoted(@known.papers[id].label.name.german) }
+
+fn Narrator.procedure(self, id: ProcedureId) -> Text {
+  procedure = @known.procedures[id]
+  "{@quoted(procedure.label.name.german)} ({@known.offices[procedure.office].label.name.german})"
+}
+
+fn Narrator.document(self, document: Document) -> Text {
+  paper = @paper(document.paper)
+  if document.owner is some(id) { "{paper} ({@family.people[id].name})" } else { paper }
+}
+
+fn Narrator.link(self, link: Link) -> Text {
+  paper = @paper(link.paper)
+  procedure = @procedure(link.procedure)
+  accepted = link.accepted.map(id => @paper(id)).join(@say(" oder ", " or "))
+  substitutes = match link.accepted.size {
+    1 => @say("Ein Ersatz ist nicht eingetragen.", "No substitute is recorded.")
+    else => @say("Nichts davon ist zu bekommen.", "None of these can be had.")
+  }
+
+  @say(
+    "{paper} gibt es über {procedure}. Dafür braucht man {accepted}. {substitutes}",
+    "{paper} comes from {procedure}, which needs {accepted}. {substitutes}",
+  )
+}
+
+fn Narrator.circle(self, links: Set<Link>) -> Note {
+  var lines = links.map(link => @link(link))
+  lines.push(
+    @say(
+      "Bitte fragen Sie diese Stellen, ob eine von ihnen einen Ersatz annimmt.",
+      "Please ask these offices whether one of them will accept a substitute.",
+    )
+  )
+
+  Note { heading: @say("Die Anforderungen drehen sich im Kreis", "Circular requirements"), lines }
+}
+
+fn Narrator.shortage(self, shortage: Shortage) -> Note {
+  paper = @paper(shortage.paper)
+  var lines = shortage.kept_by.map(
+    id => @say("Es wird einbehalten bei {@procedure(id)}.", "It's kept by {@procedure(id)}.")
+  )
+  for id in shortage.shown_to {
+    lines.push(
+      @say("Es ist vorzuzeigen bei {@procedure(id)}.", "It has to be shown for {@procedure(id)}.")
+    )
+  }
+
+  if shortage.is_goal {
+    lines.push(
+      @say(
+        "Der Haushalt möchte es am Ende noch haben.",
+        "The household wants to hold it at the end.",
+      )
+    )
+  }
+
+  lines.push(
+    @say(
+      "Bitte fragen Sie nach einem weiteren Exemplar, oder ob eine Kopie genügt.",
+      "Please ask for another one, or whether a photocopy will do.",
+    )
+  )
+
+  Note {
+    heading: @say(
+      "{paper} wird nach der Abgabe noch gebraucht",
+      "{paper} is still needed after it's surrendered",
+    ),
+    lines,
+  }
+}
+
+fn Narrator.cause(self, cause: Cause) -> Note {
+  match cause {
+    :circle(links) => @circle(links)
+    :surrendered(shortage) => @shortage(shortage)
+    :not_issued(paper) => Note {
+      heading: @say("{@paper(paper)} fehlt", "{@paper(paper)} is missing"),
+      lines: [
+        @say(
+          "Kein eingetragenes Verfahren stellt es in diesem Fall aus.",
+          "No recorded procedure issues it in this case.",
+        ),
+      ],
+    }
+    :too_few(paper, needed, available) => Note {
+      heading: @say("{@paper(paper)} reicht nicht aus", "There aren't enough of {@paper(paper)}"),
+      lines: [
+        @say(
+          "Verlangt: {needed}. Zu bekommen: {available}.",
+          "Needed: {needed}. Obtainable: {available}.",
+        ),
+      ],
+    }
+  }
+}
+
+pub fn Narrator.note(self, work: Paperwork, obstacle: Obstacle) -> Note {
+  var note = @cause(obstacle.cause)
+  if not obstacle.people.is_empty() {
+    names = obstacle.people.map(id => @family.people[id].name).join(", ")
+    note.lines.push(@say("Betrifft: {names}", "Concerns: {names}"))
+  }
+
+  goals = obstacle.goals.map(goal => @document(work.documents[goal])).join(", ")
+  note.lines.push(@say("Deshalb offen: {goals}", "Holds up: {goals}"))
+  note
+}

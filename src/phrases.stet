@@ -14,6 +14,7 @@ pub table Phrase | german: Str {
   nothing        | "Sie müssen keine Papiere mitbringen."
   kept           | "Wird dort einbehalten"
   wait           | "Gehen Sie erst hin, wenn dies mit der Post gekommen ist"
+  requested      | "Beantragt bei Besuch"
   tasks          | "Das erledigen Sie dort"
   household      | "Einmal für den ganzen Haushalt"
   people         | "Für"

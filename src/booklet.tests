@@ -1,0 +1,98 @@
+import ./cases { Case }
+import ./catalog { Language }
+import ./planner
+
+fn booklet_of(case: Case) -> Booklet {
+  map = planner.plan(case.work)
+  write(case.known, case.family, map, obstacles.explain(map))
+}
+
+// What a reader sees on each sheet, with a bar between the pieces of text.
+fn sheets(booklet: Booklet) -> List<Text> {
+  (_, some(body)) = booklet.page.text().cut_text("<body>") else panic("a page has a body")
+  body.split_text("<section>").map(
+    sheet => sheet.split('<')
+      .map(piece => (piece.cut('>').1 else piece).trim())
+      .filter(text => not text.is_empty())
+      .join(" | ")
+  )
+}
+
+fn sample(people: Str) -> Case {
+  cases.of(
+    "pass photo number card LEASE",
+    [
+      "register at hall for household; needs: show pass, surrender LEASE; posts: number",
+      "studio at shop for each person; gives: 4 photo",
+      "apply at police for each person; needs: show number, surrender 2 photo; gives: card",
+    ],
+    people,
+  )
+}
+
+const family = "; holds: LEASE, pass; wants: card\nadult Ann; holds: 2 photo\nchild Bo"
+
+test "each visit has its sheet, with what to bring and what to do" {
+  booklet = booklet_of(sample(family))
+  expect booklet.untranslated.is_empty()
+  expect sheets(booklet) == [
+    "Ihr Weg durch die Ämter | Test | Ann | Bo | Ihre Besuche | {Phrase.intro.german} | "
+      + "hall | shop | police | Diese Papiere haben Sie am Ende | card | Ann | Bo",
+    "Besuch 1 | hall | Markt 1 | Bitte mitbringen | pass | ☐ 1 × Ann | ☐ 1 × Bo | "
+      + "LEASE | ☐ 1 × | Wird dort einbehalten | Das erledigen Sie dort | "
+      + "register | Einmal für den ganzen Haushalt | Sie geben ab | LEASE | "
+      + "Später kommt mit der Post | number | Ann | Bo",
+    "Besuch 2 | shop | Markt 1 | Bitte mitbringen | Sie müssen keine Papiere mitbringen. | "
+      + "Das erledigen Sie dort | studio | Für | Bo | Sie erhalten | photo | 4 × Bo",
+    "Besuch 3 | police | Markt 1 | Bitte mitbringen | number | ☐ 1 × Ann | ☐ 1 × Bo | "
+      + "{Phrase.wait.german} | Beantragt bei Besuch 1 | "
+      + "photo | ☐ 2 × Ann | ☐ 2 × Bo | Wird dort einbehalten | Das erledigen Sie dort | "
+      + "apply | Für | Ann | Bo | Sie geben ab | photo | 2 × Ann | 2 × Bo | Sie erhalten | card | Ann | Bo",
+  ]
+}
+
+test "if only some of the copies are kept, the list says how many" {
+  case = cases.of(
+    "A X",
+    ["p at hall for household; needs: show 3 A, surrender A; gives: X"],
+    "; holds: 3 A; wants: X\nadult Ann",
+  )
+  expect sheets(booklet_of(case))[1].contains("A | ☐ 3 × | Wird dort einbehalten 1 |")
+}
+
+test "a goal that's left out is on the cover, and explained on the last sheet" {
+  expect sheets(booklet_of(sample("; holds: pass; wants: number\nadult Ann"))) == [
+    "Ihr Weg durch die Ämter | Test | Ann | Ihre Besuche | Zurzeit ist kein Besuch geplant. | "
+      + "Noch offen | {Phrase.advice.german} | number | Ann",
+    "Für die Beratung | „LEASE“ fehlt | Kein eingetragenes Verfahren stellt es in diesem Fall aus. | "
+      + "Deshalb offen: „number“ (Ann)",
+  ]
+}
+
+test "a translation stands beside the German, and a missing one is reported once" {
+  var case = sample(family)
+  translated = Map.of(Phrase.all, phrase => (phrase, Text("عبارة")))
+  case.family.language = Language {
+    code: "ar",
+    name: "العربية",
+    is_right_to_left: true,
+    phrases: translated,
+  }
+
+  for edit office in case.known.offices { office.label.name.translations["ar"] = "مكتب" }
+  for edit procedure in case.known.procedures { procedure.label.name.translations["ar"] = "معاملة" }
+  for edit paper in case.known.papers[1..] { paper.label.name.translations["ar"] = "ورقة" }
+  case.known.papers[0].label.name.translations["en"] = "Passport"
+
+  booklet = booklet_of(case)
+  expect booklet.page.text()
+    .contains("<span>Besuch 2</span><span lang='ar' dir='rtl'>عبارة 2</span>")
+  expect sheets(booklet)[1]
+    .contains("Bitte mitbringen | عبارة | pass | ☐ 1 × Ann | ☐ 1 × Bo | LEASE | ورقة |")
+  expect booklet.untranslated.map(wording => wording.origin) == ["name of paper pass"]
+}
+
+test "a name can't add markup" {
+  page = booklet_of(sample(family.replace("Ann", "<script>&"))).page
+  expect page.text().contains("&lt;script&gt;&amp;") and not page.text().contains("<script>")
+}

@@ -1,3 +1,4 @@
+// roadmaps write CATALOG HOUSEHOLD --out FILE
 // roadmaps check CATALOG
 //
 // Reads the files that the command line names, and reports. The logic is in the other modules.
@@ -5,19 +6,33 @@ import cli
 import io
 import printf
 import system
+import ./booklet
 import ./catalog { Catalog, Language, Wording }
 import ./catalog_file
 import ./entries { Mistake, Source }
+import ./household
+import ./notes { Narrator }
+import ./obstacles { Obstacle }
+import ./paperwork
+import ./planner
+import ./roadmap { Roadmap }
 
 // Writes a household an ordered booklet of office visits.
 data Options { command: Command }
 
 type Command =
+  | write(catalog: cli.File, household: cli.File, Output)  // write a household's booklet
   | check(catalog: cli.File)  // look for mistakes and missing translations in a catalog
 
-Options is cli.Cli { command as "COMMAND" }
+data Output {
+  out: cli.File,  // where to save the booklet, as a web page to print
+}
 
-data EmptyFolder { path: Text }
+Options is cli.Cli { command as "COMMAND" }
+Output is cli.Cli { out as "-o --out FILE" }
+
+// Why a run ends without a result, apart from a mistake in a file or a file that can't be read.
+type Refusal = no_catalog_files(folder: Text) | output_is_input
 
 fn read_source(path: Path) -> Source { Source { file: "{path}", text: io.read_text(path) } }
 
@@ -27,7 +42,7 @@ fn read_catalog(path: Path) -> Catalog {
 
   names = io.list_names(path)
     .filter(name => name.lower_ascii().ends_with(".txt") and not name.starts_with("."))
-  if names.is_empty() { fail EmptyFolder { path: "{path}" } }
+  if names.is_empty() { fail Refusal.no_catalog_files("{path}") }
   catalog_file.parse(names.map(name => read_source("{path}/{name}")))
 }
 
@@ -53,6 +68,45 @@ fn check(path: Path) -> u8 {
   0
 }
 
+fn write(catalog_path: Path, household_path: Path, out: Path) -> u8 {
+  known = read_catalog(catalog_path)
+  family = household.parse(known, read_source(household_path))
+  if io.is_same_file(out, household_path) or io.is_within(out, catalog_path) {
+    fail Refusal.output_is_input
+  }
+
+  map = planner.plan(paperwork.of(known, family))
+  in_the_way = obstacles.explain(map)
+  written = booklet.write(known, family, map, in_the_way)
+  io.save(out, written.page.text()) catch e {
+    return report(3, "the booklet wasn't saved: {e.unquoted()}")
+  }
+
+  print_summary(Narrator { known, family, is_german: false }, map, in_the_way)
+  for wording in written.untranslated {
+    io.print_error("roadmaps: {untranslated_line(family.language, wording)}")
+  }
+
+  if in_the_way.is_empty() { 0 } else { 1 }
+}
+
+fn print_summary(narrator: Narrator, map: Roadmap, in_the_way: [Obstacle]) {
+  goals = "{map.goals.size} of {map.work.goals.size.with_noun("goal", "goals")}"
+  print("{narrator.family.name}: {goals} in {map.visits.size.with_noun("visit", "visits")}")
+  for v, visit in map.visits {
+    procedures = Set.of(visit.steps.map(step => map.work.errands[step.errand].procedure))
+    names = procedures.map(id => narrator.known.procedures[id].label.name.german)
+    print("  {v + 1}. {narrator.known.offices[visit.office].label.name.german}: {names.join(", ")}")
+  }
+
+  for obstacle in in_the_way {
+    note = narrator.note(map.work, obstacle)
+    print("")
+    print(note.heading)
+    for line in note.lines { print("  {line}") }
+  }
+}
+
 fn report(exit_code: u8, message: Str) -> u8 {
   io.report(exit_code, "roadmaps: {system.unquoted_line(message)}")
 }
@@ -61,12 +115,15 @@ fn main() -> u8 {
   options = cli.read<Options>("roadmaps") catch e { return cli.report(e) }
   {
     match options.command {
+      :write(known, family, output) => write(known.path(), family.path(), output.out.path())
       :check(known) => check(known.path())
     }
   } catch e {
     match e {
       Mistake(mistake) => report(2, mistake.text())
-      EmptyFolder(folder) => report(2, "{folder.path} has no .txt files")
+      Refusal(:no_catalog_files(folder)) => report(2, "{folder} has no .txt files")
+      Refusal(:output_is_input) =>
+        report(2, "--out can't be the household's file or part of the catalog")
       io.Error(failure) => report(2, failure.unquoted())
     }
   }

@@ -1,5 +1,5 @@
 // These tests run the real main on a simulated machine.
-import server/scenarios { CommandResult, run_command, write_file }
+import server/scenarios { CommandResult, check_all_or_nothing, read_file, run_command, write_file }
 import ./phrases
 
 const town = """
@@ -23,6 +23,16 @@ const town = """
     gives: card
   """
 
+const family = """
+  household Familie Roth
+    language: en
+    wants: card
+  adult Ann
+    holds: pass
+  child Bo
+    holds: pass
+  """
+
 fn english() -> Text {
   "language en\n name: English\n"
     + phrases.Phrase.all.map(it => " phrase {it.name}: {it.name}\n").join("")
@@ -34,6 +44,7 @@ fn with_tool(scene: fn()) {
     ("catalog/en.txt", english()),
     ("catalog/todo.md", "?"),
     ("empty/todo.md", "?"),
+    ("family.txt", family),
   ]
   scenarios.run(
     main,
@@ -66,5 +77,71 @@ test "a catalog that can't be used is refused" with scenarios {
     write_file("catalog/zoo.txt", "paper pass")
     expect run_command("check catalog")
       == refusal("catalog/zoo.txt:1: paper pass is already recorded at catalog/town.txt:5")
+  })
+}
+
+const write_booklet = "write catalog family.txt --out booklet.html"
+
+test "write saves the booklet, sums it up, and warns of what's only in German" with scenarios {
+  with_tool(() => {
+    expect run_command(write_booklet) == CommandResult {
+      stdout: "Familie Roth: 2 of 2 goals in 1 visit\n  1. Rathaus: Ausweis beantragen\n",
+      stderr: "roadmaps: no 'en' translation for the name of paper card: Ausweis\n",
+    }
+
+    page = read_file("booklet.html") else panic("the booklet was saved")
+    expect page.contains("<span>Reisepass</span><span lang='en' dir='ltr'>Passport</span>")
+  })
+}
+
+test "with a goal left open, the booklet covers the rest and the exit code is 1" with scenarios {
+  with_tool(() => {
+    write_file("family.txt", family.replace("en\n", "de\n").replace("Bo\n  holds: pass", "Bo"))
+    expect run_command(write_booklet) == CommandResult {
+      exit_code: 1,
+      stdout: """
+        Familie Roth: 1 of 2 goals in 1 visit
+          1. Rathaus: Ausweis beantragen
+
+        "Reisepass" is missing
+          No recorded procedure issues it in this case.
+          Concerns: Bo
+          Holds up: "Ausweis" (Bo)
+
+        """,
+    }
+
+    page = read_file("booklet.html") else panic("the booklet was saved")
+    expect page.contains("Besuch 1") and page.contains("Für die Beratung")
+  })
+}
+
+test "nothing is written after a mistake, or over an input" with scenarios {
+  with_tool(() => {
+    input = each("family.txt", "catalog/town.txt")
+    before = read_file(input)
+    expect run_command("write catalog family.txt --out {input}")
+      == refusal("--out can't be the household's file or part of the catalog")
+    expect read_file(input) == before
+
+    write_file("family.txt", family.replace("card", "cart"))
+    expect run_command(write_booklet) == refusal("family.txt:3: the catalog has no paper 'cart'")
+    expect read_file("booklet.html") is none
+  })
+}
+
+test "a booklet that can't be saved is reported with exit code 3" with scenarios {
+  with_tool(() => {
+    expect run_command("write catalog family.txt --out nowhere/b.html") == CommandResult {
+      exit_code: 3,
+      stderr: "roadmaps: the booklet wasn't saved: nowhere/b.html: no such file or folder\n",
+    }
+  })
+}
+
+test "whatever fails, the booklet is the old one or the new one" with scenarios {
+  with_tool(() => {
+    write_file("booklet.html", "last week's")
+    check_all_or_nothing(write_booklet)
   })
 }

@@ -164,7 +164,7 @@ fn find_shortages(work: Paperwork, goals: [DocumentId], errands: [ErrandId]) -> 
 
   for document in copy returned {
     fewer = returned.filter(other => other != document)
-    if routes.find(with_returned(work, fewer), goals, errands) is not none { returned = fewer }
+    if routes.find(with_returned(copy work, fewer), goals, errands) is not none { returned = fewer }
   }
 
   eased = with_returned(work, returned)

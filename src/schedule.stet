@@ -87,7 +87,7 @@ fn Draft.possible_step(
     if step.uses.all(use => not use.is_surrendered) { return step }
 
     others = @left.filter(other => other.errand != step.errand)
-    if leads_to(work, goals, @held, [step] + others) { return step }
+    if leads_to(work, goals, copy @held, [step] + others) { return step }
   }
 
   none

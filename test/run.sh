@@ -18,9 +18,30 @@ expect_text() {
   grep -qF -- "$2" "$1" || { echo "expected '$2' in $1, but got: $(cat "$1")"; exit 1; }
 }
 
-printf 'office hall\n  name: Rathaus\n  address: Markt 1\n' > catalog.txt
-expect_exit 0 "$PROGRAM" check catalog.txt
-expect_text out '1 office'
+example=$(dirname "$0")/../example
+
+expect_exit 0 "$PROGRAM" check "$example/catalog"
+echo 'The catalog has 10 procedures, 16 papers, 9 offices, and no mistakes of form.' | diff - out
+
+expect_exit 0 "$PROGRAM" write "$example/catalog" "$example/haddad.txt" --out haddad.html
+diff - out <<END
+Familie Haddad: 5 of 5 goals in 9 visits
+  1. Bürgerbüro: Wohnsitz anmelden
+  2. Bank: Konto eröffnen
+  3. Fotostudio: Passfotos machen lassen
+  4. Übersetzungsbüro: Geburtsurkunde übersetzen lassen
+  5. Krankenkasse: Krankenversicherung beantragen
+  6. Ausländerbehörde: Aufenthaltstitel beantragen
+  7. Jobcenter: Grundsicherung beantragen
+  8. Ausländerbehörde: Aufenthaltstitel abholen
+  9. Familienkasse: Kindergeld beantragen
+END
+diff /dev/null err
+expect_text haddad.html "<span>Besuch 9</span><span lang='ar' dir='rtl'>الزيارة 9</span>"
+
+expect_exit 1 "$PROGRAM" write "$example/catalog" "$example/okafor.txt" --out okafor.html
+expect_text out 'Circular requirements'
+expect_text okafor.html '„Kontobestätigung“ gibt es über „Konto eröffnen“ (Bank)'
 
 expect_exit 2 "$PROGRAM" check missing
 expect_text err 'no such file or folder'

@@ -3,6 +3,7 @@
 //
 // The search misses no route. Most errands can't spoil anything, so it just runs them. It only
 // tries alternatives where an office keeps a paper that may be needed again.
+import ./household { PersonId }
 import ./paperwork { Counts, DocumentId, Errand, ErrandId, Need, Paperwork, Use }
 import ./roadmap { Step }
 
@@ -21,6 +22,7 @@ type Search {
   goals: List<DocumentId>,
   steps: List<Step> = [],
   dead_ends: Set<(List<ErrandId>, List<Int>)> = Set(),
+  stuck: PersonId? = none,  // Whose goals the latest attempt failed at. None is the household.
 }
 
 // Returns a route that runs only `allowed` errands, or none if there isn't one. It may have steps
@@ -146,29 +148,53 @@ fn Search.finish_from(edit self, take at: Position) -> Bool {
   @settle(edit at)
   missing = @goals.first_where(goal => at.held[goal] == 0) else return true
 
+  if @goals.first_where(goal => at.held[goal] == 0 and @issuers(at, goal).is_empty())
+      is some(lost) {
+    @stuck = @work.documents[lost].owner
+  } else if @try_contenders(at, missing) {
+    return true
+  }
+
+  @steps.truncate(start)
+  false
+}
+
+fn Search.try_contenders(edit self, at: Position, missing: DocumentId) -> Bool {
   // Spare copies make no difference to what can still be done.
   plenty = @plenty(at.open)
   key = (
     copy at.open,
     List.filled_by(plenty.items.size, d => min(at.held.items[d], plenty.items[d])),
   )
-  if not @dead_ends.has(key)
-      and @goals.all(goal => at.held[goal] > 0 or @issuers(at, goal).size > 0) {
-    settled = @steps.size
-    for id in @contenders(at, missing) {
-      for uses in ways_to_run(@work.errands[id], at.held, plenty) {
-        var next = Position { held: at.held, open: at.open.filter(other => other != id) }
-        @run(edit next.held, Step { errand: id, uses })
-        if @finish_from(next) { return true }
-        @steps.truncate(settled)
-      }
-    }
+  @stuck = @work.documents[missing].owner
+  if @dead_ends.has(key) { return false }
 
-    @dead_ends.add(key)
+  settled = @steps.size
+  var cleared = List<PersonId?>()
+  for id in @contenders(at, missing) {
+    for uses in ways_to_run(@work.errands[id], at.held, plenty) {
+      var next = Position { held: at.held, open: at.open.filter(other => other != id) }
+      @run(edit next.held, Step { errand: id, uses })
+      if @finish_from(next) { return true }
+      @steps.truncate(settled)
+
+      // Without this, one person's failure would be met again after every choice of the others.
+      if cleared.has(@stuck) { continue }
+      if @fails_alone(at, @stuck) { return false }
+      cleared.push(@stuck)
+    }
   }
 
-  @steps.truncate(start)
+  @dead_ends.add(key)
   false
+}
+
+// Whether one person's goals are out of reach from here, even if all the other goals are dropped.
+fn Search.fails_alone(self, at: Position, owner: PersonId?) -> Bool {
+  goals = @goals.filter(goal => @work.documents[goal].owner == owner)
+  if goals.size == @goals.size { return false }
+  var alone = Search { work: @work, goals }
+  not alone.finish_from(at)
 }
 
 fn Search.issuers(self, at: Position, document: DocumentId) -> List<ErrandId> {

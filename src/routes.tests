@@ -106,3 +106,16 @@ test "an errand that's possible now may have to wait for a substitute" {
   people = "\nadult Ann; holds: original, voucher; wants: x, original"
   expect route("original duplicate voucher x", procedures, people) == "notary/Ann apply/Ann"
 }
+
+test "one person's dead end isn't tried against every choice of the others" {
+  procedures: [Str] = [
+    "one at a for each person; needs: surrender red or surrender blue; gives: x",
+    "two at a for each person; needs: surrender red or surrender blue, show X; gives: y",
+    "three at a for each child; needs: surrender red or surrender blue; gives: z",
+    "all at b for household; needs: show x; gives: X",
+  ]
+
+  adults = List.filled_by(24, n => "\nadult A{n}").join("")
+  people = "; holds: red, blue; wants: X, y{adults}\nchild Bo; wants: z"
+  expect route("red blue x y z X", procedures, people) == "no route"
+}

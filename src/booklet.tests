@@ -3,8 +3,8 @@ import ./catalog { Language }
 import ./planner
 
 fn booklet_of(case: Case) -> Booklet {
-  map = planner.plan(case.work)
-  write(case.known, case.family, map, obstacles.explain(map))
+  plan = planner.plan(case.work)
+  write(case.known, case.family, plan.map, obstacles.explain(plan))
 }
 
 // What a reader sees on each sheet, with a bar between the pieces of text.

@@ -75,8 +75,9 @@ fn write(catalog_path: Path, household_path: Path, out: Path) -> u8 {
     fail Refusal.output_is_input
   }
 
-  map = planner.plan(paperwork.of(known, family))
-  in_the_way = obstacles.explain(map)
+  plan = planner.plan(paperwork.of(known, family))
+  map = plan.map
+  in_the_way = obstacles.explain(plan)
   written = booklet.write(known, family, map, in_the_way)
   io.save(out, written.page.text()) catch e {
     return report(3, "the booklet wasn't saved: {e.unquoted()}")

@@ -94,6 +94,15 @@ fn Narrator.cause(self, cause: Cause) -> Note {
   match cause {
     :circle(links) => @circle(links)
     :surrendered(shortage) => @shortage(shortage)
+    :undecided => Note {
+      heading: @say("Die Suche wurde abgebrochen", "The search was given up"),
+      lines: [
+        @say(
+          "Es gibt zu viele Möglichkeiten, knappe Papiere zu verteilen. Vielleicht gibt es einen Weg. Bitte versuchen Sie es mit weniger Zielen.",
+          "There are too many ways to share out scarce papers. There may be a route, so please try with fewer goals.",
+        ),
+      ],
+    }
     :not_issued(paper) => Note {
       heading: @say("{@paper(paper)} fehlt", "{@paper(paper)} is missing"),
       lines: [

@@ -3,6 +3,7 @@ import graph
 import ./catalog { Count, PaperId, ProcedureId }
 import ./household { PersonId }
 import ./paperwork { DocumentId, ErrandId, Need, Paperwork }
+import ./planner { Plan }
 import ./roadmap { Roadmap, Step }
 import ./routes { Reach }
 
@@ -23,6 +24,7 @@ pub type Cause =
   | not_issued(paper: PaperId)
   | too_few(paper: PaperId, needed: Count, available: Size)
   | surrendered(Shortage)
+  | undecided  // The search gave up.
 
 // One cause, with everyone whose papers it's about, and every goal that it stands in the way of.
 pub data Obstacle { cause: Cause, people: List<PersonId> = [], goals: List<DocumentId> = [] }
@@ -35,12 +37,15 @@ pub fn unmet_goals(map: Roadmap) -> List<DocumentId> {
 }
 
 // Every goal that the roadmap leaves out is in at least one of the obstacles.
-pub fn explain(map: Roadmap) -> List<Obstacle> {
+pub fn explain(plan: Plan) -> List<Obstacle> {
+  map = plan.map
   work = map.work
   reach = routes.reach(work, work.held, work.all_errands())
   var all = List<Obstacle>()
   for goal in unmet_goals(map) {
-    findings = if reach.supply[goal] == 0 {
+    findings: List<Finding> = if plan.undecided.has(goal) {
+      [Finding { cause: :undecided, documents: [] }]
+    } else if reach.supply[goal] == 0 {
       find_blocks(work, reach, goal)
     } else {
       find_shortages(work, copy map.goals + [goal], reach.possible)
@@ -149,27 +154,30 @@ fn with_returned(take work: Paperwork, returned: [DocumentId]) -> Paperwork {
 // The goals could be reached if no paper were ever kept. Finds a set of documents that would have
 // to be handed back, with none to spare.
 fn find_shortages(work: Paperwork, goals: [DocumentId], errands: [ErrandId]) -> List<Finding> {
-  lenient = with_returned(
-    work,
-    List.filled_by(work.documents.size, index => DocumentId.at(work.documents, index)),
-  )
-  first = routes.find(lenient, goals, errands) else panic("each of the goals is within reach")
-  var returned = Set.of(
-    first.flat_map(
-      step => work.errands[step.errand].needs.flat_map(
-        need => need.choices.filter(use => use.is_surrendered).map(use => use.document)
-      )
-    )
-  ).keys()
+  everything = List.filled_by(work.documents.size, index => DocumentId.at(work.documents, index))
+  :found(first) = routes.find(with_returned(work, everything), goals, errands, 0) else {
+    panic("if nothing is kept, goals within reach take no failed attempts")
+  }
+
+  var route = first, returned = List<DocumentId>()
+  for step in first {
+    for need in work.errands[step.errand].needs {
+      for use in need.choices {
+        if use.is_surrendered { returned.push_unique(use.document) }
+      }
+    }
+  }
 
   for document in copy returned {
     fewer = returned.filter(other => other != document)
-    if routes.find(with_returned(copy work, fewer), goals, errands) is not none { returned = fewer }
+    if routes.find(with_returned(copy work, fewer), goals, errands, routes.thorough)
+        is :found(other) {
+      returned = fewer
+      route = other
+    }
   }
 
-  eased = with_returned(work, returned)
-  route = routes.find(eased, goals, errands) else panic("these documents were enough")
-  steps = routes.trimmed(eased, goals, route)
+  steps = routes.trimmed(with_returned(work, returned), goals, route)
   returned.map(id => Finding {
     cause: :surrendered(shortage(work, goals, steps, id)),
     documents: [id],

@@ -12,6 +12,7 @@ fn describe(case: Case, cause: Cause) -> Text {
         "{papers[Int(link.paper)]} from {procedures[Int(link.procedure)]} needs {accepted}"
       })
       .join("; ")
+    :undecided => "undecided"
     :not_issued(paper) => "no {papers[Int(paper)]}"
     :too_few(paper, needed, available) => "{available} of {needed} {papers[Int(paper)]}"
     :surrendered(shortage) => {
@@ -83,8 +84,9 @@ test "a paper that's needed after it's surrendered" {
 test "every goal is reached or explained, and every circle closes" {
   var circles = 0, shortages = 0
   for seed in 0..1000 {
-    map = planner.plan(model.town(u64(seed)).case.work)
-    all = explain(map)
+    plan = planner.plan(model.town(u64(seed)).case.work)
+    map = plan.map
+    all = explain(plan)
     for goal in map.work.goals {
       expect map.goals.has(goal) != all.any(obstacle => obstacle.goals.has(goal))
     }
@@ -104,4 +106,15 @@ test "every goal is reached or explained, and every circle closes" {
   }
 
   expect circles > 50 and shortages > 50
+}
+
+test "a search that gives up says so, and doesn't blame a paper" {
+  apply = "apply at hall for each person; needs: surrender FORM; gives: card"
+  case =
+    cases.of("FORM card", [apply], "; holds: 2 FORM; wants: card\nadult Ann\nadult Bo\nadult Cy")
+  hurried = planner.plan(case.work, attempts: 0)
+  expect hurried.map.goals.size == 2
+  expect explain(hurried) == [Obstacle { cause: :undecided, goals: [case.work.goals[2]] }]
+  expect explain(planner.plan(case.work)).map(obstacle => describe(case, obstacle.cause))
+    == ["FORM kept (apply) shown () wanted false"]
 }

@@ -1,7 +1,7 @@
 // Chooses the goals that can be reached together, and the route to them with the fewest visits.
 import ./catalog { ProcedureId }
 import ./paperwork { DocumentId, ErrandId, Paperwork }
-import ./roadmap { Roadmap, Visit }
+import ./roadmap { Roadmap, Step, Visit }
 import ./routes
 import ./schedule
 
@@ -12,26 +12,46 @@ const patience = 16
 // The visits for a route that does without some procedures.
 data Proposal { avoided: List<ProcedureId>, visits: List<Visit> }
 
-// The roadmap's goals are those of `work` that can be reached.
-pub fn plan(work: Paperwork) -> Roadmap {
-  goals = attainable_goals(work)
-  roadmap.checked(work, goals, best_visits(work, goals))
-    else panic("the planned visits are unsound")
+// The roadmap's goals are those of the household that can be reached. Of the others, `undecided`
+// has those for which the search gave up, so that there may be a route after all.
+pub data Plan { map: Roadmap, undecided: List<DocumentId> }
+
+// Goals, and a route that reaches all of them.
+data Selection {
+  goals: List<DocumentId> = [],
+  route: List<Step> = [],
+  undecided: List<DocumentId> = [],
+}
+
+pub fn plan(work: Paperwork, attempts: Int = routes.thorough) -> Plan {
+  chosen = select_goals(work, attempts)
+  visits = best_visits(work, chosen.goals, chosen.route)
+  map = roadmap.checked(work, chosen.goals, visits) else panic("the planned visits are unsound")
+  Plan { map, undecided: chosen.undecided }
 }
 
 // Keeps each goal that can be reached together with those that were kept before it.
-fn attainable_goals(work: Paperwork) -> List<DocumentId> {
+fn select_goals(work: Paperwork, attempts: Int) -> Selection {
   reach = routes.reach(work, work.held, work.all_errands())
   hopeful = work.goals.filter(goal => reach.supply[goal] > 0)
-  if routes.find(work, hopeful, reach.possible) is not none { return hopeful }
-
-  var kept = List<DocumentId>()
-  for goal in hopeful {
-    kept.push(goal)
-    if routes.find(work, kept, reach.possible) is none { _ = kept.pop() }
+  if routes.find(work, hopeful, reach.possible, attempts) is :found(route) {
+    return Selection { goals: hopeful, route }
   }
 
-  kept
+  var chosen = Selection {}
+  for goal in hopeful {
+    goals = copy chosen.goals + [goal]
+    match routes.find(work, goals, reach.possible, attempts) {
+      :found(route) => {
+        chosen.goals = goals
+        chosen.route = route
+      }
+      :impossible => {}
+      :gave_up => chosen.undecided.push(goal)
+    }
+  }
+
+  chosen
 }
 
 fn Proposal.errands(self) -> List<ErrandId> {
@@ -40,16 +60,19 @@ fn Proposal.errands(self) -> List<ErrandId> {
 
 fn Proposal.effort(self) -> (Int, Int) { (@visits.size, @visits.sum(visit => visit.steps.size)) }
 
-fn propose(work: Paperwork, goals: [DocumentId], avoided: [ProcedureId]) -> Proposal? {
-  allowed = work.all_errands().filter(id => not avoided.has(work.errands[id].procedure))
-  route = routes.trimmed(work, goals, try routes.find(work, goals, allowed))
-  Proposal { avoided, visits: schedule.visits(work, goals, route) }
+fn propose(
+  work: Paperwork,
+  goals: [DocumentId],
+  route: [Step],
+  avoided: [ProcedureId],
+) -> Proposal {
+  Proposal { avoided, visits: schedule.visits(work, goals, routes.trimmed(work, goals, route)) }
 }
 
 // Finds other routes by taking the best proposal that's waiting, and doing without each of its
 // procedures in turn.
-fn best_visits(work: Paperwork, goals: [DocumentId]) -> List<Visit> {
-  var best = propose(work, goals, []) else panic("attainable goals have a route")
+fn best_visits(work: Paperwork, goals: [DocumentId], first: [Step]) -> List<Visit> {
+  var best = propose(work, goals, first, [])
   var waiting: List<Proposal> = [best]
   var tried = Set<List<ProcedureId>>(), essential = Set<ProcedureId>(), fruitless = 0
   while fruitless < patience and waiting.find_min_by(proposal => proposal.effort()) is some(index) {
@@ -60,11 +83,13 @@ fn best_visits(work: Paperwork, goals: [DocumentId]) -> List<Visit> {
       if essential.has(procedure) or tried.has(avoided) { continue }
       tried.add(avoided)
 
-      other = propose(work, goals, avoided) else {
+      allowed = work.all_errands().filter(id => not avoided.has(work.errands[id].procedure))
+      :found(route) = routes.find(work, goals, allowed, routes.quick) else {
         if current.avoided.is_empty() { essential.add(procedure) }
         continue
       }
 
+      other = propose(work, goals, route, avoided)
       if other.effort() < best.effort() {
         best = other
         fruitless = 0

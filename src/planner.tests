@@ -3,7 +3,7 @@ import ./model { Copies, Folder, Town }
 
 fn planned(papers: Str, procedures: [Str], people: Str) -> Text {
   case = cases.of(papers, procedures, people)
-  case.outline(plan(case.work).visits)
+  case.outline(plan(case.work).map.visits)
 }
 
 test "a route that shares an office beats one that's listed first" {
@@ -77,7 +77,7 @@ test "a family that follows the roadmap gets every goal that it can" {
       if town.can_reach(goals + [goal], town.jobs) { goals.push(goal) }
     }
 
-    map = plan(town.case.work)
+    map = plan(town.case.work).map
     expect (seed, map.goals.map(goal => town.case.document(goal))) == (seed, goals)
     expect model.has_all(follow(town, map), goals)
   }
@@ -90,7 +90,7 @@ test "in 99 of 100 small towns, no route at all has fewer visits" {
   var missed = 0
   for seed in 0..600 {
     town = model.town(u64(seed))
-    map = plan(town.case.work)
+    map = plan(town.case.work).map
     fewest = town.fewest_visits(map.goals.map(goal => town.case.document(goal)))
     expect fewest <= map.visits.size <= fewest + 1
     if map.visits.size > fewest { missed += 1 }
@@ -101,7 +101,7 @@ test "in 99 of 100 small towns, no route at all has fewer visits" {
 
 test "no two visits to one office could be made as one" {
   for seed in 0..1000 {
-    map = plan(model.town(u64(seed)).case.work)
+    map = plan(model.town(u64(seed)).case.work).map
     for late, second in map.visits {
       for early, first in map.visits[..late] {
         if first.office != second.office { continue }

@@ -1,8 +1,9 @@
 // Finds a route: errands, one after another, that lead to the goals. Offices and the post don't
 // matter yet, since every step could be a visit of its own.
 //
-// The search misses no route. Most errands can't spoil anything, so it just runs them. It only
-// tries alternatives where an office keeps a paper that may be needed again.
+// Most errands can't spoil anything, so the search just runs them. It only tries alternatives where
+// an office keeps a paper that may be needed again. There can be astronomically many of those, so
+// it may give up, but if it says that there's no route, then there is none.
 import ./household { PersonId }
 import ./paperwork { Counts, DocumentId, Errand, ErrandId, Need, Paperwork, Use }
 import ./roadmap { Step }
@@ -14,35 +15,44 @@ pub data Reach {
   blocked: List<ErrandId>,
 }
 
+pub type Outcome = found(List<Step>) | impossible | gave_up
+
+// How many failed attempts to allow: when a goal is at stake, and when only a shorter route is.
+pub const thorough = 5_000
+pub const quick = 20
+
+data GaveUp {}
+
 // `open` has the errands that haven't been run, and may still help.
 data Position { held: Counts, open: List<ErrandId> }
 
 type Search {
   work: read Paperwork,
   goals: List<DocumentId>,
+  attempts_left: Int,
   steps: List<Step> = [],
   dead_ends: Set<(List<ErrandId>, List<Int>)> = Set(),
   stuck: PersonId? = none,  // Whose goals the latest attempt failed at. None is the household.
 }
 
-// Returns a route that runs only `allowed` errands, or none if there isn't one. It may have steps
-// that could be left out.
-pub fn find(work: Paperwork, goals: [DocumentId], allowed: [ErrandId]) -> List<Step>? {
+// Looks for a route that runs only `allowed` errands. It may have steps that could be left out.
+pub fn find(work: Paperwork, goals: [DocumentId], allowed: [ErrandId], attempts: Int) -> Outcome {
   // Finishing with one person before the next lets different attempts meet in the same position.
   by_person = goals.sorted_by(goal => work.documents[goal].owner.map(id => Int(id)) else -1)
-  var search = Search { work, goals: by_person }
-  if search.finish_from(Position { held: work.held, open: allowed }) {
-    take search.steps
-  } else {
-    none
+  var search = Search { work, goals: by_person, attempts_left: attempts }
+  is_found = search.finish_from(Position { held: work.held, open: allowed }) catch GaveUp(_) {
+    return :gave_up
   }
+
+  if is_found { :found(take search.steps) } else { :impossible }
 }
 
-// Drops steps until there's no route without any of those that are left.
+// Drops each step that a route is found without.
 pub fn trimmed(work: Paperwork, goals: [DocumentId], take route: List<Step>) -> List<Step> {
   for errand in route.reversed().map(step => step.errand) {
     others = route.map(step => step.errand).filter(other => other != errand)
-    if others.size < route.size and find(work, goals, others) is some(shorter) { route = shorter }
+    if others.size == route.size { continue }
+    if find(work, goals, others, quick) is :found(shorter) { route = shorter }
   }
 
   route
@@ -177,6 +187,8 @@ fn Search.try_contenders(edit self, at: Position, missing: DocumentId) -> Bool {
       @run(edit next.held, Step { errand: id, uses })
       if @finish_from(next) { return true }
       @steps.truncate(settled)
+      if @attempts_left == 0 { fail GaveUp {} }
+      @attempts_left -= 1
 
       // Without this, one person's failure would be met again after every choice of the others.
       if cleared.has(@stuck) { continue }
@@ -190,11 +202,13 @@ fn Search.try_contenders(edit self, at: Position, missing: DocumentId) -> Bool {
 }
 
 // Whether one person's goals are out of reach from here, even if all the other goals are dropped.
-fn Search.fails_alone(self, at: Position, owner: PersonId?) -> Bool {
+fn Search.fails_alone(edit self, at: Position, owner: PersonId?) -> Bool {
   goals = @goals.filter(goal => @work.documents[goal].owner == owner)
   if goals.size == @goals.size { return false }
-  var alone = Search { work: @work, goals }
-  not alone.finish_from(at)
+  var alone = Search { work: @work, goals, attempts_left: @attempts_left }
+  is_found = alone.finish_from(at)
+  @attempts_left = alone.attempts_left
+  not is_found
 }
 
 fn Search.issuers(self, at: Position, document: DocumentId) -> List<ErrandId> {

@@ -3,7 +3,9 @@ import ./model
 
 fn route(papers: Str, procedures: [Str], people: Str) -> Text {
   case = cases.of(papers, procedures, people)
-  found = find(case.work, case.work.goals, case.work.all_errands()) else return "no route"
+  outcome = find(case.work, case.work.goals, case.work.all_errands(), thorough)
+  expect outcome is not :gave_up
+  :found(found) = outcome else return "no route"
   trimmed(case.work, case.work.goals, found).map(step => case.errand(step.errand)).join(" ")
 }
 
@@ -76,10 +78,12 @@ test "there's a route exactly if trying everything finds one, and it has no step
   for seed in 0..1500 {
     town = model.town(u64(seed))
     work = town.case.work
-    found = find(work, work.goals, work.all_errands())
-    expect (seed, found is not none) == (seed, town.can_reach(town.goals, town.jobs))
+    outcome = find(work, work.goals, work.all_errands(), thorough)
+    expect outcome is not :gave_up
+    expect (seed, outcome is :found(_)) == (seed, town.can_reach(town.goals, town.jobs))
 
-    steps = trimmed(work, work.goals, found else continue)
+    :found(found) = outcome else continue
+    steps = trimmed(work, work.goals, found)
     visits =
       steps.map(step => roadmap.Visit { office: work.errands[step.errand].office, steps: [step] })
     expect roadmap.checked(work, work.goals, visits) is not none

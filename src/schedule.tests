@@ -1,10 +1,16 @@
 import ./cases
 import ./routes
 
+fn route_of(work: Paperwork) -> List<Step> {
+  :found(route) = routes.find(work, work.goals, work.all_errands(), routes.thorough)
+    else panic("the case has a route")
+  route
+}
+
 fn scheduled(papers: Str, procedures: [Str], people: Str) -> Text {
   case = cases.of(papers, procedures, people)
   work = case.work
-  route = routes.find(work, work.goals, work.all_errands()) else panic("the case has a route")
+  route = route_of(case.work)
   found = visits(work, work.goals, routes.trimmed(work, work.goals, route))
   expect roadmap.checked(work, work.goals, found) is not none
   case.outline(found)
@@ -65,8 +71,7 @@ test "a substitute that's at hand saves waiting for the post" {
 // The papers that are put on the counter in the last step.
 fn last_uses(papers: Str, procedures: [Str], people: Str) -> List<Text> {
   case = cases.of(papers, procedures, people)
-  route = routes.find(case.work, case.work.goals, case.work.all_errands())
-    else panic("the case has a route")
+  route = route_of(case.work)
   steps = visits(case.work, case.work.goals, route).flat_map(visit => visit.steps)
   steps[steps.size - 1].uses.map(use => case.document(use.document))
 }

@@ -5,9 +5,9 @@ import ./roadmap { Roadmap, Step, Visit }
 import ./routes
 import ./schedule
 
-// How many proposals in a row may lead to nothing better before the best one is kept. It only
-// affects how many visits are needed.
-const patience = 16
+// Other routes are compared until they add up to this many steps. That's hundreds of routes for a
+// usual household, and keeps a huge one from taking minutes. It only affects the number of visits.
+const steps_to_compare = 30_000
 
 // The visits for a route that does without some procedures.
 data Proposal { avoided: List<ProcedureId>, visits: List<Visit> }
@@ -74,10 +74,9 @@ fn propose(
 fn best_visits(work: Paperwork, goals: [DocumentId], first: [Step]) -> List<Visit> {
   var best = propose(work, goals, first, [])
   var waiting: List<Proposal> = [best]
-  var tried = Set<List<ProcedureId>>(), essential = Set<ProcedureId>(), fruitless = 0
-  while fruitless < patience and waiting.find_min_by(proposal => proposal.effort()) is some(index) {
+  var tried = Set<List<ProcedureId>>(), essential = Set<ProcedureId>(), compared = 0
+  while waiting.find_min_by(proposal => proposal.effort()) is some(index) {
     current = waiting.remove(index)
-    fruitless += 1
     for procedure in Set.of(current.errands().map(id => work.errands[id].procedure)) {
       avoided = (copy current.avoided + [procedure]).sorted()
       if essential.has(procedure) or tried.has(avoided) { continue }
@@ -90,11 +89,9 @@ fn best_visits(work: Paperwork, goals: [DocumentId], first: [Step]) -> List<Visi
       }
 
       other = propose(work, goals, route, avoided)
-      if other.effort() < best.effort() {
-        best = other
-        fruitless = 0
-      }
-
+      if other.effort() < best.effort() { best = other }
+      compared += route.size
+      if compared >= steps_to_compare { return take best.visits }
       waiting.push(other)
     }
   }

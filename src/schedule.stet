@@ -8,17 +8,20 @@ import ./roadmap { Step, Visit }
 const beam_width = 32
 
 // The visits so far. The steps that are `left` always lead to the goals, in the order they're in.
+// Drafts are copied often, so they share their steps.
 data Draft {
-  visits: List<Visit> = [],
+  visits: List<Frozen<Visit>> = [],
   held: Counts,  // This includes what's in the post.
   posted: Set<DocumentId> = Set(),
-  left: List<Step>,
+  left: List<Frozen<Step>>,
 }
 
 pub fn visits(work: Paperwork, goals: [DocumentId], route: [Step]) -> List<Visit> {
-  var drafts: List<Draft> = [Draft { held: work.held, left: route }]
+  var drafts: List<Draft> = [Draft { held: work.held, left: route.map(step => Frozen.of(step)) }]
   loop {
-    if drafts[0].left.is_empty() { return drafts[0].visits }
+    if drafts[0].left.is_empty() {
+      return drafts[0].visits.map(visit => Visit { office: visit.office, steps: visit.steps })
+    }
 
     var next = List<Draft>(), seen = Set<List<ErrandId>>()
     for draft in drafts {
@@ -69,7 +72,7 @@ fn Draft.after_visit(self, work: Paperwork, goals: [DocumentId], office: OfficeI
   }
 
   if steps.is_empty() { return none }
-  next.visits.push(Visit { office, steps })
+  next.visits.push(Frozen.of(Visit { office, steps }))
   next
 }
 
@@ -84,10 +87,9 @@ fn Draft.possible_step(
   for planned in @left {
     if work.errands[planned.errand].office != office { continue }
     step = @adapted(work, planned, at_hand) else continue
-    if step.uses.all(use => not use.is_surrendered) { return step }
-
-    others = @left.filter(other => other.errand != step.errand)
-    if leads_to(work, goals, copy @held, [step] + others) { return step }
+    if step.uses.all(use => not use.is_surrendered) or @can_go_first(work, goals, step) {
+      return step
+    }
   }
 
   none
@@ -109,8 +111,12 @@ fn Draft.adapted(self, work: Paperwork, planned: Step, at_hand: Counts) -> Step?
   if paperwork.can_afford(uses, at_hand) { Step { errand: planned.errand, uses } } else { none }
 }
 
-fn leads_to(work: Paperwork, goals: [DocumentId], take held: Counts, steps: [Step]) -> Bool {
-  for step in steps {
+// Whether the other steps that are left still lead to the goals after this one.
+fn Draft.can_go_first(self, work: Paperwork, goals: [DocumentId], first: Step) -> Bool {
+  var held = copy @held
+  work.apply(edit held, first.errand, first.uses, with_post: true)
+  for step in @left {
+    if step.errand == first.errand { continue }
     if not paperwork.can_afford(step.uses, held) { return false }
     work.apply(edit held, step.errand, step.uses, with_post: true)
   }

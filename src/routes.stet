@@ -183,12 +183,16 @@ fn Search.try_contenders(edit self, at: Position, missing: DocumentId) -> Bool {
   var cleared = List<PersonId?>()
   for id in @contenders(at, missing) {
     for uses in ways_to_run(@work.errands[id], at.held, plenty) {
+      if not paperwork.can_afford(uses, at.held) {
+        @count_failed_attempt()
+        continue
+      }
+
       var next = Position { held: at.held, open: at.open.filter(other => other != id) }
       @run(edit next.held, Step { errand: id, uses })
       if @finish_from(next) { return true }
       @steps.truncate(settled)
-      if @attempts_left == 0 { fail GaveUp {} }
-      @attempts_left -= 1
+      @count_failed_attempt()
 
       // Without this, one person's failure would be met again after every choice of the others.
       if cleared.has(@stuck) { continue }
@@ -199,6 +203,11 @@ fn Search.try_contenders(edit self, at: Position, missing: DocumentId) -> Bool {
 
   @dead_ends.add(key)
   false
+}
+
+fn Search.count_failed_attempt(edit self) {
+  if @attempts_left == 0 { fail GaveUp {} }
+  @attempts_left -= 1
 }
 
 // Whether one person's goals are out of reach from here, even if all the other goals are dropped.
@@ -249,21 +258,35 @@ fn Search.contenders(self, at: Position, missing: DocumentId) -> List<ErrandId> 
   found
 }
 
-// The ways to meet all of an errand's needs now. A harmless choice makes the others pointless.
-fn ways_to_run(errand: Errand, held: Counts, plenty: Counts) -> List<List<Use>> {
-  var ways: List<List<Use>> = [[]]
-  for need in errand.needs {
-    choices: List<Use> = if need.choices.first_where(use => is_harmless(use, held, plenty))
-        is some(use) {
-      [use]
-    } else {
-      need.choices.filter(use => use.is_in(held))
+// Every combination of one choice for each need. There can be too many to hold in a list.
+type Ways { choices: List<List<Use>>, picks: List<Size>, is_done: Bool }
+
+Ways is Iterator {
+  fn next(edit self) -> List<Use>? {
+    if @is_done { return none }
+    way = List.filled_by(@picks.size, n => @choices[n][@picks[n]])
+    for n in reverse 0..@picks.size {
+      @picks[n] = (@picks[n] + 1) % @choices[n].size
+      if @picks[n] > 0 { return way }
     }
 
-    ways = ways
-      .flat_map(way => choices.map(use => way + [use]))
-      .filter(way => paperwork.can_afford(way, held))
+    @is_done = true
+    way
   }
+}
 
-  ways
+// The ways to meet an errand's needs with what's held. A harmless choice makes the others
+// pointless.
+fn ways_to_run(errand: Errand, held: Counts, plenty: Counts) -> Ways {
+  choices = errand.needs.map(need => {
+    harmless = need.choices.filter(use => is_harmless(use, held, plenty))
+    if harmless.is_empty() {
+      need.choices.filter(use => use.is_in(held))
+    } else {
+      copy harmless[..1]
+    }
+  })
+
+  is_done = choices.any(uses => uses.is_empty())
+  Ways { choices, picks: List.filled(errand.needs.size, 0), is_done }
 }

@@ -123,3 +123,14 @@ test "one person's dead end isn't tried against every choice of the others" {
   people = "; holds: red, blue; wants: X, y{adults}\nchild Bo; wants: z"
   expect route("red blue x y z X", procedures, people) == "no route"
 }
+
+test "a household errand with a choice for each of many members is run without listing them all" {
+  procedures: [Str] = [
+    "all at a for household; needs: surrender red or surrender blue; gives: X",
+    "own at b for each person; needs: show X, surrender red or surrender blue; gives: y",
+  ]
+
+  adults = List.filled_by(40, n => "\nadult A{n}").join("")
+  expect route("red blue X y", procedures, "; holds: red, blue; wants: y{adults}").words().count()
+    == 41
+}

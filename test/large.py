@@ -1,0 +1,45 @@
+#!/usr/bin/env python3
+"""Plans for a household of 12 with 20 goals each, in a made-up catalog of 300 procedures."""
+import os
+import random
+import re
+import subprocess
+
+PROCEDURES, PAPERS, HELD, OFFICES, PEOPLE, GOALS = 300, 200, 8, 30, 12, 20
+
+rng = random.Random(0)
+owners = ["each person" if rng.random() < 0.7 else "household" for _ in range(PAPERS)]
+catalog = [f"office o{n}\n name: Amt {n}\n address: Markt {n}" for n in range(OFFICES)]
+catalog += [f"paper p{n}\n name: Papier {n}\n for: {owner}" for n, owner in enumerate(owners)]
+
+
+def choice(result):
+    """Mostly an earlier paper, but now and then one that may close a circle."""
+    verb = "surrender" if rng.random() < 0.1 else "show"
+    return f"{verb} p{rng.randrange(PAPERS if rng.random() < 0.05 else result)}"
+
+
+for n in range(PROCEDURES):
+    result = HELD + n % (PAPERS - HELD)
+    catalog.append(f"procedure q{n}\n name: Verfahren {n}\n office: o{rng.randrange(OFFICES)}")
+    catalog.append(f" for: {owners[result]}\n {rng.choice(['gives', 'gives', 'posts'])}: p{result}")
+    for _ in range(rng.randint(1, 3)):
+        catalog.append(" needs: " + " or ".join(choice(result) for _ in range(rng.choice([1, 1, 2]))))
+
+household = ["household Groß", " language: de"]
+household += [f" holds: p{n}" for n in range(HELD)]
+household += [f" wants: p{n}" for n in rng.sample(range(HELD, PAPERS), GOALS)]
+household += [f"adult Person {n}" for n in range(PEOPLE)]
+
+for name, lines in [("catalog.txt", catalog), ("household.txt", household)]:
+    with open(name, "w", encoding="utf-8") as file:
+        file.write("\n".join(lines))
+
+command = [os.environ["PROGRAM"], "write", "catalog.txt", "household.txt", "--out", "booklet.html"]
+run = subprocess.run(command, capture_output=True, encoding="utf-8", timeout=180)
+assert (run.returncode, run.stderr) == (0, ""), run
+
+visits = int(re.match(r"Groß: 185 of 185 goals in (\d+) visits\n", run.stdout)[1])
+assert visits <= 28, f"{visits} visits, where 28 are known to be enough"
+with open("booklet.html", encoding="utf-8") as file:
+    assert file.read().count("<section>") == visits

@@ -60,7 +60,7 @@ fn check(path: Path) -> u8 {
     known.offices.size.with_noun("office", "offices"),
   ]
 
-  print("The catalog has {counts.join(", ")}, and no mistakes of form.")
+  print("The catalog has {counts.join(", ")}.")
   for language in known.languages {
     for wording in known.untranslated(language) { print(untranslated_line(language, wording)) }
   }

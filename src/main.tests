@@ -61,7 +61,7 @@ fn refusal(message: Str) -> CommandResult {
 test "check reads a folder's .txt files, and lists what isn't translated" with scenarios {
   with_tool(() => {
     expect run_command("check catalog") == CommandResult {
-      stdout: "The catalog has 1 procedure, 2 papers, 1 office, and no mistakes of form.\n"
+      stdout: "The catalog has 1 procedure, 2 papers, 1 office.\n"
         + "no 'en' translation for the name of paper card: Ausweis\n",
     }
   })

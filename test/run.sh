@@ -21,7 +21,7 @@ expect_text() {
 example=$(dirname "$0")/../example
 
 expect_exit 0 "$PROGRAM" check "$example/catalog"
-echo 'The catalog has 10 procedures, 16 papers, 9 offices, and no mistakes of form.' | diff - out
+echo 'The catalog has 10 procedures, 16 papers, 9 offices.' | diff - out
 
 expect_exit 0 "$PROGRAM" write "$example/catalog" "$example/haddad.txt" --out haddad.html
 diff - out <<END

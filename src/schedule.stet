@@ -60,7 +60,9 @@ fn Draft.continuations(self, work: Paperwork, goals: [DocumentId]) -> List<Draft
 // Goes to the office, and does all that can be done there. Returns none if nothing can.
 fn Draft.after_visit(self, work: Paperwork, goals: [DocumentId], office: OfficeId) -> Draft? {
   var next = self, at_hand = @held, steps = List<Step>()
-  while next.possible_step(work, goals, office, at_hand) is some(step) {
+  loop {
+    candidates = next.steps_at(work, office, steps)
+    step = next.possible_step(work, goals, candidates, at_hand) else break
     next.left.retain(other => other.errand != step.errand)
     work.apply(edit at_hand, step.errand, step.uses, with_post: false)
     work.apply(edit next.held, step.errand, step.uses, with_post: true)
@@ -76,16 +78,24 @@ fn Draft.after_visit(self, work: Paperwork, goals: [DocumentId], office: OfficeI
   next
 }
 
-// A step at this office that can be taken with what's at hand, and doesn't spoil the others.
+// The steps that are left at an office. So that the booklet can put a procedure under one heading,
+// those that go on with the latest one come first. The others are in the catalog's order.
+fn Draft.steps_at(self, work: Paperwork, office: OfficeId, taken: [Step]) -> List<Frozen<Step>> {
+  latest = taken.last().map(step => work.errands[step.errand].procedure)
+  @left
+    .filter(step => work.errands[step.errand].office == office)
+    .sorted_by(step => (latest != work.errands[step.errand].procedure, Int(step.errand)))
+}
+
+// The first of the candidates that can be taken with what's at hand, and doesn't spoil the others.
 fn Draft.possible_step(
   self,
   work: Paperwork,
   goals: [DocumentId],
-  office: OfficeId,
+  candidates: [Frozen<Step>],
   at_hand: Counts,
 ) -> Step? {
-  for planned in @left {
-    if work.errands[planned.errand].office != office { continue }
+  for planned in candidates {
     step = @adapted(work, planned, at_hand) else continue
     if step.uses.all(use => not use.is_surrendered) or @can_go_first(work, goals, step) {
       return step

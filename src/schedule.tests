@@ -89,3 +89,14 @@ test "a later visit doesn't wait for the post if a substitute is at hand" {
 
   expect last_uses("CARD SLIP X", procedures, "; wants: X\nadult Ann") == ["SLIP"]
 }
+
+test "everyone goes through a procedure together, in the household's order" {
+  procedures: [Str] = [
+    "second at hall for each person; needs: show x; gives: y",
+    "first at hall for each person; needs: surrender photo; gives: x",
+    "studio at shop for each person; gives: photo",
+  ]
+
+  expect scheduled("x y photo", procedures, "; wants: y\nadult Ann\nadult Bo; holds: photo")
+    == "studio/Ann, first/Ann first/Bo second/Ann second/Bo"
+}

@@ -25,7 +25,7 @@ data Selection {
 
 pub fn plan(work: Paperwork, attempts: Int = routes.thorough) -> Plan {
   chosen = select_goals(work, attempts)
-  visits = best_visits(work, chosen.goals, chosen.route)
+  visits = schedule.joined(work, chosen.goals, best_visits(work, chosen.goals, chosen.route))
   map = roadmap.checked(work, chosen.goals, visits) else panic("the planned visits are unsound")
   Plan { map, undecided: chosen.undecided }
 }

@@ -100,7 +100,8 @@ test "in 99 of 100 small towns, no route at all has fewer visits" {
 }
 
 test "no two visits to one office could be made as one" {
-  for seed in 0..1000 {
+  // In the last four towns, the first schedule has such a pair.
+  for seed in List.filled_by(1000, n => n) + [1701, 4240, 4265, 5683] {
     map = plan(model.town(u64(seed)).case.work).map
     for late, second in map.visits {
       for early, first in map.visits[..late] {

@@ -133,3 +133,27 @@ fn Draft.can_go_first(self, work: Paperwork, goals: [DocumentId], first: Step) -
 
   goals.all(goal => held[goal] > 0)
 }
+
+// Joins visits to the same office until no two can be made as one. `visits` can miss that where an
+// office takes a paper and issues it again, since it never reorders the steps that are left.
+pub fn joined(work: Paperwork, goals: [DocumentId], take all: List<Visit>) -> List<Visit> {
+  while join_two(work, goals, all) is some(fewer) { all = fewer }
+  all
+}
+
+fn join_two(work: Paperwork, goals: [DocumentId], all: [Visit]) -> List<Visit>? {
+  for late, second in all {
+    for early, first in all[..late] {
+      if first.office != second.office { continue }
+      for at in early..late {
+        var fewer = copy all
+        _ = fewer.remove(late)
+        _ = fewer.remove(early)
+        fewer.insert(at, Visit { office: first.office, steps: first.steps + second.steps })
+        if roadmap.checked(work, goals, fewer) is not none { return fewer }
+      }
+    }
+  }
+
+  none
+}

@@ -105,6 +105,6 @@ and the printed page. On random small towns, a slow model that tries everything 
 is left out only if it can't be reached, and that no errand could be spared. In at least 99 of 100
 of those towns, no route at all has fewer visits.
 
-**Not guaranteed.** The number of visits isn't always the lowest possible. Where very many errands
+**Not guaranteed.** The visits and errands aren't always the fewest possible. Where very many errands
 compete for papers that offices keep, the search may give up on a goal, and then says so. Made-up
-catalogs of 300 procedures, with 12 people and 20 goals, took 4 to 20 seconds.
+catalogs of 300 procedures, with 12 people and 20 goals, took 4 to 30 seconds.

@@ -19,7 +19,7 @@ pub type Outcome = found(List<Step>) | impossible | gave_up
 
 // How many failed attempts to allow: when a goal is at stake, and when only a shorter route is.
 pub const thorough = 5_000
-pub const quick = 20
+pub const quick = 100
 
 data GaveUp {}
 

@@ -75,7 +75,9 @@ test "a surrendered paper is fetched again, but only once" {
 
 test "there's a route exactly if trying everything finds one, and it has no step to spare" {
   var with_route = 0
-  for seed in 0..1500 {
+
+  // In the last town, it takes many attempts to find the route without a step.
+  for seed in List.filled_by(1500, n => n) + [6478] {
     town = model.town(u64(seed))
     work = town.case.work
     outcome = find(work, work.goals, work.all_errands(), thorough)

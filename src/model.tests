@@ -1,4 +1,4 @@
-// Small random towns, and a slow, plain model of them that's written from the spec. It knows papers
+// Random towns, and a slow, plain model of them that's written from the spec. It knows papers
 // and errands only by name, as in "a/Ann", and calls none of the planner's code.
 import random
 import ./cases { Case }
@@ -17,109 +17,172 @@ pub data Town {
   goals: List<Text>,
 }
 
-const papers: List<Text> = ["a", "b", "c", "D", "E"]
-const people: List<Text> = ["Ann", "Bo"]  // An adult and a child.
+data Member { name: Text, is_child: Bool }
 
-fn is_shared(paper: Str) -> Bool { paper == "D" or paper == "E" }
+// What a town is drawn from. Papers in capitals are the household's.
+data Shape { people: List<Member>, papers: List<Text>, procedures: Size, names_groups: Bool }
 
-fn owned(paper: Str, person: Str) -> Text {
+const few_papers: List<Text> = ["a", "b", "c", "D", "E"]
+const groups: List<Text> = ["each person", "each adult", "each child"]
+
+fn is_shared(paper: Str) -> Bool { paper == paper.upper_ascii() }
+
+// Returns "D" for a household paper, and "a/Ann" for a personal one.
+pub fn owned(paper: Str, person: Str) -> Text {
   if is_shared(paper) { paper } else { "{paper}/{person}" }
 }
 
 fn Copies.of(self, person: Str) -> Copies { Copies { ..self, name: owned(@name, person) } }
 
-fn random_copies(edit rng: random.Rng, marked_in_six: Int) -> Copies {
-  Copies {
-    name: papers[rng.below(papers.size)],
+fn Shape.names(self, group: Str) -> List<Text> {
+  @people
+    .filter(person => group != (if person.is_child { "each adult" } else { "each child" }))
+    .map(person => person.name)
+}
+
+// A requirement's choices, or one result, with the group that its line names.
+data Line { copies: List<Copies>, group: Text? }
+
+// The line as it applies to each of the people that it's about. The household's name is empty.
+fn Shape.spread(self, line: Line, subject: Str) -> List<List<Copies>> {
+  names: List<Text> = if line.group is some(group) {
+    @names(group)
+  } else if subject.is_empty() and line.copies.any(it => not is_shared(it.name)) {
+    @names("each person")
+  } else {
+    [subject]
+  }
+
+  names.map(name => line.copies.map(it => it.of(name)))
+}
+
+fn Shape.random_line(self, edit rng: random.Rng, size: Size, marked_in_six: Int) -> Line {
+  copies = List.filled_by(size, _ => Copies {
+    name: @papers[rng.below(@papers.size)],
     count: if rng.below(6) == 0 { 2 } else { 1 },
     is_marked: rng.below(6) < marked_in_six,
-  }
+  })
+
+  has_group = @names_groups and rng.below(5) == 0
+  Line { copies, group: if has_group { groups[rng.below(groups.size)] } else { none } }
 }
 
 // Returns a random procedure's line for `cases.of`, and adds its jobs. It gives a receipt that no
 // other does, so that goals often force errands that compete for a paper.
-fn add_procedure(edit rng: random.Rng, edit jobs: List<Job>, name: Str) -> Text {
+fn Shape.add_procedure(self, edit rng: random.Rng, edit jobs: List<Job>, name: Str) -> Text {
   office = "office{rng.below(3)}"
-  needs = List.filled_by(
-    rng.below(3),
-    _ => List.filled_by(1 + rng.below(2), _ => random_copies(edit rng, 4)),
-  )
-  receipt = Copies { name: "got-{name}", count: 1, is_marked: false }
-  results = [receipt] + List.filled_by(rng.below(3), _ => random_copies(edit rng, 2))
+  needs = List.filled_by(rng.below(3), _ => {
+    size = 1 + rng.below(2)
+    @random_line(edit rng, size, 4)
+  })
+
+  receipt = Line {
+    copies: [Copies { name: "got-{name}", count: 1, is_marked: false }],
+    group: none,
+  }
+
+  results = [receipt] + List.filled_by(rng.below(3), _ => @random_line(edit rng, 1, 2))
   subject = [
     "household", "household", "each person", "each person", "each adult", "each child",
   ][rng.below(6)]
 
-  if subject == "household" {
-    var job = Job { name, office, needs: [], results: [] }
-    for person in people {
-      for need in needs {
-        if person == "Ann" or need.any(choice => not is_shared(choice.name)) {
-          job.needs.push(need.map(choice => choice.of(person)))
-        }
-      }
-
-      for result in results {
-        if person == "Ann" or not is_shared(result.name) { job.results.push(result.of(person)) }
-      }
-    }
-
-    jobs.push(job)
-  } else {
-    for person in people {
-      if subject == (if person == "Ann" { "each child" } else { "each adult" }) { continue }
-      jobs.push(Job {
-        name: "{name}/{person}",
-        office,
-        needs: needs.map(need => need.map(choice => choice.of(person))),
-        results: results.map(result => result.of(person)),
-      })
-    }
+  people: List<Text> = if subject == "household" { [""] } else { @names(subject) }
+  for person in people {
+    jobs.push(Job {
+      name: if person.is_empty() { name } else { "{name}/{person}" },
+      office,
+      needs: needs.flat_map(need => @spread(need, person)),
+      results: results.flat_map(result => @spread(result, person)).map(copies => copies[0]),
+    })
   }
 
   var line = "{name} at {office} for {subject}"
   for need in needs {
-    choices =
-      need.map(it => "{if it.is_marked { "surrender" } else { "show" }} {it.count} {it.name}")
-    line.add("; needs: {choices.join(" or ")}")
+    choices = need.copies.map(
+      it => "{if it.is_marked { "surrender" } else { "show" }} {it.count} {it.name}"
+    )
+    from = if need.group is some(group) { " from {group}" } else { "" }
+    line.add("; needs{from}: {choices.join(" or ")}")
   }
 
-  for it in results {
-    line.add("; {if it.is_marked { "posts" } else { "gives" }}: {it.count} {it.name}")
+  for result in results {
+    it = result.copies[0]
+    to = if result.group is some(group) { " to {group}" } else { "" }
+    line.add("; {if it.is_marked { "posts" } else { "gives" }}{to}: {it.count} {it.name}")
   }
 
   line
 }
 
-pub fn town(seed: u64) -> Town {
-  var rng = random.new(seed), jobs = List<Job>(), held = Folder(), goals = List<Text>()
-  lines = List.filled_by(2 + rng.below(5), n => add_procedure(edit rng, edit jobs, "p{n}"))
+fn Shape.draw(self, edit rng: random.Rng) -> Town {
+  var jobs = List<Job>(), held = Folder(), goals = List<Text>()
+  lines = List.filled_by(@procedures, n => @add_procedure(edit rng, edit jobs, "p{n}"))
 
   receipts = List.filled_by(lines.size, n => "got-p{n}")
+  last = owned(receipts[receipts.size - 1], @people[@people.size - 1].name)
+  headings =
+    @people.map(person => "{if person.is_child { "child" } else { "adult" }} {person.name}")
   var listed = ""
-  for heading in ["", "adult Ann", "child Bo"] {
+  for heading in [Text("")] + headings {
     person = heading.words().last() else ""
     listed.add("\n{heading}")
-    for paper in papers + receipts {
+    for paper in @papers + receipts {
       if is_shared(paper) != person.is_empty() { continue }
       name = owned(paper, person)
-      if papers.has(paper) and rng.below(5) < 3 {
+      if @papers.has(paper) and rng.below(5) < 3 {
         held[name] = if rng.below(4) == 0 { 2 } else { 1 }
         listed.add("; holds: {held[name]} {paper}")
       }
 
       is_issued = jobs.any(job => job.results.any(result => result.name == name))
-      is_last_chance = goals.is_empty() and name == "{receipts[receipts.size - 1]}/Bo"
       if rng.below(12) < (if is_issued { 5 } else if held.has(name) { 1 } else { 0 })
-          or is_last_chance {
+          or (goals.is_empty() and name == last) {
         goals.push(name)
         listed.add("; wants: {paper}")
       }
     }
   }
 
-  case = cases.of((papers + receipts).join(" "), lines.map(line => line[..]), listed)
+  case = cases.of((@papers + receipts).join(" "), lines.map(line => line[..]), listed)
   Town { case, jobs, held, goals }
+}
+
+// An adult and a child, with two to six procedures. Some tests name towns by their seeds, so a
+// change here mustn't change what a seed draws.
+pub fn town(seed: u64) -> Town {
+  var rng = random.new(seed)
+  people: List<Member> = [
+    Member { name: "Ann", is_child: false },
+    Member { name: "Bo", is_child: true },
+  ]
+  procedures = 2 + rng.below(5)
+  Shape { people, papers: few_papers, procedures, names_groups: false }.draw(edit rng)
+}
+
+// Any of them may be a child, so a group can be empty.
+fn random_people(edit rng: random.Rng, count: Size) -> List<Member> {
+  names = ["Ann", "Bo", "Cy", "Di", "Ed", "Flo", "Gus"]
+  List.filled_by(count, n => Member { name: names[n], is_child: rng.below(2) == 0 })
+}
+
+// One to five people, with lines that name a group. There are at most 12 jobs, so the model can
+// still try everything.
+pub fn village(seed: u64) -> Town {
+  var rng = random.new(seed)
+  count = 1 + rng.below(5)
+  people = random_people(edit rng, count)
+  procedures = min(2 + rng.below(5), 12 / count)
+  Shape { people, papers: few_papers, procedures, names_groups: true }.draw(edit rng)
+}
+
+// Three to seven people, with 15 to 40 papers. That's too many for `can_reach` and `fewest_visits`.
+pub fn city(seed: u64) -> Town {
+  var rng = random.new(seed)
+  count = 3 + rng.below(5)
+  people = random_people(edit rng, count)
+  procedures = 5 + rng.below(16)
+  papers = List.filled_by(10 + rng.below(11), n => if n % 5 < 3 { "a{n}" } else { "D{n}" })
+  Shape { people, papers, procedures, names_groups: true }.draw(edit rng)
 }
 
 // Puts the papers on the counter. Returns what's left, or none if something is missing.
@@ -173,6 +236,26 @@ fn explore(jobs: [Job], folder: Folder, goals: [Text], edit seen: Set<Text>) -> 
 pub fn Town.can_reach(self, goals: [Text], jobs: [Job]) -> Bool {
   var seen = Set<Text>()
   explore(jobs, @held, goals, edit seen)
+}
+
+// Runs jobs in a random order, with random choices, and returns what's held afterwards. However
+// large the town is, there's a route to all of that.
+pub fn Town.wander(self, seed: u64) -> Folder {
+  var rng = random.new(seed), folder = @held, jobs = copy @jobs
+  rng.shuffle(edit jobs)
+  for _ in 0..3 {
+    for job in replace(edit jobs, []) {
+      uses = job.needs.map(need => need[rng.below(need.size)])
+      if presented(folder, uses) is some(left) {
+        folder = left
+        receive(edit folder, job.results)
+      } else {
+        jobs.push(job)
+      }
+    }
+  }
+
+  folder
 }
 
 // The fewest visits that reach the goals by any route, which has to exist.

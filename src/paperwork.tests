@@ -1,4 +1,5 @@
 import ./cases
+import ./model { Copies, Job }
 
 // The errands that one procedure makes for Ann and her child Bo.
 fn errands(procedure: Str) -> List<Text> {
@@ -41,4 +42,36 @@ test "what's held is counted for its owner alone" {
   case = cases.of("pass", [], "; wants: pass\nadult Ann; holds: 2 pass\nchild Bo")
   expect case.work.goals.map(goal => (case.document(goal), case.work.held[goal]))
     == [("pass/Ann", 2), ("pass/Bo", 0)]
+}
+
+// A job with its needs and results in a fixed order, since the spec gives them none.
+fn summary(job: Job) -> Text {
+  needs = job.needs.map(need => "{need}").sorted()
+  "{job.name} at {job.office}: {needs} -> {job.results.map(result => "{result}").sorted()}"
+}
+
+test "the errands of a random household are the model's jobs" {
+  for seed in 0..300 {
+    town = if seed % 10 == 0 { model.city(u64(seed)) } else { model.village(u64(seed)) }
+    case = town.case
+    jobs = case.work.all_errands().map(id => {
+      errand = case.work.errands[id]
+      Job {
+        name: case.errand(id),
+        office: case.known.offices[errand.office].label.id,
+        needs: errand.needs.map(need => need.choices.map(use => Copies {
+          name: case.document(use.document),
+          count: use.count,
+          is_marked: use.is_surrendered,
+        })),
+        results: errand.grants.map(grant => Copies {
+          name: case.document(grant.document),
+          count: grant.count,
+          is_marked: grant.is_by_post,
+        }),
+      }
+    })
+
+    expect jobs.map(job => summary(job)) == town.jobs.map(job => summary(job))
+  }
 }

@@ -70,8 +70,10 @@ fn follow(town: Town, map: Roadmap) -> Folder {
 }
 
 test "a family that follows the roadmap gets every goal that it can" {
+  set_time_limit(120s)
+  is_village = each(false, true)
   for seed in 0..1000 {
-    town = model.town(u64(seed))
+    town = if is_village { model.village(u64(seed)) } else { model.town(u64(seed)) }
     var goals = List<Text>()
     for goal in town.goals {
       if town.can_reach(goals + [goal], town.jobs) { goals.push(goal) }
@@ -81,6 +83,31 @@ test "a family that follows the roadmap gets every goal that it can" {
     expect (seed, map.goals.map(goal => town.case.document(goal))) == (seed, goals)
     expect model.has_all(follow(town, map), goals)
   }
+}
+
+// Small towns never use up the real number of attempts, so this allows only a few.
+test "a goal that can be reached is kept, or else the search admits that it gave up" {
+  set_time_limit(120s)
+  var undecided = 0
+  for seed in 0..500 {
+    town = model.village(u64(seed))
+    hurried = plan(town.case.work, attempts: seed % 3)
+    var kept = List<Text>()
+    for goal in town.case.work.goals {
+      name = town.case.document(goal)
+      if hurried.map.goals.has(goal) {
+        kept.push(name)
+      } else if hurried.undecided.has(goal) {
+        undecided += 1
+      } else {
+        expect (seed, town.can_reach(kept + [name], town.jobs)) == (seed, false)
+      }
+    }
+
+    expect model.has_all(follow(town, hurried.map), kept)
+  }
+
+  expect undecided > 50
 }
 
 // The planner doesn't try every route. In the towns where it misses the best one, offices take a

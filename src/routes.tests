@@ -102,6 +102,25 @@ test "there's a route exactly if trying everything finds one, and it has no step
   expect with_route > 400
 }
 
+test "a large household is never told that there's no route to what a random one led to" {
+  set_time_limit(120s)
+  var gave_up = 0
+  for seed in 0..300 {
+    city = model.city(u64(seed))
+    work = city.case.work
+    folder = city.wander(u64(seed))
+    goals = List
+      .filled_by(work.documents.size, n => DocumentId.at(work.documents, n))
+      .filter(id => model.has_all(folder, [city.case.document(id)]))
+
+    outcome = find(work, goals, work.all_errands(), thorough)
+    expect (seed, outcome is :impossible) == (seed, false)
+    if outcome is :gave_up { gave_up += 1 }
+  }
+
+  expect gave_up == 0
+}
+
 test "an errand that's possible now may have to wait for a substitute" {
   procedures: [Str] = [
     "apply at a for each person; needs: surrender original or surrender duplicate; gives: x",

@@ -1,6 +1,8 @@
 import ./cases { Case }
 import ./catalog { Language }
+import ./model
 import ./planner
+import ./reader
 
 fn booklet_of(case: Case) -> Booklet {
   plan = planner.plan(case.work)
@@ -9,13 +11,7 @@ fn booklet_of(case: Case) -> Booklet {
 
 // What a reader sees on each sheet, with a bar between the pieces of text.
 fn sheets(booklet: Booklet) -> List<Text> {
-  (_, some(body)) = booklet.page.text().cut_text("<body>") else panic("a page has a body")
-  body.split_text("<section>").map(
-    sheet => sheet.split('<')
-      .map(piece => (piece.cut('>').1 else piece).trim())
-      .filter(text => not text.is_empty())
-      .join(" | ")
-  )
+  reader.pieces(booklet.page.text()).map(sheet => sheet.join(" | "))
 }
 
 fn sample(people: Str) -> Case {
@@ -67,6 +63,41 @@ test "a goal that's left out is on the cover, and explained on the last sheet" {
     "Für die Beratung | „LEASE“ fehlt | Kein eingetragenes Verfahren stellt es in diesem Fall aus. | "
       + "Deshalb offen: „number“ (Ann)",
   ]
+}
+
+test "a family that has only the printed page gets what its cover promises" {
+  set_time_limit(120s)
+  var waits = 0, partly_kept = 0, open = 0
+  for seed in 0..2400 {
+    town = match seed % 30 {
+      0 => model.city(u64(seed))
+      1..=9 => model.town(u64(seed))
+      else => model.village(u64(seed))
+    }
+
+    printed = reader.read_back(town, booklet_of(town.case).page.text())
+    expect (seed, model.has_all(reader.follow(town, printed), printed.promised)) == (seed, true)
+    expect printed.offices == printed.sheets.map(sheet => sheet.office)
+
+    // Nothing is printed twice, whether it's the household's or one person's.
+    jobs = printed.sheets.flat_map(sheet => sheet.tasks.flat_map(task => task.jobs))
+    expect Set.of(jobs).size == jobs.size
+
+    // Each goal is either promised or named as open, and the last sheet explains the open ones.
+    expect (printed.promised + printed.open).sorted() == town.goals.sorted()
+    explained = printed.for_volunteers
+      .filter_map(line => line.strip_prefix("Deshalb offen: "))
+      .flat_map(goals => goals.split_text(", ").list())
+      .map(goal => goal.replace("„", "").replace("“", "").replace(" (", "/").replace(")", ""))
+    expect Set.of(explained) == Set.of(printed.open)
+
+    items = printed.sheets.flat_map(sheet => sheet.bring)
+    waits += items.count(item => item.after is not none)
+    partly_kept += items.count(item => 0 < item.kept < item.count)
+    open += printed.open.size
+  }
+
+  expect waits > 30 and partly_kept > 10 and open > 500
 }
 
 test "a translation stands beside the German, and a missing one is reported once" {

@@ -34,7 +34,8 @@
   meet it. A household paper that's surrendered for it then takes one copy for each such member.
 - A text that isn't translated is printed in German alone, with a warning in the terminal.
 - The sheet for volunteers is in German, and the terminal is in English.
-- A circle is reported once, however many people are caught in it, and only if it holds up a goal.
+- A circle is reported once, however many people are caught in it, and only if it holds up a goal. That
+  includes one that cuts off another copy of a scarce paper, or a substitute for it.
 - Refused in a household's file: two people with the same name, a paper that's listed as held twice
   for one owner, a household paper under a person, and a goal of several copies.
 - `--out` replaces an existing file, but never the household's file or one in the catalog.

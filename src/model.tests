@@ -258,6 +258,51 @@ pub fn Town.wander(self, seed: u64) -> Folder {
   folder
 }
 
+// All that could be had if offices never kept a paper.
+pub fn Town.at_best(self) -> Folder {
+  var folder = @held, left = copy @jobs
+  while left.find_where(job => job.needs.all(need => is_met(folder, need))) is some(index) {
+    receive(edit folder, left.remove(index).results)
+  }
+
+  folder
+}
+
+fn is_met(folder: Folder, need: [Copies]) -> Bool {
+  need.any(choice => (folder.get(choice.name) else 0) >= choice.count)
+}
+
+// The requirements that can't be met even at best.
+fn Town.hopeless(self) -> List<(Job, List<Copies>)> {
+  folder = @at_best()
+  @jobs.flat_map(job => job.needs.filter(need => not is_met(folder, need)).map(need => (job, need)))
+}
+
+// Whether one of these papers comes from the job, or waits for it through hopeless requirements.
+pub fn Town.waits_for(self, names: [Text], job: Job) -> Bool {
+  hopeless = @hopeless()
+  var behind = Set.of(names)
+  for _ in hopeless {
+    for (other, need) in hopeless {
+      if other.results.any(result => behind.has(result.name)) {
+        behind.extend(need.map(choice => choice.name))
+      }
+    }
+  }
+
+  job.results.any(result => behind.has(result.name))
+}
+
+// The hopeless requirements that wait for their own job.
+pub fn Town.circular(self) -> List<(Job, List<Copies>)> {
+  @hopeless().filter(((job, need)) => @waits_for(need.map(choice => choice.name), job))
+}
+
+// The jobs, if the offices didn't insist on these requirements.
+pub fn Town.waiving(self, waived: [(Job, List<Copies>)]) -> List<Job> {
+  @jobs.map(job => Job { ..job, needs: job.needs.filter(need => not waived.has((job, need))) })
+}
+
 // The fewest visits that reach the goals by any route, which has to exist.
 pub fn Town.fewest_visits(self, goals: [Text]) -> Int {
   var days: List<Progress> = [Progress { left: @jobs, folder: @held }]

@@ -41,6 +41,7 @@ pub fn explain(plan: Plan) -> List<Obstacle> {
   map = plan.map
   work = map.work
   reach = routes.reach(work, work.held, work.all_errands())
+  circles = trail_behind(work, reach, work.all_documents()).circles(work, reach)
   var all = List<Obstacle>()
   for goal in unmet_goals(map) {
     findings: List<Finding> = if plan.undecided.has(goal) {
@@ -48,7 +49,8 @@ pub fn explain(plan: Plan) -> List<Obstacle> {
     } else if reach.supply[goal] == 0 {
       find_blocks(work, reach, goal)
     } else {
-      find_shortages(work, copy map.goals + [goal], reach.possible)
+      goals = copy map.goals + [goal]
+      find_shortages(work, goals, reach.possible) + circles_in_the_way(work, reach, goals, circles)
     }
 
     if findings.is_empty() { panic("a goal that can't be reached has a cause") }
@@ -83,36 +85,53 @@ fn unmet_needs(work: Paperwork, reach: Reach, document: DocumentId) -> List<(Err
     )
 }
 
-// Follows the unmet needs behind a goal. Each trail ends in a circle, or at a paper that can't be
-// had.
-fn find_blocks(work: Paperwork, reach: Reach, goal: DocumentId) -> List<Finding> {
-  var needed: Map<DocumentId, Count> = Map.of_pairs([(goal, 1)])
-  var trail: List<DocumentId> = [goal], edges = List<(DocumentId, DocumentId)>(), next = 0
-  while trail.get(next) is some(document) {
+// Documents that can't be had, with an edge to each one that an unmet need would accept, and the
+// most copies of each that are asked for.
+data Trail {
+  documents: List<DocumentId>,
+  edges: List<(DocumentId, DocumentId)> = [],
+  needed: Map<DocumentId, Count>,
+}
+
+// Follows the unmet needs behind these documents.
+fn trail_behind(work: Paperwork, reach: Reach, starts: [DocumentId]) -> Trail {
+  var trail = Trail { documents: starts, needed: Map.of(starts, id => (id, 1)) }, next = 0
+  while trail.documents.get(next) is some(document) {
     next += 1
     for (_, need) in unmet_needs(work, reach, document) {
       for use in need.choices {
-        edges.push((document, use.document))
-        trail.push_unique(use.document)
-        needed[use.document] = max(use.count, needed.get(use.document) else 1)
+        trail.edges.push((document, use.document))
+        trail.documents.push_unique(use.document)
+        trail.needed[use.document] = max(use.count, trail.needed.get(use.document) else 1)
       }
     }
   }
 
+  trail
+}
+
+fn Trail.circles(self, work: Paperwork, reach: Reach) -> List<Finding> {
   var findings = List<Finding>()
-  for documents in graph.strongly_connected_components(trail, edges).reversed() {
-    links = links_within(work, reach, trail.filter(id => documents.has(id)))
+  for documents in graph.strongly_connected_components(@documents, @edges).reversed() {
+    links = links_within(work, reach, @documents.filter(id => documents.has(id)))
     if not links.is_empty() { findings.push(Finding { cause: :circle(links), documents }) }
   }
 
-  for id in trail {
-    if edges.any(((from, _)) => from == id) { continue }
+  findings
+}
+
+// Each way back from a goal that's out of reach ends in a circle, or at a paper that can't be had.
+fn find_blocks(work: Paperwork, reach: Reach, goal: DocumentId) -> List<Finding> {
+  trail = trail_behind(work, reach, [goal])
+  var findings = trail.circles(work, reach)
+  for id in trail.documents {
+    if trail.edges.any(((from, _)) => from == id) { continue }
     paper = work.documents[id].paper
     available = reach.supply[id]
     cause: Cause = if available == 0 {
       :not_issued(paper)
     } else {
-      :too_few(paper, needed[id], available)
+      :too_few(paper, trail.needed[id], available)
     }
 
     findings.push(Finding { cause, documents: [id] })
@@ -121,12 +140,22 @@ fn find_blocks(work: Paperwork, reach: Reach, goal: DocumentId) -> List<Finding>
   findings
 }
 
-// The unmet needs by which these documents depend on each other.
+// The unmet needs by which `document` depends on one of these.
+fn needs_within(
+  work: Paperwork,
+  reach: Reach,
+  document: DocumentId,
+  documents: [DocumentId],
+) -> List<(ErrandId, Need)> {
+  unmet_needs(work, reach, document)
+    .filter(((_, need)) => need.choices.any(use => documents.has(use.document)))
+}
+
+// How these documents depend on each other.
 fn links_within(work: Paperwork, reach: Reach, documents: [DocumentId]) -> Set<Link> {
   var links = Set<Link>()
   for document in documents {
-    for (id, need) in unmet_needs(work, reach, document) {
-      if not need.choices.any(use => documents.has(use.document)) { continue }
+    for (id, need) in needs_within(work, reach, document, documents) {
       links.add(Link {
         paper: work.documents[document].paper,
         procedure: work.errands[id].procedure,
@@ -136,6 +165,39 @@ fn links_within(work: Paperwork, reach: Reach, documents: [DocumentId]) -> Set<L
   }
 
   links
+}
+
+// The unmet needs that make up a circle.
+fn Finding.needs(self, work: Paperwork, reach: Reach) -> List<(ErrandId, Need)> {
+  @documents.flat_map(document => needs_within(work, reach, document, @documents))
+}
+
+// The same paperwork, if offices didn't insist on these needs.
+fn with_waived(take work: Paperwork, waived: [(ErrandId, Need)]) -> Paperwork {
+  for (id, need) in waived { work.errands[id].needs.retain(other => other != need) }
+  work
+}
+
+// Where papers are short, a circle may cut off another copy or a substitute. Finds the circles that
+// a route would go through if offices gave way, and then looks for a route through the others.
+fn circles_in_the_way(
+  work: Paperwork,
+  reach: Reach,
+  goals: [DocumentId],
+  circles: [Finding],
+) -> List<Finding> {
+  var found = List<Finding>(), others = copy circles
+  while not others.is_empty() {
+    lenient = with_waived(copy work, others.flat_map(circle => circle.needs(work, reach)))
+    :found(route) = routes.find(lenient, goals, work.all_errands(), routes.thorough) else break
+    errands = routes.trimmed(lenient, goals, route).map(step => step.errand)
+    crossed = others.filter(circle => circle.needs(work, reach).any(((id, _)) => errands.has(id)))
+    if crossed.is_empty() { panic("the goals have no route unless an office gives way") }
+    others.retain(circle => not crossed.has(circle))
+    found.append(crossed)
+  }
+
+  found
 }
 
 // The same paperwork, if offices only looked at these documents and never kept them.
@@ -154,7 +216,7 @@ fn with_returned(take work: Paperwork, returned: [DocumentId]) -> Paperwork {
 // The goals could be reached if no paper were ever kept. Finds a set of documents that would have
 // to be handed back, with none to spare.
 fn find_shortages(work: Paperwork, goals: [DocumentId], errands: [ErrandId]) -> List<Finding> {
-  everything = List.filled_by(work.documents.size, index => DocumentId.at(work.documents, index))
+  everything = work.all_documents()
   :found(first) = routes.find(with_returned(work, everything), goals, errands, 0) else {
     panic("if nothing is kept, goals within reach take no failed attempts")
   }

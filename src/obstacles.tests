@@ -1,5 +1,5 @@
 import ./cases { Case }
-import ./model
+import ./model { Copies, Job }
 import ./planner
 
 fn describe(case: Case, cause: Cause) -> Text {
@@ -81,10 +81,30 @@ test "a paper that's needed after it's surrendered" {
     == ["visa kept (swap) shown () wanted true: Ann: visa/Ann"]
 }
 
+test "a circle that cuts off another copy of a scarce paper is spelled out, but no other" {
+  procedures: [Str] = [
+    "apply at a for each person; needs: surrender FORM; gives: card",
+    "print at b for household; needs: show ACCOUNT; gives: FORM",
+    "open at c for household; needs: show LEASE; gives: ACCOUNT",
+    "rent at d for household; needs: show ACCOUNT; gives: LEASE",
+    "renew at e for each person; needs: surrender pass; gives: pass",
+  ]
+
+  people = "; holds: FORM; wants: card\nadult Ann\nadult Bo"
+  expect explained("FORM ACCOUNT LEASE card pass", procedures, people) == [
+    "FORM kept (apply) shown () wanted false: : card/Bo",
+    "ACCOUNT from open needs LEASE; LEASE from rent needs ACCOUNT: : card/Bo",
+  ]
+}
+
 test "every goal is reached or explained, and every circle closes" {
+  set_time_limit(120s)
   var circles = 0, shortages = 0
-  for seed in 0..1000 {
-    plan = planner.plan(model.town(u64(seed)).case.work)
+  towns = List.filled_by(1000, seed => model.town(u64(seed)))
+    + List.filled_by(1000, seed => model.village(u64(seed)))
+    + List.filled_by(100, seed => model.city(u64(seed)))
+  for town in towns {
+    plan = planner.plan(town.case.work)
     map = plan.map
     all = explain(plan)
     for goal in map.work.goals {
@@ -106,6 +126,52 @@ test "every goal is reached or explained, and every circle closes" {
   }
 
   expect circles > 50 and shortages > 50
+}
+
+// Whether the link spells out this requirement of one of the model's jobs.
+fn Link.names(self, case: Case, job: Job, need: [Copies]) -> Bool {
+  case.known.procedures[@procedure].label.id == job.name.cut('/').0
+    and @accepted.map(id => case.known.papers[id].label.id)
+      == need.map(choice => Text(choice.name.cut('/').0))
+}
+
+test "every circle that holds up a goal is spelled out for it" {
+  set_time_limit(120s)
+  var behind_shortage = 0
+  for seed in 0..3000 {
+    town = if seed % 2 == 0 { model.town(u64(seed)) } else { model.village(u64(seed)) }
+    case = town.case
+    plan = planner.plan(case.work)
+    all = explain(plan)
+    circular = town.circular()
+    for goal in unmet_goals(plan.map) {
+      goals = (copy plan.map.goals + [goal]).map(id => case.document(id))
+      links = all
+        .filter(obstacle => obstacle.goals.has(goal))
+        .flat_map(obstacle => if obstacle.cause is :circle(found) { found.keys() } else { [] })
+
+      expect links.all(link => circular.any(((job, need)) => link.names(case, job, need)))
+      name = case.document(goal)
+      is_hopeless = not model.has_all(town.at_best(), [name])
+      for (job, need) in circular {
+        is_named = links.any(link => link.names(case, job, need))
+        if is_hopeless and town.waits_for([name], job) { expect (seed, is_named) == (seed, true) }
+
+        // Whatever else is short, the volunteer hears of an office that could free the goal.
+        if town.can_reach(goals, town.waiving([(job, need)])) {
+          expect (seed, is_named) == (seed, true)
+          if not is_hopeless { behind_shortage += 1 }
+        }
+      }
+
+      // It may take several offices to give way.
+      if links.is_empty() and not circular.is_empty() {
+        expect (seed, town.can_reach(goals, town.waiving(circular))) == (seed, false)
+      }
+    }
+  }
+
+  expect behind_shortage > 10
 }
 
 test "a search that gives up says so, and doesn't blame a paper" {

@@ -32,6 +32,10 @@ pub data Paperwork {
   goals: List<DocumentId> = [],
 }
 
+pub fn Paperwork.all_documents(self) -> List<DocumentId> {
+  List.filled_by(@documents.size, index => DocumentId.at(@documents, index))
+}
+
 pub fn Paperwork.all_errands(self) -> List<ErrandId> {
   List.filled_by(@errands.size, index => ErrandId.at(@errands, index))
 }

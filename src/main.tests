@@ -116,6 +116,31 @@ test "with a goal left open, the booklet covers the rest and the exit code is 1"
   })
 }
 
+test "if the search gives up, the goal is still named as open" with scenarios {
+  set_time_limit(120s)
+  with_tool(() => {
+    forms = "paper A\n name: A\n for: household\npaper B\n name: B\n for: household\n"
+    write_file("catalog/town.txt", forms + town.replace("show pass", "surrender A or surrender B"))
+    adults = List.filled_by(9, n => "adult P{n + 1}\n").join("")
+    write_file("family.txt", "household H\n language: de\n holds: 4 A, 4 B\n wants: card\n{adults}")
+    expect run_command(write_booklet) == CommandResult {
+      exit_code: 1,
+      stdout: """
+        H: 8 of 9 goals in 1 visit
+          1. Rathaus: Ausweis beantragen
+
+        The search was given up
+          There are too many ways to share out scarce papers. There may be a route, so please try with fewer goals.
+          Holds up: "Ausweis" (P9)
+
+        """,
+    }
+
+    page = read_file("booklet.html") else panic("the booklet was saved")
+    expect page.contains("Noch offen") and page.contains("Die Suche wurde abgebrochen")
+  })
+}
+
 test "nothing is written after a mistake, or over an input" with scenarios {
   with_tool(() => {
     input = each("family.txt", "catalog/town.txt")

@@ -175,12 +175,26 @@ test "every circle that holds up a goal is spelled out for it" {
 }
 
 test "a search that gives up says so, and doesn't blame a paper" {
-  apply = "apply at hall for each person; needs: surrender FORM; gives: card"
-  case =
-    cases.of("FORM card", [apply], "; holds: 2 FORM; wants: card\nadult Ann\nadult Bo\nadult Cy")
+  apply = "apply at hall for each person; needs: surrender FORM or surrender SLIP; gives: card"
+  people = "; holds: FORM, SLIP; wants: card\nadult Ann\nadult Bo\nadult Cy"
+  case = cases.of("FORM SLIP card", [apply], people)
   hurried = planner.plan(case.work, attempts: 0)
   expect hurried.map.goals.size == 2
   expect explain(hurried) == [Obstacle { cause: :undecided, goals: [case.work.goals[2]] }]
   expect explain(planner.plan(case.work)).map(obstacle => describe(case, obstacle.cause))
-    == ["FORM kept (apply) shown () wanted false"]
+    == ["SLIP kept (apply) shown () wanted false"]
+}
+
+test "five people who compete for two letters get an answer" {
+  procedures: [Str] = [
+    "pass at hall for each person; needs: surrender LETTER or surrender card; gives: pass",
+    "stamp at hall for each person; needs: surrender LETTER; gives: 4 stamp",
+    "card at hall for each person; needs: surrender form, show FILE or show LETTER, show form; gives: card",
+    "file at hall for household; needs: show stamp or surrender LEASE; gives: FILE",
+  ]
+
+  adults = ["Ann", "Bo", "Cy", "Di", "Ed"].map(name => "\nadult {name}").join("")
+  people = "; holds: 2 LEASE, 2 LETTER, form; wants: pass, card{adults}"
+  expect explained("LETTER LEASE FILE form pass card stamp", procedures, people)
+    == ["card kept (pass) shown () wanted true: Cy Di Ed: card/Cy card/Di card/Ed"]
 }

@@ -89,7 +89,7 @@ test "a family that follows the roadmap gets every goal that it can" {
 test "a goal that can be reached is kept, or else the search admits that it gave up" {
   set_time_limit(120s)
   var undecided = 0
-  for seed in 0..500 {
+  for seed in 0..2000 {
     town = model.village(u64(seed))
     hurried = plan(town.case.work, attempts: seed % 3)
     var kept = List<Text>()

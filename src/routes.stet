@@ -4,6 +4,7 @@
 // Most errands can't spoil anything, so the search just runs them. It only tries alternatives where
 // an office keeps a paper that may be needed again. There can be astronomically many of those, so
 // it may give up, but if it says that there's no route, then there is none.
+import ./budget
 import ./household { PersonId }
 import ./paperwork { Counts, DocumentId, Errand, ErrandId, Need, Paperwork, Use }
 import ./roadmap { Step }
@@ -177,7 +178,7 @@ fn Search.try_contenders(edit self, at: Position, missing: DocumentId) -> Bool {
     List.filled_by(plenty.items.size, d => min(at.held.items[d], plenty.items[d])),
   )
   @stuck = @work.documents[missing].owner
-  if @dead_ends.has(key) { return false }
+  if @dead_ends.has(key) or budget.is_overdrawn(@work, @goals, at.held, at.open) { return false }
 
   settled = @steps.size
   var cleared = List<PersonId?>()

@@ -1,0 +1,64 @@
+// Counts copies, to see that goals can't be met without trying each way to share the copies out.
+// Five people can't each surrender one of two letters, whoever goes first.
+import ./paperwork { Counts, DocumentId, ErrandId, Need, Paperwork, Use }
+
+// What holds for every route. `supply` has the copies that are held or could be issued. Of those,
+// `spoken_for` are surrendered or kept as goals, and `shown` are put on a counter at once.
+data Budget { supply: Counts, spoken_for: Counts, shown: Counts }
+
+fn Budget.allows(self, use: Use) -> Bool {
+  taken = if use.is_surrendered { @spoken_for[use.document] } else { 0 }
+  taken + use.count <= @supply[use.document]
+}
+
+fn Budget.commit(edit self, use: Use) {
+  if use.is_surrendered {
+    @spoken_for[use.document] += use.count
+  } else {
+    @shown[use.document] = max(@shown[use.document], Size(use.count))
+  }
+}
+
+// Whether there would be too few copies of the document without these.
+fn Budget.relies_on(self, document: DocumentId, count: Int) -> Bool {
+  @supply[document] - count < max(@spoken_for[document], @shown[document])
+}
+
+// If this is true, the `open` errands can't reach the goals. If it's false, they may or may not.
+pub fn is_overdrawn(work: Paperwork, goals: [DocumentId], held: Counts, open: [ErrandId]) -> Bool {
+  nothing = Counts.filled(work.documents, 0)
+  var budget = Budget { supply: held, spoken_for: nothing, shown: nothing }
+  for id in open {
+    for grant in work.errands[id].grants { budget.supply[grant.document] += grant.count }
+  }
+
+  for goal in goals { budget.spoken_for[goal] = 1 }
+
+  // An errand that the budget relies on has to be run, and a need of it that has only one choice
+  // left has to be met by that. Either may force more.
+  var optional = copy open, undecided = List<Need>()
+  loop {
+    var has_changed = false
+    for id in replace(edit optional, []) {
+      errand = work.errands[id]
+      if errand.grants.any(grant => budget.relies_on(grant.document, grant.count)) {
+        undecided.extend(errand.needs)
+      } else {
+        optional.push(id)
+      }
+    }
+
+    for need in replace(edit undecided, []) {
+      match need.choices.filter(use => budget.allows(use)) {
+        [] => return true
+        [only] => {
+          budget.commit(only)
+          has_changed = true
+        }
+        else => undecided.push(need)
+      }
+    }
+
+    if not has_changed { return false }
+  }
+}

@@ -37,7 +37,7 @@ pub fn unmet_goals(map: Roadmap) -> List<DocumentId> {
 }
 
 // Every goal that the roadmap leaves out is in at least one of the obstacles.
-pub fn explain(plan: Plan) -> List<Obstacle> {
+pub fn explain(plan: Plan, attempts: Int = routes.thorough) -> List<Obstacle> {
   map = plan.map
   work = map.work
   reach = routes.reach(work, work.held, work.all_errands())
@@ -50,7 +50,8 @@ pub fn explain(plan: Plan) -> List<Obstacle> {
       find_blocks(work, reach, goal)
     } else {
       goals = copy map.goals + [goal]
-      find_shortages(work, goals, reach.possible) + circles_in_the_way(work, reach, goals, circles)
+      find_shortages(work, goals, reach.possible, attempts)
+        + circles_in_the_way(work, reach, goals, circles, attempts)
     }
 
     if findings.is_empty() { panic("a goal that can't be reached has a cause") }
@@ -185,11 +186,12 @@ fn circles_in_the_way(
   reach: Reach,
   goals: [DocumentId],
   circles: [Finding],
+  attempts: Int,
 ) -> List<Finding> {
   var found = List<Finding>(), others = copy circles
   while not others.is_empty() {
     lenient = with_waived(copy work, others.flat_map(circle => circle.needs(work, reach)))
-    :found(route) = routes.find(lenient, goals, work.all_errands(), routes.thorough) else break
+    :found(route) = routes.find(lenient, goals, work.all_errands(), attempts) else break
     errands = routes.trimmed(lenient, goals, route).map(step => step.errand)
     crossed = others.filter(circle => circle.needs(work, reach).any(((id, _)) => errands.has(id)))
     if crossed.is_empty() { panic("the goals have no route unless an office gives way") }
@@ -214,8 +216,13 @@ fn with_returned(take work: Paperwork, returned: [DocumentId]) -> Paperwork {
 }
 
 // The goals could be reached if no paper were ever kept. Finds a set of documents that would have
-// to be handed back, with none to spare.
-fn find_shortages(work: Paperwork, goals: [DocumentId], errands: [ErrandId]) -> List<Finding> {
+// to be handed back, with none to spare unless the search gives up.
+fn find_shortages(
+  work: Paperwork,
+  goals: [DocumentId],
+  errands: [ErrandId],
+  attempts: Int,
+) -> List<Finding> {
   everything = work.all_documents()
   :found(first) = routes.find(with_returned(work, everything), goals, errands, 0) else {
     panic("if nothing is kept, goals within reach take no failed attempts")
@@ -232,17 +239,19 @@ fn find_shortages(work: Paperwork, goals: [DocumentId], errands: [ErrandId]) -> 
 
   for document in copy returned {
     fewer = returned.filter(other => other != document)
-    if routes.find(with_returned(copy work, fewer), goals, errands, routes.thorough)
-        is :found(other) {
+    if routes.find(with_returned(copy work, fewer), goals, errands, attempts) is :found(other) {
       returned = fewer
       route = other
     }
   }
 
   steps = routes.trimmed(with_returned(work, returned), goals, route)
-  returned.map(id => Finding {
-    cause: :surrendered(shortage(work, goals, steps, id)),
-    documents: [id],
+  returned.filter_map(id => {
+    found = shortage(work, goals, steps, id)
+
+    // If the search gave up above, `returned` may have a document that this route never surrenders.
+    if found.kept_by.is_empty() { return none }
+    Finding { cause: :surrendered(found), documents: [id] }
   })
 }
 

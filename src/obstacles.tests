@@ -185,6 +185,18 @@ test "a search that gives up says so, and doesn't blame a paper" {
     == ["SLIP kept (apply) shown () wanted false"]
 }
 
+test "if the search for a shortage gives up, it blames no paper that nobody keeps" {
+  set_time_limit(120s)
+  for seed in 0..150 {
+    plan = planner.plan(model.city(u64(seed)).case.work)
+    for obstacle in explain(plan, attempts: 0) {
+      if obstacle.cause is :surrendered(shortage) {
+        expect (seed, shortage.kept_by.is_empty()) == (seed, false)
+      }
+    }
+  }
+}
+
 test "five people who compete for two letters get an answer" {
   procedures: [Str] = [
     "pass at hall for each person; needs: surrender LETTER or surrender card; gives: pass",

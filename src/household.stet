@@ -3,6 +3,7 @@ import unicode
 import ./catalog { Catalog, Count, Group, Language, PaperId }
 import ./catalog_file
 import ./entries { Entry, Field, Place, Source }
+import ./faithful
 
 pub type PersonId = index of Household.people
 
@@ -20,6 +21,11 @@ pub data Household {
 }
 
 pub fn Household.members(self, group: Group) -> List<PersonId> {
+  claim result.map(id => some(Int(id))) == faithful.members(@people, group)
+  claim every n, person in @people {
+    faithful.belongs(person, group) == any id in result { Int(id) == n }
+  }
+
   var members = List<PersonId>()
   for id: PersonId, person in @people {
     is_member = match group {

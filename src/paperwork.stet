@@ -1,6 +1,9 @@
 // Applies the catalog to one household: each procedure becomes an errand for the household, or one
 // for each person who may go through it, and each paper becomes somebody's document.
-import ./catalog { Catalog, Count, Group, OfficeId, PaperId, Procedure, ProcedureId }
+import ./catalog {
+  Catalog, Count, Group, Issue, OfficeId, PaperId, Procedure, ProcedureId, Requirement,
+}
+import ./faithful { position }
 import ./household { Document, Household, PersonId }
 
 pub type DocumentId = index of Paperwork.documents
@@ -72,76 +75,184 @@ pub fn can_afford(uses: [Use], held: Counts) -> Bool {
   })
 }
 
-type Builder {
-  known: read Catalog,
-  family: read Household,
-  work: Paperwork = Paperwork {},
-  ids: Map<Document, DocumentId> = Map(),
+// Numbers the documents.
+type Register { documents: List<Document> = [], ids: Map<Document, DocumentId> = Map() }
+  claim every document, id in @ids { @documents.get(Int(id)) == document }
+  claim every d, document in @documents { @ids.get(document) is some(id) and Int(id) == d }
+
+fn Register.add(edit self, document: Document) {
+  if @ids.has(document) { return }
+  @documents.push(document)
+  @ids[document] = DocumentId(@documents.size - 1)
 }
 
+fn Register.id(self, document: Document) -> DocumentId {
+  claim @documents.get(Int(result)) == document
+
+  @ids.get(document) else panic("every paper is registered for each of its owners")
+}
+
+type Builder { known: read Catalog, family: read Household, register: Register }
+
 pub fn of(known: Catalog, family: Household) -> Paperwork {
-  var builder = Builder { known, family }
-  builder.work.goals = family.goals.map(goal => builder.id(goal.paper, goal.owner))
-  for id: ProcedureId, procedure in known.procedures {
-    for person in builder.concerned(procedure.group, none, is_personal: false) {
-      builder.add_errand(id, procedure, person)
+  claim faithful.is_paperwork(known, family, result)
+
+  var register = Register {}
+  for paper: PaperId, kind in known.papers {
+    for owner in concerned(family, none, none, kind.is_personal) {
+      register.add(Document { paper, owner })
     }
   }
 
-  take builder.work
-}
-
-// The document that `person` uses as this paper: their own, or else the household's.
-fn Builder.id(edit self, paper: PaperId, person: PersonId?) -> DocumentId {
-  document = Document { paper, owner: if @known.papers[paper].is_personal { person } else { none } }
-  if @ids.get(document) is some(id) { return id }
-
-  @work.documents.push(document)
-  @work.held.push(@family.held.get(document).map(count => Size(count)) else 0)
-  id = DocumentId.at(@work.documents, @work.documents.size - 1)
-  @ids[document] = id
-  id
+  Paperwork {
+    documents: register.documents,
+    held: Counts {
+      items: register.documents.map(document => Size(family.held.get(document) else 0)),
+    },
+    goals: family.goals.map(goal => register.id(goal)),
+    errands: Builder { known, family, register }.errands(),
+  }
 }
 
 // Whom a line of a procedure is about, where none stands for the household. That's the group that
 // the line names, or else `subject`. But a household's personal papers are those of every member.
-fn Builder.concerned(
-  self,
+fn concerned(
+  family: Household,
   group: Group?,
   subject: PersonId?,
   is_personal: Bool,
 ) -> List<PersonId?> {
+  claim result.map(person => position(person))
+    == faithful.concerned(family, group, position(subject), is_personal)
+
   if group is none and (subject is not none or not is_personal) { return [subject] }
-  @family.members(group else :everyone).map(person => some(person))
+  family.members(group else :everyone).map(person => some(person))
 }
 
-fn Builder.add_errand(edit self, id: ProcedureId, procedure: Procedure, subject: PersonId?) {
-  var needs = List<Need>(), grants = List<Grant>()
-  for requirement in procedure.requirements {
-    is_personal = requirement.accepted.any(choice => @known.papers[choice.paper].is_personal)
-    for person in @concerned(requirement.group, subject, is_personal) {
-      choices = requirement.accepted.map(choice => Use {
-        document: @id(choice.paper, person),
-        count: choice.count,
-        is_surrendered: choice.is_surrendered,
-      })
+// The document that `person` uses as this paper: their own, or else the household's.
+fn Builder.id(self, paper: PaperId, person: PersonId?) -> DocumentId {
+  claim faithful.names(
+    @register.documents,
+    result,
+    paper,
+    faithful.owner(@known, paper, position(person)),
+  )
 
-      needs.push(Need { choices })
-    }
-  }
-
-  for issue in procedure.issues {
-    for person in @concerned(issue.group, subject, @known.papers[issue.paper].is_personal) {
-      document = @id(issue.paper, person)
-      grants.push(Grant { document, count: issue.count, is_by_post: issue.is_by_post })
-    }
-  }
-
-  @work.errands.push(Errand {
-    procedure: id,
-    person: subject,
-    office: procedure.office,
-    needs,
-    grants,
+  @register.id(Document {
+    paper,
+    owner: if @known.papers[paper].is_personal { person } else { none },
   })
+}
+
+fn Builder.need(self, requirement: Requirement, person: PersonId?) -> Need {
+  claim faithful.is_need(
+    @register.documents,
+    result,
+    faithful.choices(@known, requirement, position(person)),
+  )
+
+  Need {
+    choices: requirement.accepted.map(choice => Use {
+      document: @id(choice.paper, person),
+      count: choice.count,
+      is_surrendered: choice.is_surrendered,
+    }),
+  }
+}
+
+fn Builder.needs(self, requirement: Requirement, subject: PersonId?) -> List<Need> {
+  claim faithful.are_needs(
+    @register.documents,
+    result,
+    faithful.asked(@known, @family, requirement, position(subject)),
+  )
+
+  is_personal = requirement.accepted.any(choice => @known.papers[choice.paper].is_personal)
+  concerned(@family, requirement.group, subject, is_personal)
+    .map(person => @need(requirement, person))
+}
+
+fn Builder.grants(self, issue: Issue, subject: PersonId?) -> List<Grant> {
+  claim faithful.are_grants(
+    @register.documents,
+    result,
+    faithful.issued(@known, @family, issue, position(subject)),
+  )
+
+  concerned(@family, issue.group, subject, @known.papers[issue.paper].is_personal)
+    .map(person => Grant {
+      document: @id(issue.paper, person),
+      count: issue.count,
+      is_by_post: issue.is_by_post,
+    })
+}
+
+fn Builder.errand(self, id: ProcedureId, subject: PersonId?) -> Errand {
+  claim result.procedure == id and result.person == subject
+  claim if faithful.is_for(@family, @known.procedures[id].group, position(subject)) {
+    faithful.is_errand(@known, @family, @register.documents, result)
+  }
+
+  procedure = @known.procedures[id]
+  var needs = List<Need>(), grants = List<Grant>()
+  for r, requirement in procedure.requirements {
+    invariant faithful.are_needs(
+      @register.documents,
+      needs,
+      faithful.all_asked(@known, @family, procedure.requirements[..r], position(subject)),
+    )
+
+    needs.append(@needs(requirement, subject))
+  }
+
+  for i, issue in procedure.issues {
+    invariant faithful.are_grants(
+      @register.documents,
+      grants,
+      faithful.all_issued(@known, @family, procedure.issues[..i], position(subject)),
+    )
+
+    grants.append(@grants(issue, subject))
+  }
+
+  Errand { procedure: id, person: subject, office: procedure.office, needs, grants }
+}
+
+// Everyone who may go through a procedure for this group, each once.
+fn subjects(family: Household, group: Group?) -> List<PersonId?> {
+  claim every subject in result { faithful.is_for(family, group, position(subject)) }
+  claim every subject: Int? {
+    if faithful.is_for(family, group, subject) {
+      any found in result { position(found) == subject }
+    }
+  }
+
+  claim every j in 0..result.size {
+    every i in 0..j { result[i] != result[j] }
+  }
+
+  named = group else return [none]
+  family.members(named).map(person => some(person))
+}
+
+fn Builder.errands(self) -> List<Errand> {
+  claim faithful.has_every_errand(@known.procedures, @family, result)
+  claim faithful.has_no_errand_twice(result)
+  claim every errand in result {
+    faithful.is_errand(@known, @family, @register.documents, errand)
+  }
+
+  var errands = List<Errand>()
+  for p, procedure in @known.procedures {
+    invariant faithful.has_every_errand(@known.procedures[..p], @family, errands)
+    invariant faithful.has_no_errand_twice(errands)
+    invariant every errand in errands {
+      Int(errand.procedure) < p and faithful.is_errand(@known, @family, @register.documents, errand)
+    }
+
+    id = ProcedureId.at(@known.procedures, p)
+    errands.append(subjects(@family, procedure.group).map(subject => @errand(id, subject)))
+  }
+
+  errands
 }

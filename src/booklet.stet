@@ -2,6 +2,7 @@
 // the right. Each visit starts a new sheet, which can be shown at the counter.
 import markup
 import ./catalog { Catalog, Label, Wording }
+import ./faithful
 import ./household { Document, Household }
 import ./notes { Narrator }
 import ./obstacles { Obstacle }
@@ -25,6 +26,10 @@ type Writer {
 }
 
 pub fn write(known: Catalog, family: Household, map: Roadmap, in_the_way: [Obstacle]) -> Booklet {
+  // The roadmap is for this catalog and this household, and each goal that it leaves is explained.
+  proved require faithful.is_paperwork(known, family, map.work)
+  proved require obstacles.accounts_for(in_the_way, map)
+
   var writer = Writer { known, family, map }
   var parts: List<Html> = [writer.cover()]
   for v in 0..map.visits.size { parts.push(writer.visit(v)) }

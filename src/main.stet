@@ -69,6 +69,13 @@ fn check(path: Path) -> u8 {
 }
 
 fn write(catalog_path: Path, household_path: Path, out: Path) -> u8 {
+  // The exit code is 0 only if the roadmap reaches every goal, and 1 only if it doesn't.
+  claim if succeeds and result < 2 {
+    any planner.plan(_, _) returned plan {
+      (result == 0) == every goal in plan.map.work.goals { plan.map.goals.has(goal) }
+    }
+  }
+
   known = read_catalog(catalog_path)
   family = household.parse(known, read_source(household_path))
   if io.is_same_file(out, household_path) or io.is_within(out, catalog_path) {

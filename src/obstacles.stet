@@ -32,18 +32,40 @@ pub data Obstacle { cause: Cause, people: List<PersonId> = [], goals: List<Docum
 // A cause, and the documents that it's about.
 data Finding { cause: Cause, documents: List<DocumentId> }
 
+spec fn is_left_open(map: Roadmap, goal: DocumentId) -> Bool {
+  map.work.goals.has(goal) and not map.goals.has(goal)
+}
+
+spec fn is_held_up(all: [Obstacle], goal: DocumentId) -> Bool {
+  any obstacle in all { obstacle.goals.has(goal) }
+}
+
+// No goal is dropped in silence: the obstacles name all that the roadmap leaves open, and no
+// others.
+pub spec fn accounts_for(all: [Obstacle], map: Roadmap) -> Bool {
+  every goal: DocumentId { is_held_up(all, goal) == is_left_open(map, goal) }
+}
+
 pub fn unmet_goals(map: Roadmap) -> List<DocumentId> {
+  claim every goal: DocumentId { result.has(goal) == is_left_open(map, goal) }
+
   map.work.goals.filter(goal => not map.goals.has(goal))
 }
 
-// Every goal that the roadmap leaves out is in at least one of the obstacles.
 pub fn explain(plan: Plan, attempts: Int = routes.thorough) -> List<Obstacle> {
+  claim accounts_for(result, plan.map)
+  claim result.is_empty() == every goal in plan.map.work.goals { plan.map.goals.has(goal) }
+
   map = plan.map
   work = map.work
   reach = routes.reach(work, work.held, work.all_errands())
   circles = trail_behind(work, reach, work.all_documents()).circles(work, reach)
   var all = List<Obstacle>()
-  for goal in unmet_goals(map) {
+  unmet = unmet_goals(map)
+  for g, goal in unmet {
+    invariant every other: DocumentId { is_held_up(all, other) == unmet[..g].has(other) }
+    invariant all.is_empty() == (g == 0)
+
     findings: List<Finding> = if plan.undecided.has(goal) {
       [Finding { cause: :undecided, documents: [] }]
     } else if reach.supply[goal] == 0 {
@@ -56,23 +78,34 @@ pub fn explain(plan: Plan, attempts: Int = routes.thorough) -> List<Obstacle> {
 
     if findings.is_empty() { panic("a goal that can't be reached has a cause") }
 
-    for finding in findings {
-      if not all.any(obstacle => obstacle.cause == finding.cause) {
-        all.push(Obstacle { cause: finding.cause })
+    for f, finding in findings {
+      invariant every other: DocumentId {
+        is_held_up(all, other) == (unmet[..g].has(other) or (f > 0 and other == goal))
       }
 
-      edit obstacle =
-        all.first_where(other => other.cause == finding.cause) else panic("it was just added")
-      obstacle.goals.push_unique(goal)
-      for id in finding.documents {
-        if work.documents[id].owner is some(person) { obstacle.people.push_unique(person) }
-      }
-
-      obstacle.people.sort()
+      record(edit all, work, finding, goal)
     }
   }
 
   all
+}
+
+// Adds the goal and the finding's people to the obstacle that has its cause.
+fn record(edit all: List<Obstacle>, work: Paperwork, finding: Finding, goal: DocumentId) {
+  claim every other: DocumentId {
+    is_held_up(all, other) == (other == goal or is_held_up(old all, other))
+  }
+
+  index = all.find_where(obstacle => obstacle.cause == finding.cause) else all.size
+  if index == all.size { all.push(Obstacle { cause: finding.cause }) }
+  all[index].goals.push_unique(goal)
+
+  edit people = all[index].people
+  for id in finding.documents {
+    if work.documents[id].owner is some(person) { people.push_unique(person) }
+  }
+
+  people.sort()
 }
 
 // The needs that can't be met, of all the errands that would issue the document.

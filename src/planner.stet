@@ -24,6 +24,8 @@ data Selection {
 }
 
 pub fn plan(work: Paperwork, attempts: Int = routes.thorough) -> Plan {
+  claim identical(result.map.work, work)
+
   chosen = select_goals(work, attempts)
   visits = schedule.joined(work, chosen.goals, best_visits(work, chosen.goals, chosen.route))
   map = roadmap.checked(work, chosen.goals, visits) else panic("the planned visits are unsound")

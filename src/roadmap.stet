@@ -1,6 +1,8 @@
 // What a sound roadmap is. The planner only proposes visits. They become a Roadmap, and so can be
 // printed, by passing the check here, which shares none of the planner's code.
-import ./catalog { OfficeId }
+import ./catalog { Catalog, OfficeId, ProcedureId }
+import ./faithful
+import ./household { Household, PersonId }
 import ./paperwork { DocumentId, Errand, ErrandId, Grant, Paperwork, Use }
 
 // An errand, with the choice that's made for each of its needs.
@@ -28,8 +30,10 @@ pub type Roadmap {
     every step in visit.steps { times_run(@visits, step.errand) == 1 }
   }
 
-  // The goals are held at the end.
-  claim every goal in @goals { held_after(@work, @visits, goal) >= 1 }
+  // The goals are among the household's, and are held at the end.
+  claim every goal in @goals {
+    @work.goals.has(goal) and held_after(@work, @visits, goal) >= 1
+  }
 
 spec fn grants_of(work: Paperwork, step: Step) -> [Grant] {
   if work.errands.get(Int(step.errand)) is some(errand) { errand.grants } else { [] }
@@ -88,6 +92,32 @@ spec fn is_accepted(work: Paperwork, office: OfficeId, step: Step) -> Bool {
 
 spec fn times_run(visits: [Visit], errand: ErrandId) -> Int {
   visits.sum(visit => visit.steps.count(step => step.errand == errand))
+}
+
+spec fn is_run_of(work: Paperwork, step: Step, procedure: ProcedureId, person: PersonId?) -> Bool {
+  work.errands.get(Int(step.errand)) is some(errand)
+    and errand.procedure == procedure
+    and errand.person == person
+}
+
+// In the catalog's terms: nobody goes through a procedure twice, or through one that isn't for
+// them. So a household procedure appears at most once, and never for one person.
+pub proof fn no_procedure_is_repeated(
+  known: Catalog,
+  family: Household,
+  map: Roadmap,
+  procedure: ProcedureId,
+  person: PersonId?,
+) {
+  require faithful.is_paperwork(known, family, map.work)
+
+  spec runs =
+    map.visits.sum(visit => visit.steps.count(step => is_run_of(map.work, step, procedure, person)))
+  claim runs <= 1
+  claim if runs > 0 {
+    known.procedures.get(Int(procedure)) is some(found)
+      and faithful.is_for(family, found.group, faithful.position(person))
+  }
 }
 
 pub fn Step.count_surrendered(self, document: DocumentId) -> Int {
@@ -197,7 +227,7 @@ pub fn checked(work: Paperwork, goals: [DocumentId], visits: [Visit]) -> Roadmap
   }
 
   for goal in goals {
-    if count_held_after(work, visits, goal) < 1 { return none }
+    if not work.goals.has(goal) or count_held_after(work, visits, goal) < 1 { return none }
   }
 
   Roadmap { work, goals, visits }

@@ -53,6 +53,12 @@ test "the check refuses a repeat, a wrong office and a missed goal" {
   expect not passes("fill/Ann") and not passes("renew/Bo")
 }
 
+test "the check refuses a goal that the household doesn't have" {
+  case = sample()
+  others = case.work.all_documents().filter(id => case.document(id) == "form/Ann")
+  expect others.size == 1 and checked(case.work, others, visits_of(case, "fill/Ann")) is none
+}
+
 test "the check refuses a requirement that's skipped, or met with the wrong paper" {
   case = sample()
   var visits = visits_of(case, "renew/Ann")

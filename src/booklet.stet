@@ -119,11 +119,11 @@ fn Writer.goal_lines(self, goals: [DocumentId]) -> List<Line> {
 fn Writer.visit(edit self, v: Size) -> Html {
   visit = @map.visits[v]
   office = @known.offices[visit.office]
-  lines = @map.packing_list(v).map((id, count) => Line {
-    document: @map.work.documents[id],
-    count,
-    kept: min(count, visit.steps.sum(step => step.count_surrendered(id))),
-    awaited_from: @map.awaited_from(v, id, count),
+  lines = @map.bring_along(v).map(item => Line {
+    document: @map.work.documents[item.document],
+    count: item.count,
+    kept: item.kept,
+    awaited_from: item.awaited_from,
   })
 
   checklist: Html = if lines.is_empty() {

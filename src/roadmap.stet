@@ -120,7 +120,7 @@ pub proof fn no_procedure_is_repeated(
   }
 }
 
-pub fn Step.count_surrendered(self, document: DocumentId) -> Int {
+fn Step.count_surrendered(self, document: DocumentId) -> Int {
   claim result == surrendered(self, document)
 
   @uses.sum(use => if use.document == document and use.is_surrendered { Int(use.count) } else { 0 })
@@ -233,6 +233,14 @@ pub fn checked(work: Paperwork, goals: [DocumentId], visits: [Visit]) -> Roadmap
   Roadmap { work, goals, visits }
 }
 
+spec fn is_needed(work: Paperwork, visit: Visit, document: DocumentId, count: Int) -> Bool {
+  any s, step in visit.steps {
+    any use in step.uses {
+      use.document == document and not is_enough(work, visit, s, use, count - 1)
+    }
+  }
+}
+
 // How many copies of each document to bring to the visit at `v`.
 pub fn Roadmap.packing_list(self, v: Size) -> Map<DocumentId, Int> {
   require v < @visits.size
@@ -247,6 +255,9 @@ pub fn Roadmap.packing_list(self, v: Size) -> Map<DocumentId, Int> {
   // All of them are held by then.
   claim every document, count in result { 1 <= count <= held_after(@work, @visits[..v], document) }
 
+  // With one copy fewer, something would be missing.
+  claim every document, count in result { is_needed(@work, @visits[v], document, count) }
+
   visit = @visits[v]
   var list = Map<DocumentId, Int>()
   for s, step in visit.steps {
@@ -259,11 +270,92 @@ pub fn Roadmap.packing_list(self, v: Size) -> Map<DocumentId, Int> {
   list
 }
 
+// How many copies there are after these visits if no letter has come yet. It can be negative.
+spec fn held_without_post(work: Paperwork, visits: [Visit], document: DocumentId) -> Int {
+  (work.held.get(document) else 0)
+    + visits.sum(visit => gained_at_counter(work, visit.steps, document))
+}
+
+// A family that isn't told to wait has the copies, however slow the post is. One that's told to
+// wait couldn't do without the post, and is pointed to the last of the earlier visits that has a
+// copy sent.
+spec fn is_wait_right(
+  work: Paperwork,
+  earlier: [Visit],
+  document: DocumentId,
+  count: Int,
+  awaited_from: Size?,
+) -> Bool {
+  is_at_hand = count <= held_without_post(work, earlier, document)
+  from = awaited_from else return is_at_hand
+  not is_at_hand
+    and earlier.get(from) is some(visit)
+    and posted(work, visit.steps, document) > 0
+    and every later in earlier[from + 1..] { posted(work, later.steps, document) == 0 }
+}
+
 // If the visit at `v` can't have `count` copies without something that comes by post, returns the
 // latest visit that has a copy sent.
-pub fn Roadmap.awaited_from(self, v: Size, document: DocumentId, count: Int) -> Size? {
+fn Roadmap.awaited_from(self, v: Size, document: DocumentId, count: Int) -> Size? {
+  require v <= @visits.size
+  claim if count <= held_after(@work, @visits[..v], document) {
+    is_wait_right(@work, @visits[..v], document, count, result)
+  }
+
   earlier = @visits[..v]
   by_post = earlier.sum(visit => count_posted(@work, visit.steps, document))
   if count_held_after(@work, earlier, document) - by_post >= count { return none }
   earlier.find_last_where(visit => count_posted(@work, visit.steps, document) > 0)
+}
+
+// A line of a bring-along list, with its warnings: how many of the copies the office keeps, and
+// which visit's post has to be waited for.
+pub data Item { document: DocumentId, count: Int, kept: Int, awaited_from: Size? }
+
+// The list that's printed for the visit at `v`.
+pub fn Roadmap.bring_along(self, v: Size) -> List<Item> {
+  require v < @visits.size
+  spec visit = @visits[v]
+
+  // With only these in the folder, nothing is missing at the counter.
+  claim every s, step in visit.steps {
+    every use in step.uses {
+      is_enough(@work, visit, s, use, 0) or any item in result {
+        item.document == use.document and is_enough(@work, visit, s, use, item.count)
+      }
+    }
+  }
+
+  // No document has two lines. All the copies are held by then, and none could be left at home.
+  claim every j in 0..result.size {
+    every i in 0..j { result[i].document != result[j].document }
+  }
+
+  claim every item in result {
+    1 <= item.count <= held_after(@work, @visits[..v], item.document)
+  }
+
+  claim every item in result { is_needed(@work, visit, item.document, item.count) }
+
+  claim every item in result {
+    is_wait_right(@work, @visits[..v], item.document, item.count, item.awaited_from)
+  }
+
+  // The copies that are marked as kept are those that are surrendered, as far as they were brought.
+  claim every item in result {
+    item.kept == min(item.count, visit.steps.sum(step => surrendered(step, item.document)))
+  }
+
+  // A copy that isn't marked as kept comes home again.
+  claim every item in result {
+    item.kept == item.count
+      or item.count + gained_at_counter(@work, visit.steps, item.document) >= item.count - item.kept
+  }
+
+  @packing_list(v).map((document, count) => Item {
+    document,
+    count,
+    kept: min(count, @visits[v].steps.sum(step => step.count_surrendered(document))),
+    awaited_from: @awaited_from(v, document, count),
+  })
 }

@@ -1,3 +1,4 @@
+import random
 import ./cases { Case }
 import ./catalog { Language }
 import ./model
@@ -121,6 +122,75 @@ test "a translation stands beside the German, and a missing one is reported once
   expect sheets(booklet)[1]
     .contains("Bitte mitbringen | عبارة | pass | ☐ 1 × Ann | ☐ 1 × Bo | LEASE | ورقة |")
   expect booklet.untranslated.map(wording => wording.origin) == ["name of paper pass"]
+}
+
+// Gives the label a description, and translates its two texts unless they're among the `missing`.
+fn translate(edit label: Label, missing: Set<Text>) {
+  var about = Wording { origin: "about of {label.id}", german: "Über {label.id}" }
+  if not missing.has(about.german) { about.translations["en"] = "en:{about.german}" }
+  if not missing.has(label.id) { label.name.translations["en"] = "en:{label.id}" }
+  label.about = about
+}
+
+test "every text on the family's sheets is translated, or else the volunteer is told" {
+  set_time_limit(120s)
+  var printed = Set<Text>()
+  for seed in 0..300 {
+    var rng = random.new(u64(seed)), case = model.village(u64(seed)).case
+    ids = case.known.offices.map(it => it.label.id)
+      + case.known.papers.map(it => it.label.id)
+      + case.known.procedures.map(it => it.label.id)
+    texts = Phrase.all.map(phrase => Text(phrase.german)) + ids + ids.map(id => "Über {id}")
+    missing = Set.of(texts.filter(_ => rng.below(4) == 0))
+
+    for edit office in case.known.offices { translate(edit office.label, missing) }
+    for edit paper in case.known.papers { translate(edit paper.label, missing) }
+    for edit procedure in case.known.procedures { translate(edit procedure.label, missing) }
+    german = reader.pieces(booklet_of(case).page.text())
+
+    translated = Phrase.all.filter(phrase => not missing.has(phrase.german))
+    phrases = Map.of(translated, phrase => (phrase, "en:{phrase.german}"))
+    case.family.language = Language {
+      code: "en",
+      name: "English",
+      is_right_to_left: false,
+      phrases,
+    }
+
+    booklet = booklet_of(case)
+
+    var expected = List<List<Text>>(), warned = Set<Text>()
+    for sheet in german {
+      var pieces = List<Text>()
+      for piece in sheet {
+        pieces.push(piece)
+        if sheet[0] == "Für die Beratung" { continue }
+
+        // Some phrases have a number after them.
+        text = texts.first_where(
+          text => piece == text or piece.strip_prefix("{text} ")?.to_int() is not none
+        ) else {
+          is_name = case.family.people.any(person => person.name == piece) or piece == "Test"
+          expect is_name or piece == "Markt 1" or piece.contains("×")
+          continue
+        }
+
+        printed.add(text)
+        if missing.has(text) { warned.add(text) } else { pieces.push("en:{piece}") }
+      }
+
+      expected.push(pieces)
+    }
+
+    expect reader.pieces(booklet.page.text()) == expected
+    expect booklet.untranslated.map(wording => wording.german).sorted() == warned.keys().sorted()
+
+    // The check command lists them all beforehand, whether or not this booklet uses them.
+    listed = case.known.untranslated(case.family.language).map(wording => wording.german)
+    expect listed.sorted() == missing.keys().sorted()
+  }
+
+  expect Phrase.all.all(phrase => printed.has(phrase.german))
 }
 
 test "a name can't add markup" {

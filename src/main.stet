@@ -17,6 +17,9 @@ import ./paperwork
 import ./planner
 import ./roadmap { Roadmap }
 
+// No file is changed in any other way than by `write` saving the booklet.
+claim never uses files except [files.read, write]
+
 // Writes a household an ordered booklet of office visits.
 data Options { command: Command }
 
@@ -69,6 +72,19 @@ fn check(path: Path) -> u8 {
 }
 
 fn write(catalog_path: Path, household_path: Path, out: Path) -> u8 {
+  // What's saved is the booklet's page, and it's saved only once `out` is known not to be an input.
+  claim before io.save(path, contents, _) {
+    path == out
+      and io.is_same_file(out, household_path) returned false
+      and io.is_within(out, catalog_path) returned false
+      and any booklet.write(_, _, _, _) returned made { contents == made.page.text().bytes }
+  }
+
+  claim never uses files except [files.read, io.save]
+
+  // With exit code 0 or 1, the booklet has been saved.
+  claim if succeeds and result < 2 { io.save returned _ }
+
   // The exit code is 0 only if the roadmap reaches every goal, and 1 only if it doesn't.
   claim if succeeds and result < 2 {
     any planner.plan(_, _) returned plan {

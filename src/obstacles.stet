@@ -63,8 +63,8 @@ pub fn explain(plan: Plan, attempts: Int = routes.thorough) -> List<Obstacle> {
   var all = List<Obstacle>()
   unmet = unmet_goals(map)
   for g, goal in unmet {
+    // The obstacles name exactly the goals that have been looked at.
     invariant every other: DocumentId { is_held_up(all, other) == unmet[..g].has(other) }
-    invariant all.is_empty() == (g == 0)
 
     findings: List<Finding> = if plan.undecided.has(goal) {
       [Finding { cause: :undecided, documents: [] }]

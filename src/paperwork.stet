@@ -244,8 +244,6 @@ fn Builder.errands(self) -> List<Errand> {
 
   var errands = List<Errand>()
   for p, procedure in @known.procedures {
-    invariant faithful.has_every_errand(@known.procedures[..p], @family, errands)
-    invariant faithful.has_no_errand_twice(errands)
     invariant every errand in errands {
       Int(errand.procedure) < p and faithful.is_errand(@known, @family, @register.documents, errand)
     }

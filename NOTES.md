@@ -3,6 +3,8 @@
 ## Open questions about the spec
 - **Who is "concerned"?** Taken as: whoever wants a paper, or needs it on the way to one. A
   household procedure concerns every member, even one who already holds its result.
+- **What if a requirement names a group that has no members?** Taken as met. So for a child who
+  lives alone, `needs from each adult` asks for nothing, though the office may want a guardian.
 - **May a procedure be repeated to replace a surrendered paper?** Taken as no, since it "appears
   once". Record how many copies it gives, or a second procedure for the replacement.
 - **What is a goal?** Taken as a paper to hold once the last visit is over. A procedure without a
@@ -24,7 +26,8 @@
 6. The booklet is in German and in our language, and the volunteer is told what isn't translated.
 
 ## Other rules
-- If goals compete for a paper, the one that's earlier in the household's file wins.
+- If goals compete for a paper, the one that's earlier in the household's file wins, unless
+  the search gives up on it.
 - Of the routes that are compared, the one with the fewest visits wins, and then the one with the
   fewest errands.
 - Among substitutes that are at hand, showing beats surrendering. Next a paper wins that needn't be
@@ -32,6 +35,7 @@
 - One copy can be shown and then surrendered in the same procedure.
 - If a household procedure's requirement has a personal paper among its choices, each member has to
   meet it. A household paper that's surrendered for it then takes one copy for each such member.
+- A line that names a group counts once for each member, even for a household paper.
 - A text that isn't translated is printed in German alone, with a warning in the terminal.
 - The sheet for volunteers is in German, and the terminal is in English.
 - A circle is reported once, however many people are caught in it, and only if it holds up a goal. That

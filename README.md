@@ -90,21 +90,55 @@ are indented below their heading, and a line that begins with `#` is a comment.
 member's. `language: de` makes a booklet in German alone.
 
 ## What's proved, and what's tested
-**Checked on every run.** The planner only proposes visits. It's proved that they can't become the
-roadmap that a booklet is made from unless all of this holds (src/roadmap.stet):
-- No visit asks for a paper that isn't held yet, is still in the post or has been surrendered.
+The proofs start at the catalog and the household as they were read, and stop at the roadmap, the
+lists and the obstacles that the page is made from. They're about runs that finish: none says that
+the program won't stop with an internal error.
+
+**Proved.**
+- A household procedure becomes one errand, and a personal one becomes one for each member of its
+  group. Each errand has its procedure's office, and all of its requirements and results, for the
+  right owners. What's held and wanted is what the household listed. A booklet can only be made from
+  such errands (src/faithful.stet).
+- A visit's bring-along list is enough for all its steps. It has only what's held by then, and no
+  copy that its steps could do without (src/roadmap.stet).
+- The list marks as kept as many of its copies as the visit surrenders. As many as aren't marked
+  come home again.
+- Without a warning to wait, the copies are at hand however slow the post is. A warning is given only
+  if they wouldn't be, and names the last earlier visit that has a copy sent.
+- The only file that's written is `--out`, with the booklet's page, once the system has said that it
+  isn't an input. Exit code 0 from `write` means that it was saved and reaches every goal, and 1
+  that it was saved and doesn't (src/main.stet).
+
+**Checked on every run.** The planner only proposes visits. It's proved that there's no booklet
+unless all of this holds, but only tested that the planner's proposals pass:
+- No visit asks for a paper that isn't held yet or has been surrendered. What's posted counts from
+  the next visit on.
 - Each step is at its office, and meets every requirement with something that's accepted.
-- No errand appears twice. An errand is a procedure for the household, or for one person.
-- The goals that the roadmap takes on are held at the end.
+- A household procedure appears at most once, and a personal one at most once for each member of
+  its group.
+- Each of the household's goals is either promised and held at the end, or is named by an obstacle.
+  That the obstacle is the true reason is only tested.
 
-**Proved.** A visit's bring-along list is enough for all its steps, and has only what's held by then.
+**Only tested,** mostly against a slow model, on random towns with households of up to seven:
+- Reading the files.
+- The printed page. A reader that knows only its text packs each list, waits for the post only where
+  it's told to, and has to end up with what the cover promises. Every other goal has to be named as
+  open. Each text on the family's sheets, apart from people's names and addresses, is translated or
+  is reported as missing. No test sees the page laid out.
+- That a goal is left out only if it can't be reached, or the search says that it gave up. The model
+  tries everything for up to five people and 12 errands. In larger towns, the search mustn't deny a
+  route that was found by chance.
+- That each circle that holds up a goal is spelled out, for up to five people and 12 errands.
+- That no errand could be spared, for two people. In at least 99 of 100 of those towns, no route at
+  all has fewer visits.
 
-**Only tested.** All of the above is about errands. Reading the files and turning procedures into
-each member's errands are only tested, and so are the explanations, the notes to wait for the post
-and the printed page. On random small towns, a slow model that tries everything confirms that a goal
-is left out only if it can't be reached, and that no errand could be spared. In at least 99 of 100
-of those towns, no route at all has fewer visits.
+**Not guaranteed.** The visits and errands aren't always the fewest possible.
 
-**Not guaranteed.** The visits and errands aren't always the fewest possible. Where very many errands
-compete for papers that offices keep, the search may give up on a goal, and then says so. Made-up
-catalogs of 300 procedures, with 12 people and 20 goals, took 4 to 30 seconds.
+Where several people compete for papers that offices keep, the search may give up on a goal, even
+one that has a route, and then says so. That needs no large catalog. One procedure is enough, if nine
+people each have to surrender one of two papers and there are four of each. It happened in 32 of
+1,000 drawn catalogs of 15 to 40 papers, with up to seven people and many surrenders. The search for
+the reason behind a shortage can give up too, and doesn't say so. It may then name more papers than
+are really short, or miss a circle that cuts off another copy.
+
+Made-up catalogs of 300 procedures, with 12 people and 20 goals, took 3 to 30 seconds.

@@ -103,8 +103,9 @@ the program won't stop with an internal error.
   copy that its steps could do without (src/roadmap.stet).
 - The list marks as kept as many of its copies as the visit surrenders. As many as aren't marked
   come home again.
-- Without a warning to wait, the copies are at hand however slow the post is. A warning is given only
-  if they wouldn't be, and names the last earlier visit that has a copy sent.
+- Without a warning to wait, the copies are at hand however slow the post is. A warning is given
+  only if there would be too few without the post, and names the last earlier visit that has a copy
+  sent.
 - The only file that's written is `--out`, with the booklet's page, once the system has said that it
   isn't an input. Exit code 0 from `write` means that it was saved and reaches every goal, and 1
   that it was saved and doesn't (src/main.stet).
@@ -123,8 +124,8 @@ unless all of this holds, but only tested that the planner's proposals pass:
 - Reading the files.
 - The printed page. A reader that knows only its text packs each list, waits for the post only where
   it's told to, and has to end up with what the cover promises. Every other goal has to be named as
-  open. Each text on the family's sheets, apart from people's names and addresses, is translated or
-  is reported as missing. No test sees the page laid out.
+  open. Each text on the family's sheets, apart from the family's names and the offices' addresses,
+  is translated or is reported as missing. No test sees the page laid out.
 - That a goal is left out only if it can't be reached, or the search says that it gave up. The model
   tries everything for up to five people and 12 errands. In larger towns, the search mustn't deny a
   route that was found by chance.

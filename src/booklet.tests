@@ -57,6 +57,22 @@ test "if only some of the copies are kept, the list says how many" {
   expect sheets(booklet_of(case))[1].contains("A | ☐ 3 × | Wird dort einbehalten 1 |")
 }
 
+test "nobody waits for a letter that they've already handed in" {
+  case = cases.of(
+    "card STAMP X",
+    [
+      "order at hall for each person; posts: card",
+      "swap at police for each person; needs: surrender card; gives: card, STAMP",
+      "open at bank for household; needs: show card, show STAMP; gives: X",
+    ],
+    "; wants: X\nadult Ann",
+  )
+
+  all = sheets(booklet_of(case))
+  expect all[2].contains(Phrase.wait.german)
+  expect all[3].contains("Bitte mitbringen | card | ☐ 1 × Ann | STAMP | ☐ 1 × | Das erledigen")
+}
+
 test "a goal that's left out is on the cover, and explained on the last sheet" {
   expect sheets(booklet_of(sample("; holds: pass; wants: number\nadult Ann"))) == [
     "Ihr Weg durch die Ämter | Test | Ann | Ihre Besuche | Zurzeit ist kein Besuch geplant. | "

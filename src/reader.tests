@@ -199,9 +199,17 @@ fn at_the_counter(town: Town, sheet: Sheet, edit folder: Folder) -> Folder {
 // comes only when a list says to wait for it. Returns what's held once all of it has come.
 pub fn follow(town: Town, printed: Printed) -> Folder {
   var home = town.held, post = List<Folder>()
+
+  // The copies that the family started with, was handed, or has already had in its folder.
+  var seen = town.held
   for sheet in printed.sheets {
     var folder = Folder()
     for item in sheet.bring {
+      // Nobody is told to wait for copies that they've seen.
+      at_hand = seen.get(item.name) else 0
+      expect (item.name, item.after is none) == (item.name, at_hand >= item.count)
+      seen[item.name] = max(at_hand - item.count, 0)
+
       if item.after is some(number) {
         expect post[number - 1].has(item.name)
         for edit letters in post[..number] {
@@ -218,6 +226,7 @@ pub fn follow(town: Town, printed: Printed) -> Folder {
 
     post.push(at_the_counter(town, sheet, edit folder))
     add(edit home, folder)
+    add(edit seen, folder)
   }
 
   for letters in post { add(edit home, letters) }

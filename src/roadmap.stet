@@ -276,9 +276,21 @@ spec fn held_without_post(work: Paperwork, visits: [Visit], document: DocumentId
     + visits.sum(visit => gained_at_counter(work, visit.steps, document))
 }
 
-// A family that isn't told to wait has the copies, however slow the post is. One that's told to
-// wait couldn't do without the post, and is pointed to the last of the earlier visits that has a
-// copy sent.
+// Whether these visits couldn't have been made unless this many copies had come by post.
+spec fn must_have_come(
+  work: Paperwork,
+  visits: [Visit],
+  document: DocumentId,
+  copies: Int,
+) -> Bool {
+  copies <= 0 or any v, visit in visits {
+    is_needed(work, visit, document, held_without_post(work, visits[..v], document) + copies)
+  }
+}
+
+// A family that has made the earlier visits, and isn't told to wait, has the copies however slow
+// the post is. One that's told to wait needs a copy that may still be on its way, and is pointed to
+// the last of the earlier visits that has a copy sent.
 spec fn is_wait_right(
   work: Paperwork,
   earlier: [Visit],
@@ -286,7 +298,8 @@ spec fn is_wait_right(
   count: Int,
   awaited_from: Size?,
 ) -> Bool {
-  is_at_hand = count <= held_without_post(work, earlier, document)
+  from_post = count - held_without_post(work, earlier, document)
+  is_at_hand = must_have_come(work, earlier, document, from_post)
   from = awaited_from else return is_at_hand
   not is_at_hand
     and earlier.get(from) is some(visit)

@@ -103,9 +103,9 @@ the program won't stop with an internal error.
   copy that its steps could do without (src/roadmap.stet).
 - The list marks as kept as many of its copies as the visit surrenders. As many as aren't marked
   come home again.
-- Without a warning to wait, the copies are at hand however slow the post is. A warning is given
-  only if there would be too few without the post, and names the last earlier visit that has a copy
-  sent.
+- Without a warning to wait, a family that has made the earlier visits has the copies, however slow
+  the post is. A warning is given only if the visit needs more copies from the post than the earlier
+  visits did. It names the last earlier visit that has a copy sent.
 - The only file that's written is `--out`, with the booklet's page, once the system has said that it
   isn't an input. Exit code 0 from `write` means that it was saved and reaches every goal, and 1
   that it was saved and doesn't (src/main.stet).

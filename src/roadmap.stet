@@ -307,8 +307,43 @@ spec fn is_wait_right(
     and every later in earlier[from + 1..] { posted(work, later.steps, document) == 0 }
 }
 
-// If the visit at `v` can't have `count` copies without something that comes by post, returns the
-// latest visit that has a copy sent.
+fn count_held_without_post(work: Paperwork, visits: [Visit], document: DocumentId) -> Int {
+  claim result == held_without_post(work, visits, document)
+
+  work.held[document] + visits.sum(visit => count_gained_at_counter(work, visit.steps, document))
+}
+
+fn check_needed(work: Paperwork, visit: Visit, document: DocumentId, count: Int) -> Bool {
+  claim result == is_needed(work, visit, document, count)
+
+  for s, step in visit.steps {
+    for use in step.uses {
+      if use.document == document and count_to_bring(work, visit, s, use) >= count { return true }
+    }
+  }
+
+  false
+}
+
+fn check_must_have_come(
+  work: Paperwork,
+  visits: [Visit],
+  document: DocumentId,
+  copies: Int,
+) -> Bool {
+  claim result == must_have_come(work, visits, document, copies)
+
+  if copies <= 0 { return true }
+  for v, visit in visits {
+    count = count_held_without_post(work, visits[..v], document) + copies
+    if check_needed(work, visit, document, count) { return true }
+  }
+
+  false
+}
+
+// If the visit at `v` can't have `count` copies without one that may still be in the post, returns
+// the latest visit that has a copy sent.
 fn Roadmap.awaited_from(self, v: Size, document: DocumentId, count: Int) -> Size? {
   require v <= @visits.size
   claim if count <= held_after(@work, @visits[..v], document) {
@@ -316,8 +351,8 @@ fn Roadmap.awaited_from(self, v: Size, document: DocumentId, count: Int) -> Size
   }
 
   earlier = @visits[..v]
-  by_post = earlier.sum(visit => count_posted(@work, visit.steps, document))
-  if count_held_after(@work, earlier, document) - by_post >= count { return none }
+  from_post = count - count_held_without_post(@work, earlier, document)
+  if check_must_have_come(@work, earlier, document, from_post) { return none }
   earlier.find_last_where(visit => count_posted(@work, visit.steps, document) > 0)
 }
 

@@ -144,3 +144,24 @@ test "no two visits to one office could be made as one" {
     }
   }
 }
+
+// The errands that could be struck out of the town's roadmap, with nothing else changed.
+fn needless_errands(town: Town) -> List<Text> {
+  map = plan(town.case.work).map
+  var found = List<Text>()
+  for v, visit in map.visits {
+    for s, step in visit.steps {
+      var fewer = copy map.visits
+      _ = fewer[v].steps.remove(s)
+      if roadmap.checked(map.work, map.goals, fewer) is not none {
+        found.push(town.case.errand(step.errand))
+      }
+    }
+  }
+
+  found
+}
+
+test "a needless errand is dropped even if the search for a shorter route gives up" {
+  expect needless_errands(model.city(each(477, 685))) == []
+}

@@ -165,3 +165,12 @@ fn needless_errands(town: Town) -> List<Text> {
 test "a needless errand is dropped even if the search for a shorter route gives up" {
   expect needless_errands(model.city(each(477, 685))) == []
 }
+
+test "no errand can be struck out of a roadmap, whatever the household's size" {
+  set_time_limit(180s)
+  for seed in 0..700 {
+    for town in [model.town(u64(seed)), model.village(u64(seed)), model.city(u64(seed))] {
+      expect (seed, needless_errands(town)) == (seed, [])
+    }
+  }
+}

@@ -130,8 +130,8 @@ unless all of this holds, but only tested that the planner's proposals pass:
   tries everything for up to five people and 12 errands. In larger towns, the search mustn't deny a
   route that was found by chance.
 - That each circle that holds up a goal is spelled out, for up to five people and 12 errands.
-- That no errand could be spared, for two people. In at least 99 of 100 of those towns, no route at
-  all has fewer visits.
+- That no errand can simply be struck out. For two people, none could be spared by reordering the
+  others either, and in at least 99 of 100 of those towns no route at all has fewer visits.
 
 **Not guaranteed.** The visits and errands aren't always the fewest possible.
 

@@ -27,7 +27,7 @@ pub fn plan(work: Paperwork, attempts: Int = routes.thorough) -> Plan {
   claim identical(result.map.work, work)
 
   chosen = select_goals(work, attempts)
-  visits = schedule.joined(work, chosen.goals, best_visits(work, chosen.goals, chosen.route))
+  visits = schedule.tidied(work, chosen.goals, best_visits(work, chosen.goals, chosen.route))
   map = roadmap.checked(work, chosen.goals, visits) else panic("the planned visits are unsound")
   Plan { map, undecided: chosen.undecided }
 }

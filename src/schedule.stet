@@ -134,11 +134,28 @@ fn Draft.can_go_first(self, work: Paperwork, goals: [DocumentId], first: Step) -
   goals.all(goal => held[goal] > 0)
 }
 
-// Joins visits to the same office until no two can be made as one. `visits` can miss that where an
-// office takes a paper and issues it again, since it never reorders the steps that are left.
-pub fn joined(work: Paperwork, goals: [DocumentId], take all: List<Visit>) -> List<Visit> {
-  while join_two(work, goals, all) is some(fewer) { all = fewer }
+// Joins visits to the same office and strikes out steps, until neither can be done. `visits` can
+// miss a join where an office takes a paper and issues it again, since it never reorders the steps
+// that are left. A route can have a step to spare if the search for one without it gave up.
+pub fn tidied(work: Paperwork, goals: [DocumentId], take all: List<Visit>) -> List<Visit> {
+  while (join_two(work, goals, all) else strike_one(work, goals, all)) is some(fewer) {
+    all = fewer
+  }
+
   all
+}
+
+fn strike_one(work: Paperwork, goals: [DocumentId], all: [Visit]) -> List<Visit>? {
+  for v, visit in reverse all {
+    for s in reverse 0..visit.steps.size {
+      var fewer = copy all
+      _ = fewer[v].steps.remove(s)
+      fewer.retain(other => not other.steps.is_empty())
+      if roadmap.checked(work, goals, fewer) is not none { return fewer }
+    }
+  }
+
+  none
 }
 
 fn join_two(work: Paperwork, goals: [DocumentId], all: [Visit]) -> List<Visit>? {

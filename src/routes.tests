@@ -155,3 +155,15 @@ test "a household errand with a choice for each of many members is run without l
   expect route("red blue X y", procedures, "; holds: red, blue; wants: y{adults}").words().count()
     == 41
 }
+
+test "seven people who each have a copy to hand in keep their originals for later" {
+  either = "surrender pass or surrender pass-copy, surrender deed or surrender deed-copy"
+  procedures: [Str] = [
+    "first at a for household; needs: {either}; gives: X",
+    "second at b for household; needs: show X, show pass, show deed, {either}; gives: Y",
+  ]
+
+  adults = List.filled_by(7, n => "\nadult A{n}").join("")
+  people = "; holds: pass, pass-copy, deed, deed-copy; wants: Y{adults}"
+  expect route("pass pass-copy deed deed-copy X Y", procedures, people) == "first second"
+}

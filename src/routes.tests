@@ -1,3 +1,4 @@
+import random
 import ./cases
 import ./model
 
@@ -166,4 +167,44 @@ test "seven people who each have a copy to hand in keep their originals for late
   adults = List.filled_by(7, n => "\nadult A{n}").join("")
   people = "; holds: pass, pass-copy, deed, deed-copy; wants: Y{adults}"
   expect route("pass pass-copy deed deed-copy X Y", procedures, people) == "first second"
+}
+
+// Four procedures, most of them for the household, that ask each member for personal papers. Each
+// gives a receipt, and the next one has to see it.
+fn relay(seed: u64) -> List<Text> {
+  var rng = random.new(seed)
+  List.filled_by(4, n => {
+    subject = if rng.below(5) < 3 { "household" } else { "each person" }
+    var line = "p{n} at hall for {subject}; gives: got{n}"
+    if n > 0 { line.add("; needs: show got{n - 1}") }
+    for _ in 0..=rng.below(2) {
+      var papers = ["a", "b", "c", "d"]
+      rng.shuffle(edit papers)
+      choices = papers[..1 + rng.below(2)].map(
+        paper => "{if rng.below(4) == 0 { "show" } else { "surrender" }} {paper}"
+      )
+      line.add("; needs: {choices.join(" or ")}")
+    }
+
+    line
+  })
+}
+
+test "seven people who each hold the same papers have a route if one of them alone has" {
+  set_time_limit(120s)
+  var with_route = 0
+  for seed in 0..4000 {
+    lines = relay(u64(seed))
+    outcomes = [1, 7].map(size => {
+      adults = List.filled_by(size, n => "\nadult A{n}").join("")
+      people = "; holds: a, b, c, d; wants: got3{adults}"
+      work = cases.of("a b c d got0 got1 got2 got3", lines.map(line => line[..]), people).work
+      find(work, work.goals, work.all_errands(), thorough) is :found(_)
+    })
+
+    expect (seed, outcomes[1]) == (seed, outcomes[0])
+    if outcomes[0] { with_route += 1 }
+  }
+
+  expect with_route > 500
 }

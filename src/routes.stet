@@ -183,27 +183,44 @@ fn Search.try_contenders(edit self, at: Position, missing: DocumentId) -> Bool {
   settled = @steps.size
   var cleared = List<PersonId?>()
   for id in @contenders(at, missing) {
-    for uses in ways_to_run(@work.errands[id], at.held, plenty) {
-      if not paperwork.can_afford(uses, at.held) {
-        @count_failed_attempt()
-        continue
+    var ways = ways_to_run(@work.errands[id], at.held, plenty)
+    while ways.current() is some(uses) {
+      if paperwork.can_afford(uses, at.held) {
+        var next = Position { held: at.held, open: at.open.filter(other => other != id) }
+        @run(edit next.held, Step { errand: id, uses })
+        if @finish_from(next) { return true }
+        @steps.truncate(settled)
+
+        // Without this, one person's failure would be met again after every choice of the others.
+        if not cleared.has(@stuck) {
+          if @fails_alone(at, @stuck) { return false }
+          cleared.push(@stuck)
+        }
       }
 
-      var next = Position { held: at.held, open: at.open.filter(other => other != id) }
-      @run(edit next.held, Step { errand: id, uses })
-      if @finish_from(next) { return true }
-      @steps.truncate(settled)
       @count_failed_attempt()
-
-      // Without this, one person's failure would be met again after every choice of the others.
-      if cleared.has(@stuck) { continue }
-      if @fails_alone(at, @stuck) { return false }
-      cleared.push(@stuck)
+      ways.skip(@choices_to_blame(at, id, uses))
     }
   }
 
   @dead_ends.add(key)
   false
+}
+
+// These uses have failed. Returns how many of the first ones are enough to make any way fail, so
+// that one member's bad choice isn't tried with every choice of those who come after.
+fn Search.choices_to_blame(self, at: Position, id: ErrandId, uses: [Use]) -> Size {
+  List.filled_by(uses.size, n => n).partition_point(n => not @is_doomed(at, id, uses[..n]))
+}
+
+// If this is true, there's no route that goes on with the errand, even if it needs only these uses.
+fn Search.is_doomed(self, at: Position, id: ErrandId, uses: [Use]) -> Bool {
+  if not paperwork.can_afford(uses, at.held) { return true }
+  var held = copy at.held
+  @work.apply(edit held, id, uses, with_post: true)
+  ahead = reach(@work, held, at.open.filter(other => other != id))
+  @goals.any(goal => ahead.supply[goal] == 0)
+    or budget.is_overdrawn(@work, @goals, held, ahead.possible)
 }
 
 fn Search.count_failed_attempt(edit self) {
@@ -262,18 +279,20 @@ fn Search.contenders(self, at: Position, missing: DocumentId) -> List<ErrandId> 
 // Every combination of one choice for each need. There can be too many to hold in a list.
 type Ways { choices: List<List<Use>>, picks: List<Size>, is_done: Bool }
 
-Ways is Iterator {
-  fn next(edit self) -> List<Use>? {
-    if @is_done { return none }
-    way = List.filled_by(@picks.size, n => @choices[n][@picks[n]])
-    for n in reverse 0..@picks.size {
-      @picks[n] = (@picks[n] + 1) % @choices[n].size
-      if @picks[n] > 0 { return way }
-    }
+fn Ways.current(self) -> List<Use>? {
+  if @is_done { return none }
+  List.filled_by(@picks.size, n => @choices[n][@picks[n]])
+}
 
-    @is_done = true
-    way
+// Moves past all the ways that begin with the same `count` choices as the current one.
+fn Ways.skip(edit self, count: Size) {
+  for edit pick in @picks[count..] { pick = 0 }
+  for n in reverse 0..count {
+    @picks[n] = (@picks[n] + 1) % @choices[n].size
+    if @picks[n] > 0 { return }
   }
+
+  @is_done = true
 }
 
 // The ways to meet an errand's needs with what's held. A harmless choice makes the others

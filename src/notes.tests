@@ -53,3 +53,38 @@ test "too few copies are counted" {
   expect told("FORM X", [apply], "; holds: FORM; wants: X\nadult Ann")
     == [`There aren't enough of "FORM"`, "Needed: 3. Obtainable: 1.", `Holds up: "X"`]
 }
+
+test "a paper that two procedures could do with names what each of them asks for" {
+  procedures: [Str] = [
+    "short at hall for household; needs: show 2 FORM; gives: X",
+    "long at court for household; needs: show 5 FORM; gives: X",
+  ]
+
+  expect told("FORM X", procedures, "; holds: FORM; wants: X\nadult Ann") == [
+    `There aren't enough of "FORM"`,
+    `"short" (hall) asks for 2.`,
+    `"long" (court) asks for 5.`,
+    "Obtainable: 1.",
+    `Holds up: "X"`,
+  ]
+}
+
+test "too few copies are named even if another copy is held up too" {
+  procedures: [Str] = [
+    "apply at hall for household; needs: show 5 FORM; gives: X",
+    "print at shop for household; needs: show CASH; gives: FORM",
+  ]
+
+  lines = told("FORM X CASH", procedures, "; holds: FORM; wants: X\nadult Ann")
+  expect lines.has(`There aren't enough of "FORM"`) and lines.has(`"CASH" is missing`)
+}
+
+test "a circle says how many copies it takes" {
+  procedures: [Str] = [
+    "open at bank for household; needs: surrender 2 photo; gives: ACCOUNT",
+    "pose at shop for each person; needs: show ACCOUNT; gives: 4 photo",
+  ]
+
+  expect told("photo ACCOUNT", procedures, "; wants: ACCOUNT\nadult Ann; holds: photo")[1]
+    == `"ACCOUNT" comes from "open" (bank), which needs 2 × "photo". No substitute is recorded.`
+}

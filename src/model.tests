@@ -273,7 +273,7 @@ fn is_met(folder: Folder, need: [Copies]) -> Bool {
 }
 
 // The requirements that can't be met even at best.
-fn Town.hopeless(self) -> List<(Job, List<Copies>)> {
+pub fn Town.hopeless(self) -> List<(Job, List<Copies>)> {
   folder = @at_best()
   @jobs.flat_map(job => job.needs.filter(need => not is_met(folder, need)).map(need => (job, need)))
 }

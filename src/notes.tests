@@ -1,4 +1,5 @@
 import ./cases
+import ./model { Copies, Job }
 import ./planner
 
 fn told(papers: Str, procedures: [Str], people: Str, is_german: Bool = false) -> List<Text> {
@@ -87,4 +88,60 @@ test "a circle says how many copies it takes" {
 
   expect told("photo ACCOUNT", procedures, "; wants: ACCOUNT\nadult Ann; holds: photo")[1]
     == `"ACCOUNT" comes from "open" (bank), which needs 2 × "photo". No substitute is recorded.`
+}
+
+fn quoted_id(name: Str) -> Text { "\"{name.cut('/').0}\"" }
+
+fn Job.as_told(self) -> Text { "{quoted_id(@name)} ({@office})" }
+
+fn Copies.as_told(self) -> Text {
+  if @count == 1 { quoted_id(@name) } else { "{@count} × {quoted_id(@name)}" }
+}
+
+test "wherever several copies are asked for in vain, the notes have the catalog's numbers" {
+  set_time_limit(120s)
+  var counted = 0, circles = 0
+  for seed in 0..3000 {
+    town = if seed % 2 == 0 { model.town(u64(seed)) } else { model.village(u64(seed)) }
+    case = town.case
+    narrator = Narrator { known: case.known, family: case.family, is_german: false }
+    all = obstacles.explain(planner.plan(case.work))
+    at_best = town.at_best()
+    for goal in case.work.goals {
+      name = case.document(goal)
+      if model.has_all(at_best, [name]) { continue }
+      notes = all.filter(it => it.goals.has(goal)).map(it => narrator.note(case.work, it))
+
+      asked = town.hopeless()
+        .filter(((job, _)) => town.waits_for([name], job))
+        .flat_map(((job, need)) => need.map(choice => (job, choice)))
+      expected = asked
+        .filter(((_, choice)) => asked.any(((_, it)) => it.name == choice.name and it.count > 1))
+        .map(
+          ((job, choice)) => (
+            "There aren't enough of {quoted_id(choice.name)}",
+            "{job.as_told()} asks for {choice.count}.",
+            "Obtainable: {at_best.get(choice.name) else 0}.",
+          )
+        )
+
+      var found = Set<(Text, Text, Text)>()
+      for note in notes {
+        last = note.lines.find_where(line => line.contains("Obtainable")) else continue
+        for line in note.lines[..last] { found.add((note.heading, line, note.lines[last])) }
+      }
+
+      expect (seed, found) == (seed, Set.of(expected))
+      counted += found.size
+
+      for (job, need) in town.circular() {
+        if not town.waits_for([name], job) { continue }
+        link = "{job.as_told()}, which needs {need.map(it => it.as_told()).join(" or ")}. "
+        expect notes.any(note => note.lines.any(line => line.contains(link)))
+        if need.any(choice => choice.count > 1) { circles += 1 }
+      }
+    }
+  }
+
+  expect counted > 100 and circles > 100
 }

@@ -2,7 +2,7 @@
 // Papers and procedures keep their German names in both, since those are what an office knows.
 import ./catalog { Catalog, PaperId, ProcedureId }
 import ./household { Document, Household }
-import ./obstacles { Cause, Link, Obstacle, Shortage }
+import ./obstacles { Cause, Choice, Demand, Link, Obstacle, Shortage }
 import ./paperwork { Paperwork }
 
 pub data Note { heading: Text, lines: List<Text> }
@@ -27,10 +27,15 @@ fn Narrator.document(self, document: Document) -> Text {
   if document.owner is some(id) { "{paper} ({@family.people[id].name})" } else { paper }
 }
 
+fn Narrator.choice(self, choice: Choice) -> Text {
+  paper = @paper(choice.paper)
+  if choice.count == 1 { paper } else { "{choice.count} × {paper}" }
+}
+
 fn Narrator.link(self, link: Link) -> Text {
   paper = @paper(link.paper)
   procedure = @procedure(link.procedure)
-  accepted = link.accepted.map(id => @paper(id)).join(@say(" oder ", " or "))
+  accepted = link.accepted.map(choice => @choice(choice)).join(@say(" oder ", " or "))
   substitutes = match link.accepted.size {
     1 => @say("Ein Ersatz ist nicht eingetragen.", "No substitute is recorded.")
     else => @say("Nichts davon ist zu bekommen.", "None of these can be had.")
@@ -90,6 +95,17 @@ fn Narrator.shortage(self, shortage: Shortage) -> Note {
   }
 }
 
+fn Narrator.too_few(self, id: PaperId, demands: Set<Demand>, available: Size) -> Note {
+  var lines = demands.map(demand => {
+    procedure = @procedure(demand.procedure)
+    @say("{procedure} verlangt {demand.count}.", "{procedure} asks for {demand.count}.")
+  })
+
+  lines.push(@say("Zu bekommen: {available}.", "Obtainable: {available}."))
+  paper = @paper(id)
+  Note { heading: @say("{paper} reicht nicht aus", "There aren't enough of {paper}"), lines }
+}
+
 fn Narrator.cause(self, cause: Cause) -> Note {
   match cause {
     :circle(links) => @circle(links)
@@ -112,15 +128,7 @@ fn Narrator.cause(self, cause: Cause) -> Note {
         ),
       ],
     }
-    :too_few(paper, needed, available) => Note {
-      heading: @say("{@paper(paper)} reicht nicht aus", "There aren't enough of {@paper(paper)}"),
-      lines: [
-        @say(
-          "Verlangt: {needed}. Zu bekommen: {available}.",
-          "Needed: {needed}. Obtainable: {available}.",
-        ),
-      ],
-    }
+    :too_few(paper, demands, available) => @too_few(paper, demands, available)
   }
 }
 

@@ -51,8 +51,12 @@ test "a shortage names who keeps the paper and who else needs it" {
 
 test "too few copies are counted" {
   apply = "apply at hall for household; needs: show 3 FORM; gives: X"
-  expect told("FORM X", [apply], "; holds: FORM; wants: X\nadult Ann")
-    == [`There aren't enough of "FORM"`, "Needed: 3. Obtainable: 1.", `Holds up: "X"`]
+  expect told("FORM X", [apply], "; holds: FORM; wants: X\nadult Ann") == [
+    `There aren't enough of "FORM"`,
+    `"apply" (hall) asks for 3.`,
+    "Obtainable: 1.",
+    `Holds up: "X"`,
+  ]
 }
 
 test "a paper that two procedures could do with names what each of them asks for" {

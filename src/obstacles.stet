@@ -7,8 +7,13 @@ import ./planner { Plan }
 import ./roadmap { Roadmap, Step }
 import ./routes { Reach }
 
+pub data Choice { paper: PaperId, count: Count }
+
 // `paper` comes from `procedure`, which needs one of `accepted`. None of those can be had.
-pub data Link { paper: PaperId, procedure: ProcedureId, accepted: List<PaperId> }
+pub data Link { paper: PaperId, procedure: ProcedureId, accepted: List<Choice> }
+
+// How many copies of a paper a procedure asks for.
+pub data Demand { procedure: ProcedureId, count: Count }
 
 // A paper that offices keep more copies of than can be spared.
 pub data Shortage {
@@ -22,7 +27,7 @@ pub type Cause =
   // Each link's paper is needed by an earlier one, and the first's by a later one.
   | circle(links: Set<Link>)
   | not_issued(paper: PaperId)
-  | too_few(paper: PaperId, needed: Count, available: Size)
+  | too_few(paper: PaperId, demands: Set<Demand>, available: Size)
   | surrendered(Shortage)
   | undecided  // The search gave up.
 
@@ -119,24 +124,25 @@ fn unmet_needs(work: Paperwork, reach: Reach, document: DocumentId) -> List<(Err
     )
 }
 
-// Documents that can't be had, with an edge to each one that an unmet need would accept, and the
-// most copies of each that are asked for.
+// Documents that can't be had, with an edge to each one that an unmet need would accept, and what
+// those needs ask of each.
 data Trail {
   documents: List<DocumentId>,
   edges: List<(DocumentId, DocumentId)> = [],
-  needed: Map<DocumentId, Count>,
+  demands: Map<DocumentId, Set<Demand>> = Map(),
 }
 
 // Follows the unmet needs behind these documents.
 fn trail_behind(work: Paperwork, reach: Reach, starts: [DocumentId]) -> Trail {
-  var trail = Trail { documents: starts, needed: Map.of(starts, id => (id, 1)) }, next = 0
+  var trail = Trail { documents: starts }, next = 0
   while trail.documents.get(next) is some(document) {
     next += 1
-    for (_, need) in unmet_needs(work, reach, document) {
+    for (id, need) in unmet_needs(work, reach, document) {
       for use in need.choices {
         trail.edges.push((document, use.document))
         trail.documents.push_unique(use.document)
-        trail.needed[use.document] = max(use.count, trail.needed.get(use.document) else 1)
+        demand = Demand { procedure: work.errands[id].procedure, count: use.count }
+        trail.demands.get_or_insert(use.document, Set()).add(demand)
       }
     }
   }
@@ -155,20 +161,21 @@ fn Trail.circles(self, work: Paperwork, reach: Reach) -> List<Finding> {
 }
 
 // Each way back from a goal that's out of reach ends in a circle, or at a paper that can't be had.
+// A paper that's asked for in several copies is named wherever it lies on the way, since one more
+// copy may not be enough.
 fn find_blocks(work: Paperwork, reach: Reach, goal: DocumentId) -> List<Finding> {
   trail = trail_behind(work, reach, [goal])
   var findings = trail.circles(work, reach)
   for id in trail.documents {
-    if trail.edges.any(((from, _)) => from == id) { continue }
     paper = work.documents[id].paper
     available = reach.supply[id]
-    cause: Cause = if available == 0 {
-      :not_issued(paper)
-    } else {
-      :too_few(paper, trail.needed[id], available)
+    if available == 0 and not trail.edges.any(((from, _)) => from == id) {
+      findings.push(Finding { cause: :not_issued(paper), documents: [id] })
     }
 
-    findings.push(Finding { cause, documents: [id] })
+    if trail.demands.get(id) is some(demands) and demands.any(demand => demand.count > 1) {
+      findings.push(Finding { cause: :too_few(paper, demands, available), documents: [id] })
+    }
   }
 
   findings
@@ -193,7 +200,10 @@ fn links_within(work: Paperwork, reach: Reach, documents: [DocumentId]) -> Set<L
       links.add(Link {
         paper: work.documents[document].paper,
         procedure: work.errands[id].procedure,
-        accepted: need.choices.map(use => work.documents[use.document].paper),
+        accepted: need.choices.map(use => Choice {
+          paper: work.documents[use.document].paper,
+          count: use.count,
+        }),
       })
     }
   }

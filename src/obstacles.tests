@@ -8,13 +8,16 @@ fn describe(case: Case, cause: Cause) -> Text {
   match cause {
     :circle(links) => links
       .map(link => {
-        accepted = link.accepted.map(id => papers[Int(id)]).join("|")
+        accepted = link.accepted.map(choice => papers[Int(choice.paper)]).join("|")
         "{papers[Int(link.paper)]} from {procedures[Int(link.procedure)]} needs {accepted}"
       })
       .join("; ")
     :undecided => "undecided"
     :not_issued(paper) => "no {papers[Int(paper)]}"
-    :too_few(paper, needed, available) => "{available} of {needed} {papers[Int(paper)]}"
+    :too_few(paper, demands, available) => {
+      needed = demands.map(demand => "{demand.count}").join("|")
+      "{available} of {needed} {papers[Int(paper)]}"
+    }
     :surrendered(shortage) => {
       kept = shortage.kept_by.map(id => procedures[Int(id)]).join(" ")
       shown = shortage.shown_to.map(id => procedures[Int(id)]).join(" ")
@@ -97,6 +100,8 @@ test "a circle that cuts off another copy of a scarce paper is spelled out, but 
   ]
 }
 
+fn Link.accepts(self, paper: PaperId) -> Bool { @accepted.any(choice => choice.paper == paper) }
+
 test "every goal is reached or explained, and every circle closes" {
   set_time_limit(120s)
   var circles = 0, shortages = 0
@@ -114,8 +119,8 @@ test "every goal is reached or explained, and every circle closes" {
     for obstacle in all {
       if obstacle.cause is :circle(links) {
         circles += 1
-        expect links.all(link => links.any(other => link.accepted.has(other.paper)))
-        expect links.all(link => links.any(other => other.accepted.has(link.paper)))
+        expect links.all(link => links.any(other => link.accepts(other.paper)))
+        expect links.all(link => links.any(other => other.accepts(link.paper)))
       }
 
       if obstacle.cause is :surrendered(shortage) {
@@ -131,8 +136,8 @@ test "every goal is reached or explained, and every circle closes" {
 // Whether the link spells out this requirement of one of the model's jobs.
 fn Link.names(self, case: Case, job: Job, need: [Copies]) -> Bool {
   case.known.procedures[@procedure].label.id == job.name.cut('/').0
-    and @accepted.map(id => case.known.papers[id].label.id)
-      == need.map(choice => Text(choice.name.cut('/').0))
+    and @accepted.map(choice => (case.known.papers[choice.paper].label.id, Int(choice.count)))
+      == need.map(choice => (Text(choice.name.cut('/').0), choice.count))
 }
 
 test "every circle that holds up a goal is spelled out for it" {

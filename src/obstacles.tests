@@ -215,3 +215,12 @@ test "five people who compete for two letters get an answer" {
   expect explained("LETTER LEASE FILE form pass card stamp", procedures, people)
     == ["card kept (pass) shown () wanted true: Cy Di Ed: card/Cy card/Di card/Ed"]
 }
+
+test "a paper that's blamed only because the search gave up comes with a caution" {
+  set_time_limit(120s)
+  case = model.city(556).case
+
+  // With 60,000 attempts, the search finds that D4 isn't short.
+  causes = explain(planner.plan(case.work)).map(obstacle => describe(case, obstacle.cause))
+  expect causes.has("D4 kept (p15) shown () wanted true") and causes.has("unsure")
+}

@@ -224,3 +224,27 @@ test "a paper that's blamed only because the search gave up comes with a caution
   causes = explain(planner.plan(case.work)).map(obstacle => describe(case, obstacle.cause))
   expect causes.has("D4 kept (p15) shown () wanted true") and causes.has("unsure")
 }
+
+test "a hurried search gives a goal the same reasons as a thorough one, or says that it's unsure" {
+  set_time_limit(120s)
+  var unsure = 0
+  for seed in 0..3000 {
+    case = model.village(u64(seed)).case
+    plan = planner.plan(case.work)
+    both = [explain(plan, attempts: seed % 3), explain(plan)]
+    for goal in unmet_goals(plan.map) {
+      reasons = both.map(
+        all => Set.of(all.filter(it => it.goals.has(goal)).map(it => describe(case, it.cause)))
+      )
+
+      expect (seed, reasons[1].has("unsure")) == (seed, false)
+      if reasons[0].has("unsure") {
+        unsure += 1
+      } else {
+        expect (seed, reasons[0]) == (seed, reasons[1])
+      }
+    }
+  }
+
+  expect unsure > 50
+}

@@ -139,7 +139,7 @@ Where several people compete for papers that offices keep, the search may give u
 one that has a route, and then says so. That needs no large catalog. One procedure is enough, if nine
 people each have to surrender one of two papers and there are four of each. It happened in 32 of
 1,000 drawn catalogs of 15 to 40 papers, with up to seven people and many surrenders. The search for
-the reason behind a shortage can give up too, and doesn't say so. It may then name more papers than
-are really short, or miss a circle that cuts off another copy.
+the reason behind a shortage can give up too, and then says that its reasons aren't certain. It may
+name more papers than are really short, or miss a circle that cuts off another copy.
 
 Made-up catalogs of 300 procedures, with 12 people and 20 goals, took 3 to 30 seconds.

@@ -119,6 +119,15 @@ fn Narrator.cause(self, cause: Cause) -> Note {
         ),
       ],
     }
+    :unsure => Note {
+      heading: @say("Die Gründe sind nicht sicher", "The reasons aren't certain"),
+      lines: [
+        @say(
+          "Die Suche nach den Gründen wurde abgebrochen. Vielleicht sind weniger Papiere knapp als genannt, oder ein Kreis von Anforderungen fehlt hier.",
+          "The search for the reasons was given up. Fewer papers may be short than are named, or circular requirements may have been missed.",
+        ),
+      ],
+    }
     :not_issued(paper) => Note {
       heading: @say("{@paper(paper)} fehlt", "{@paper(paper)} is missing"),
       lines: [

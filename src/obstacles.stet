@@ -29,13 +29,16 @@ pub type Cause =
   | not_issued(paper: PaperId)
   | too_few(paper: PaperId, demands: Set<Demand>, available: Size)
   | surrendered(Shortage)
-  | undecided  // The search gave up.
+  | undecided  // The search for a route gave up.
+  | unsure     // The search for the reasons behind a shortage gave up.
 
 // One cause, with everyone whose papers it's about, and every goal that it stands in the way of.
 pub data Obstacle { cause: Cause, people: List<PersonId> = [], goals: List<DocumentId> = [] }
 
 // A cause, and the documents that it's about.
 data Finding { cause: Cause, documents: List<DocumentId> }
+
+fn unsure() -> Finding { Finding { cause: :unsure, documents: [] } }
 
 spec fn is_left_open(map: Roadmap, goal: DocumentId) -> Bool {
   map.work.goals.has(goal) and not map.goals.has(goal)
@@ -234,7 +237,9 @@ fn circles_in_the_way(
   var found = List<Finding>(), others = copy circles
   while not others.is_empty() {
     lenient = with_waived(copy work, others.flat_map(circle => circle.needs(work, reach)))
-    :found(route) = routes.find(lenient, goals, work.all_errands(), attempts) else break
+    outcome = routes.find(lenient, goals, work.all_errands(), attempts)
+    if outcome is :gave_up { found.push(unsure()) }
+    :found(route) = outcome else break
     errands = routes.trimmed(lenient, goals, route).map(step => step.errand)
     crossed = others.filter(circle => circle.needs(work, reach).any(((id, _)) => errands.has(id)))
     if crossed.is_empty() { panic("the goals have no route unless an office gives way") }
@@ -259,7 +264,7 @@ fn with_returned(take work: Paperwork, returned: [DocumentId]) -> Paperwork {
 }
 
 // The goals could be reached if no paper were ever kept. Finds a set of documents that would have
-// to be handed back, with none to spare unless the search gives up.
+// to be handed back, with none to spare unless the findings say that they're unsure.
 fn find_shortages(
   work: Paperwork,
   goals: [DocumentId],
@@ -280,22 +285,30 @@ fn find_shortages(
     }
   }
 
+  var has_given_up = false
   for document in copy returned {
     fewer = returned.filter(other => other != document)
-    if routes.find(with_returned(copy work, fewer), goals, errands, attempts) is :found(other) {
-      returned = fewer
-      route = other
+    match routes.find(with_returned(copy work, fewer), goals, errands, attempts) {
+      :found(other) => {
+        returned = fewer
+        route = other
+      }
+      :impossible => {}
+      :gave_up => has_given_up = true
     }
   }
 
   steps = routes.trimmed(with_returned(work, returned), goals, route)
-  returned.filter_map(id => {
+  var findings = returned.filter_map(id => {
     found = shortage(work, goals, steps, id)
 
     // If the search gave up above, `returned` may have a document that this route never surrenders.
     if found.kept_by.is_empty() { return none }
     Finding { cause: :surrendered(found), documents: [id] }
   })
+
+  if has_given_up { findings.push(unsure()) }
+  findings
 }
 
 // Who competes for a document, on a route where it was never kept.

@@ -13,6 +13,7 @@ fn describe(case: Case, cause: Cause) -> Text {
       })
       .join("; ")
     :undecided => "undecided"
+    :unsure => "unsure"
     :not_issued(paper) => "no {papers[Int(paper)]}"
     :too_few(paper, demands, available) => {
       needed = demands.map(demand => "{demand.count}").join("|")

@@ -4,7 +4,21 @@
 - **Who is "concerned"?** Taken as: whoever wants a paper, or needs it on the way to one. A
   household procedure concerns every member, even one who already holds its result.
 - **What if a requirement names a group that has no members?** Taken as met. So for a child who
-  lives alone, `needs from each adult` asks for nothing, though the office may want a guardian.
+  lives alone, `needs from each adult` asks for nothing, though the office may want a guardian. With
+  the sample catalog, that child is sent to open a bank account, and an adult with no children is
+  promised child benefit. The alternative is to leave such a goal open. That would also block a
+  procedure that asks for children's papers only if there are children.
+- **Should the visits be ordered so as to keep an original?** Taken as no. With `surrender passport
+  or show duplicate`, a family may hand in the passport at its first visit and get the duplicate at
+  its second, though the other order would let it keep both. The alternative is to prefer fewer
+  surrenders among routes with as many visits, or even at the cost of a visit.
+- **Does one household paper do for everyone, where its substitute is personal?** Taken as no, if
+  it's surrendered. In a household procedure, each member has to meet `surrender landlord-letter or
+  show shelter-card`, so two people with one letter and no cards are told that it's short. The
+  alternative is to take one letter for all of them.
+- **How long may the search take?** It gives up after 5,000 failed attempts, which is often less
+  than a second. In trials, 40 times as many settled every small case, but a large one could then
+  take minutes.
 - **May a procedure be repeated to replace a surrendered paper?** Taken as no, since it "appears
   once". Record how many copies it gives, or a second procedure for the replacement.
 - **What is a goal?** Taken as a paper to hold once the last visit is over. A procedure without a
@@ -33,9 +47,10 @@
 - Among substitutes that are at hand, showing beats surrendering. Next a paper wins that needn't be
   waited for, and then the one that's listed first, unless surrendering it could spoil the route.
 - One copy can be shown and then surrendered in the same procedure.
-- If a household procedure's requirement has a personal paper among its choices, each member has to
-  meet it. A household paper that's surrendered for it then takes one copy for each such member.
 - A line that names a group counts once for each member, even for a household paper.
+- A letter that's needed at several visits has its warning to wait at the first of them alone.
+- A note on too few copies gives the number in each requirement, for one person. It doesn't add
+  them up.
 - A text that isn't translated is printed in German alone, with a warning in the terminal.
 - The sheet for volunteers is in German, and the terminal is in English.
 - A circle is reported once, however many people are caught in it, and only if it holds up a goal. That

@@ -22,6 +22,7 @@ requirements, and no native speaker has read its Arabic.
 | 1 | The booklet was written, but a goal is left open. |
 | 2 | There's a mistake in a file or in the command, or a file can't be read. Nothing was written. |
 | 3 | The booklet couldn't be saved. |
+| 101 | There was an internal error, or the summary couldn't be printed. The booklet may have been saved. |
 
 ## The catalog
 A catalog is a UTF-8 text file, or a folder of `.txt` files. Entries may come in any order. Fields
@@ -128,18 +129,22 @@ unless all of this holds, but only tested that the planner's proposals pass:
   is translated or is reported as missing. No test sees the page laid out.
 - That a goal is left out only if it can't be reached, or the search says that it gave up. The model
   tries everything for up to five people and 12 errands. In larger towns, the search mustn't deny a
-  route that was found by chance.
-- That each circle that holds up a goal is spelled out, for up to five people and 12 errands.
+  route that was found by chance, or miss one that seven people could each take alike.
+- That each circle that holds up a goal is spelled out, and that the numbers of copies in the notes
+  are right, for up to five people and 12 errands.
 - That no errand can simply be struck out. For two people, none could be spared by reordering the
   others either, and in at least 99 of 100 of those towns no route at all has fewer visits.
 
 **Not guaranteed.** The visits and errands aren't always the fewest possible.
 
 Where several people compete for papers that offices keep, the search may give up on a goal, even
-one that has a route, and then says so. That needs no large catalog. One procedure is enough, if nine
-people each have to surrender one of two papers and there are four of each. It happened in 32 of
-1,000 drawn catalogs of 15 to 40 papers, with up to seven people and many surrenders. The search for
-the reason behind a shortage can give up too, and then says that its reasons aren't certain. It may
-name more papers than are really short, or miss a circle that cuts off another copy.
+one that has a route. It then says so, and names no paper or circle for that goal. That needs no
+large catalog. One procedure is enough, if nine people each have to surrender one of two papers and
+there are four of each. It happened in 10 of 1,000 drawn catalogs of 15 to 40 papers, with up to
+seven people and many surrenders. Twelve people who each choose what to surrender can hit the limit
+too, without competing.
+
+The search for the reason behind a shortage can also give up, and then says that its reasons aren't
+certain. It may name more papers than are really short, or miss a circle that cuts off another copy.
 
 Made-up catalogs of 300 procedures, with 12 people and 20 goals, took 3 to 30 seconds.

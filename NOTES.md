@@ -17,8 +17,8 @@
   show shelter-card`, so two people with one letter and no cards are told that it's short. The
   alternative is to take one letter for all of them.
 - **How long may the search take?** It gives up after 5,000 failed attempts, which is often less
-  than a second. In trials, 40 times as many settled every small case, but a large one could then
-  take minutes.
+  than a second. Forty times as many settled each of 15 small drawn cases where it gave up, but
+  would make a large case much slower.
 - **May a procedure be repeated to replace a surrendered paper?** Taken as no, since it "appears
   once". Record how many copies it gives, or a second procedure for the replacement.
 - **What is a goal?** Taken as a paper to hold once the last visit is over. A procedure without a

@@ -1,8 +1,6 @@
 # Notes
 
 ## Open questions about the spec
-- **Who is "concerned"?** Taken as: whoever wants a paper, or needs it on the way to one. A
-  household procedure concerns every member, even one who already holds its result.
 - **What if a requirement names a group that has no members?** Taken as met. So for a child who
   lives alone, `needs from each adult` asks for nothing, though the office may want a guardian. With
   the sample catalog, that child is sent to open a bank account, and an adult with no children is
@@ -19,16 +17,6 @@
 - **How long may the search take?** It gives up after 5,000 failed attempts, which is often less
   than a second. Forty times as many settled each of 15 small drawn cases where it gave up, but
   would make a large case much slower.
-- **May a procedure be repeated to replace a surrendered paper?** Taken as no, since it "appears
-  once". Record how many copies it gives, or a second procedure for the replacement.
-- **What is a goal?** Taken as a paper to hold once the last visit is over. A procedure without a
-  certificate is recorded with a paper that stands for its confirmation.
-- **What if only some goals can be reached?** The booklet covers those, and names the others. Its
-  visits may use up a paper that an open goal would need, so its cover says to ask first.
-- **Must the visits be the fewest possible?** Taken as no. Routes are compared by their visits, but
-  they aren't all tried.
-- **Do papers expire?** The spec has no dates, so there are no deadlines, fees or opening hours,
-  except as words in an `about`.
 
 ## Rules that must always hold
 1. No visit asks for a paper that we won't hold yet, or have already surrendered.
@@ -40,10 +28,19 @@
 6. The booklet is in German and in our language, and the volunteer is told what isn't translated.
 
 ## Other rules
+- A person is "concerned" if they want a paper, or need it on the way to one. A household procedure
+  concerns every member, even one who already holds its result.
+- A goal is a paper to hold once the last visit is over. A procedure without a certificate is
+  recorded with a paper that stands for its confirmation.
+- A procedure isn't repeated to replace a surrendered paper. Record how many copies it gives, or a
+  second procedure for the replacement.
+- If only some goals can be reached, the booklet covers those, and names the others. Its visits may
+  use up a paper that an open goal would need, so its cover says to ask first.
+- Papers don't expire. There are no deadlines, fees or opening hours, except as words in an `about`.
 - If goals compete for a paper, the one that's earlier in the household's file wins, unless
   the search gives up on it.
 - Of the routes that are compared, the one with the fewest visits wins, and then the one with the
-  fewest errands.
+  fewest errands. They aren't all tried, so the visits needn't be the fewest possible.
 - Among substitutes that are at hand, showing beats surrendering. Next a paper wins that needn't be
   waited for, and then the one that's listed first, unless surrendering it could spoil the route.
 - One copy can be shown and then surrendered in the same procedure.

@@ -170,3 +170,38 @@ test "whatever fails, the booklet is the old one or the new one" with scenarios 
     check_all_or_nothing(write_booklet)
   })
 }
+
+const sample_catalog = embed "../example/catalog/"
+
+// Writes a booklet from the sample catalog. `people` is the household's file from its second field
+// on, with a semicolon before each field.
+fn write_from_sample(people: Str) -> CommandResult {
+  write_file("sample.txt", sample_catalog.map(((_, bytes)) => bytes.utf8_lossy()).join("\n"))
+  write_file("family.txt", "household H\n language: de{people.replace(";", "\n")}")
+  run_command("write sample.txt family.txt --out booklet.html")
+}
+
+test "the sample offers no child benefit without a child, and a lone child no account or flat"
+    with scenarios {
+  with_tool(() => {
+    (member, goal, name) = each(
+      ("adult", "child-benefit", "Kindergeldbescheid"),
+      ("child", "child-benefit", "Kindergeldbescheid"),
+      ("child", "account", "Kontobestätigung"),
+      ("child", "landlord-confirmation", "Wohnungsgeberbestätigung"),
+    )
+
+    people = "; holds: shelter-confirmation, passport; wants: {goal}\n{member} Ann"
+    expect write_from_sample(people) == CommandResult {
+      exit_code: 1,
+      stdout: """
+        H: 0 of 1 goal in 0 visits
+
+        "{name}" is missing
+          No recorded procedure issues it in this case.
+          Holds up: "{name}"
+
+        """,
+    }
+  })
+}

@@ -33,6 +33,11 @@ pub table Group | words: Str {
   children      | "each child"
 }
 
+pub table MemberKind | words: Str {
+  adult              | "an adult"
+  child              | "a child"
+}
+
 // One way to meet a requirement.
 pub data Accepted { paper: PaperId, count: Count, is_surrendered: Bool }
 
@@ -47,6 +52,7 @@ pub data Procedure {
   label: Label,
   office: OfficeId,
   group: Group?,  // Who may go through it, each on their own. It's none for a household procedure.
+  only_with: List<MemberKind>,  // It's open to a household that has a member of each kind.
   requirements: List<Requirement>,
   issues: List<Issue>,
 }

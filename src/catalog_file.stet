@@ -1,8 +1,8 @@
 // Reads a catalog from the volunteers' files. README.md describes the format.
 import unicode
 import ./catalog {
-  Accepted, Catalog, Count, Group, Issue, Label, Language, Office, Paper, PaperId, Procedure,
-  Requirement, Wording,
+  Accepted, Catalog, Count, Group, Issue, Label, Language, MemberKind, Office, Paper, PaperId,
+  Procedure, Requirement, Wording,
 }
 import ./entries { Entry, Field, Place, Source }
 import ./phrases { Phrase }
@@ -204,8 +204,21 @@ fn parse_issues(known: Catalog, entry: Entry) -> List<Issue> {
   issues
 }
 
+fn parse_only_with(entry: Entry) -> List<MemberKind> {
+  var kinds = List<MemberKind>()
+  for field in entry.all("only") {
+    for part in field.parts() {
+      kind = MemberKind.all.first_where(it => it.words == part)
+        else fail field.place.mistake("expected 'an adult' or 'a child', not '{part}'")
+      kinds.push(kind)
+    }
+  }
+
+  kinds
+}
+
 fn parse_procedure(known: Catalog, entry: Entry) -> Procedure {
-  entry.allow_only(["office", "for"], ["name", "about", "needs", "gives", "posts"])
+  entry.allow_only(["office", "for", "only with"], ["name", "about", "needs", "gives", "posts"])
   at = entry.required("office")
   office = known.find_office(at.value) else fail at.place.mistake("there's no office '{at.value}'")
   subject = entry.required("for")
@@ -218,6 +231,7 @@ fn parse_procedure(known: Catalog, entry: Entry) -> Procedure {
     label: parse_label(known, entry),
     office,
     group,
+    only_with: parse_only_with(entry),
     requirements: parse_requirements(known, entry),
     issues: parse_issues(known, entry),
   }

@@ -95,6 +95,29 @@ test "a mistake in another field is refused" {
   expect complaint("phrase visit", "phrase trip") == "c:23: the booklet has no 'phrase trip'"
 }
 
+test "a procedure may be only for households with an adult, a child or both" {
+  (lines, expected) = each(
+    ("", ""),
+    ("only with: an adult", "adult"),
+    ("only with: a child", "child"),
+    ("only with: an adult, a child", "adult child"),
+    ("only with: a child\n  only with: an adult", "child adult"),
+  )
+
+  procedure = parsed(sample.replace("gives:", "{lines}\n  gives:")).procedures[0]
+  expect procedure.only_with.map(kind => kind.name).join(" ") == expected
+}
+
+test "any other kind of member is refused" {
+  value = each("a guardian", "adult", "each child", "an adult or a child", "")
+  expect complaint("gives:", "only with: a child, {value}\n  gives:")
+    == "c:9: expected 'an adult' or 'a child', not '{value}'"
+
+  head = each("only", "only for")
+  expect complaint("gives:", "{head}: a child\n  gives:")
+    .starts_with("c:9: '{head}' isn't one of the fields here: office, for, only with,")
+}
+
 test "a damaged catalog is read or refused" (position: u16, new_byte: u8?) {
   var bytes = copy sample.bytes
   index = Int(position) % bytes.size

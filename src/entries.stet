@@ -84,10 +84,7 @@ pub fn Field.parts(self) -> List<Text> { @value.split(',').map(part => Text(trim
 // Refuses any other field, since a misspelled one would silently drop a requirement.
 pub fn Entry.allow_only(self, plain: [Str], qualified: [Str] = []) {
   for field in @fields {
-    if qualified.has(field.key) or (plain.has(field.key) and field.qualifier.is_empty()) {
-      continue
-    }
-
+    if qualified.has(field.key) or plain.has(field.head()) { continue }
     known = plain.map(key => Text(key)) + qualified.map(key => Text(key))
     fail field.place.mistake("'{field.head()}' isn't one of the fields here: {known.join(", ")}")
   }

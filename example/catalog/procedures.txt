@@ -3,6 +3,7 @@
 procedure rent
   office: vermietung
   for: household
+  only with: an adult
   name: Wohnung mieten
   name en: Rent a flat
   name ar: استئجار شقة
@@ -27,6 +28,7 @@ procedure register
 procedure open-account
   office: bank
   for: household
+  only with: an adult
   name: Konto eröffnen
   name en: Open a bank account
   name ar: فتح حساب بنكي
@@ -99,6 +101,7 @@ procedure apply-benefits
 procedure apply-child-benefit
   office: familienkasse
   for: household
+  only with: an adult, a child
   name: Kindergeld beantragen
   name en: Apply for child benefit
   name ar: طلب إعانة الأطفال

@@ -1,6 +1,6 @@
 import random
 import ./cases { Case }
-import ./catalog { Language }
+import ./catalog { Language, MemberKind, Procedure }
 import ./model
 import ./planner
 import ./reader
@@ -115,6 +115,31 @@ test "a family that has only the printed page gets what its cover promises" {
   }
 
   expect waits > 30 and partly_kept > 10 and open > 500
+}
+
+fn page_for(known: Catalog, people: Household) -> Text {
+  booklet_of(Case { known, family: people, work: paperwork.of(known, people) }).page.text()
+}
+
+test "a procedure that isn't open to the household might as well not be recorded" {
+  set_time_limit(120s)
+  var changed = 0
+  for seed in 0..1000 {
+    case = model.village(u64(seed)).case
+    kinds = case.family.people.map(person => if person.is_child { "child" } else { "adult" })
+    var rng = random.new(u64(seed + 1000)), marked = copy case.known, open = List<Procedure>()
+    for p, procedure in case.known.procedures {
+      named = MemberKind.all.filter(_ => rng.below(2) == 0)
+      marked.procedures[p].only_with = named
+      if named.all(kind => kinds.has(kind.name)) { open.push(procedure) }
+    }
+
+    expected = page_for(Catalog { ..case.known, procedures: open }, case.family)
+    expect (seed, page_for(marked, case.family)) == (seed, expected)
+    if expected != page_for(case.known, case.family) { changed += 1 }
+  }
+
+  expect changed > 100
 }
 
 test "a translation stands beside the German, and a missing one is reported once" {

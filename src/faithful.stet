@@ -124,8 +124,17 @@ pub spec fn is_for(family: Household, group: Group?, subject: Int?) -> Bool {
   subject is some(n) and family.people.get(n) is some(person) and belongs(person, named)
 }
 
-// The errand is for someone who may go through its procedure, and is at that procedure's office. It
-// has all of its requirements and results, for the right owners, and no others.
+// The household has each kind of member that the procedure is only for.
+pub spec fn is_open(family: Household, procedure: Procedure) -> Bool {
+  has_adult = any person in family.people { not person.is_child }
+  has_child = any person in family.people { person.is_child }
+  (has_adult or not procedure.only_with.has(:adult))
+    and (has_child or not procedure.only_with.has(:child))
+}
+
+// The errand's procedure is open to the household. The errand is for someone who may go through it,
+// and is at its office. It has all of its requirements and results, for the right owners, and no
+// others.
 pub spec fn is_errand(
   known: Catalog,
   family: Household,
@@ -134,7 +143,8 @@ pub spec fn is_errand(
 ) -> Bool {
   procedure = known.procedures.get(Int(errand.procedure)) else return false
   subject = position(errand.person)
-  is_for(family, procedure.group, subject)
+  is_open(family, procedure)
+    and is_for(family, procedure.group, subject)
     and errand.office == procedure.office
     and are_needs(
       documents,
@@ -150,7 +160,7 @@ pub spec fn has_errand(errands: [Errand], procedure: Int, subject: Int?) -> Bool
   }
 }
 
-// No procedure is left out for anyone that it's for.
+// No procedure that's open to the household is left out for anyone that it's for.
 pub spec fn has_every_errand(
   procedures: [Procedure],
   family: Household,
@@ -158,7 +168,9 @@ pub spec fn has_every_errand(
 ) -> Bool {
   every p, procedure in procedures {
     every subject: Int? {
-      if is_for(family, procedure.group, subject) { has_errand(errands, p, subject) }
+      if is_open(family, procedure) and is_for(family, procedure.group, subject) {
+        has_errand(errands, p, subject)
+      }
     }
   }
 }
@@ -184,8 +196,8 @@ pub spec fn has_goals(family: Household, work: Paperwork) -> Bool {
     and every g, goal in work.goals { work.documents.get(Int(goal)) == family.goals[g] }
 }
 
-// The whole rule. Each procedure is one errand for the household, or one for each person in its
-// group, and the holdings and the goals are those of the household's file.
+// The whole rule. Each open procedure is one errand for the household, or one for each person in
+// its group, and the holdings and the goals are those of the household's file.
 pub spec fn is_paperwork(known: Catalog, family: Household, work: Paperwork) -> Bool {
   has_holdings(family, work)
     and has_goals(family, work)

@@ -101,7 +101,8 @@ spec fn is_run_of(work: Paperwork, step: Step, procedure: ProcedureId, person: P
 }
 
 // In the catalog's terms: nobody goes through a procedure twice, or through one that isn't for
-// them. So a household procedure appears at most once, and never for one person.
+// them or isn't open to their household. So a household procedure appears at most once, and never
+// for one person.
 pub proof fn no_procedure_is_repeated(
   known: Catalog,
   family: Household,
@@ -116,6 +117,7 @@ pub proof fn no_procedure_is_repeated(
   claim runs <= 1
   claim if runs > 0 {
     known.procedures.get(Int(procedure)) is some(found)
+      and faithful.is_open(family, found)
       and faithful.is_for(family, found.group, faithful.position(person))
   }
 }

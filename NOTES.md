@@ -1,11 +1,6 @@
 # Notes
 
 ## Open questions about the spec
-- **What if a requirement names a group that has no members?** Taken as met. So for a child who
-  lives alone, `needs from each adult` asks for nothing, though the office may want a guardian. With
-  the sample catalog, that child is sent to open a bank account, and an adult with no children is
-  promised child benefit. The alternative is to leave such a goal open. That would also block a
-  procedure that asks for children's papers only if there are children.
 - **Should the visits be ordered so as to keep an original?** Taken as no. With `surrender passport
   or show duplicate`, a family may hand in the passport at its first visit and get the duplicate at
   its second, though the other order would let it keep both. The alternative is to prefer fewer
@@ -26,6 +21,7 @@
    a goal when there is one.
 5. A goal is never dropped in silence. A circle of requirements is spelled out for a volunteer.
 6. The booklet is in German and in our language, and the volunteer is told what isn't translated.
+7. We're never sent through a procedure that isn't open to our household.
 
 ## Other rules
 - A person is "concerned" if they want a paper, or need it on the way to one. A household procedure
@@ -44,7 +40,8 @@
 - Among substitutes that are at hand, showing beats surrendering. Next a paper wins that needn't be
   waited for, and then the one that's listed first, unless surrendering it could spoil the route.
 - One copy can be shown and then surrendered in the same procedure.
-- A line that names a group counts once for each member, even for a household paper.
+- A line that names a group counts once for each member, even for a household paper. If the group
+  has no members, it's met.
 - A letter that's needed at several visits has its warning to wait at the first of them alone.
 - A note on too few copies gives the number in each requirement, for one person. It doesn't add
   them up.

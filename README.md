@@ -67,6 +67,9 @@ are indented below their heading, and a line that begins with `#` is a comment.
   code to translate either. A `language` translates the booklet's own phrases, and may have
   `direction: right to left`. example/catalog/languages.txt has them all.
 - A procedure is `for` the `household`, `each person`, `each adult` or `each child`.
+- `only with: an adult`, `only with: a child` or both, with a comma or on two lines, opens a
+  procedure only to households that have each kind of member, whoever it's `for`. For any other
+  household, it's as if the procedure weren't recorded.
 - `needs` lists requirements, with commas or on several lines. `or` separates substitutes. Each
   begins with `show`, or with `surrender` if the office keeps it.
 - `gives` lists what's handed over at the counter, which can be used in the same visit. `posts`
@@ -96,10 +99,11 @@ lists and the obstacles that the page is made from. They're about runs that fini
 the program won't stop with an internal error.
 
 **Proved.**
-- A household procedure becomes one errand, and a personal one becomes one for each member of its
-  group. Each errand has its procedure's office, and all of its requirements and results, for the
-  right owners. What's held and wanted is what the household listed. A booklet can only be made from
-  such errands (src/faithful.stet).
+- No visit has a procedure whose `only with` names a kind of member that the household lacks.
+- Of the other procedures, a household one becomes one errand, and a personal one becomes one for
+  each member of its group. Each errand has its procedure's office, and all of its requirements and
+  results, for the right owners. What's held and wanted is what the household listed. A booklet can
+  only be made from such errands (src/faithful.stet).
 - A visit's bring-along list is enough for all its steps. It has only what's held by then, and no
   copy that its steps could do without (src/roadmap.stet).
 - The list marks as kept as many of its copies as the visit surrenders. As many as aren't marked

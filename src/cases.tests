@@ -9,9 +9,8 @@ import ./roadmap { Visit }
 pub data Case { known: Catalog, family: Household, work: Paperwork }
 
 // `papers` lists ids, and those in capitals are the household's. Each procedure is a line such as
-// "apply at hall for each person; needs: show a; gives: b". `people` is the household's file from
-// its second field on, with a semicolon before each field.
-pub fn of(papers: Str, procedures: [Str], people: Str) -> Case {
+// "apply at hall for each person; needs: show a; gives: b".
+pub fn catalog_text(papers: Str, procedures: [Str]) -> Text {
   var text = "", offices = Set<Text>()
   for id in papers.words() {
     owner = if id == id.upper_ascii() { "household" } else { "each person" }
@@ -26,10 +25,17 @@ pub fn of(papers: Str, procedures: [Str], people: Str) -> Case {
   }
 
   for id in offices { text.add("office {id}\n name: {id}\n address: Markt 1\n") }
+  text
+}
 
-  known = catalog_file.parse([Source { file: "catalog", text }])
-  listed = "household Test\n language: de\n{people.replace(";", "\n")}"
-  family = household.parse(known, Source { file: "household", text: listed })
+// `people` is the household's file from its second field on, with a semicolon before each field.
+pub fn household_text(people: Str) -> Text {
+  "household Test\n language: de\n{people.replace(";", "\n")}"
+}
+
+pub fn of(papers: Str, procedures: [Str], people: Str) -> Case {
+  known = catalog_file.parse([Source { file: "catalog", text: catalog_text(papers, procedures) }])
+  family = household.parse(known, Source { file: "household", text: household_text(people) })
   work = paperwork.of(known, family)
   Case { known, family, work }
 }

@@ -1,5 +1,6 @@
 // These tests run the real main on a simulated machine.
 import server/scenarios { CommandResult, check_all_or_nothing, read_file, run_command, write_file }
+import ./cases
 import ./phrases
 
 const town = """
@@ -171,17 +172,19 @@ test "whatever fails, the booklet is the old one or the new one" with scenarios 
   })
 }
 
-const sample_catalog = embed "../example/catalog/"
-
-// Writes a booklet from the sample catalog. `people` is the household's file from its second field
-// on, with a semicolon before each field.
-fn write_from_sample(people: Str) -> CommandResult {
-  write_file("sample.txt", sample_catalog.map(((_, bytes)) => bytes.utf8_lossy()).join("\n"))
-  write_file("family.txt", "household H\n language: de{people.replace(";", "\n")}")
-  run_command("write sample.txt family.txt --out booklet.html")
+fn write_for(catalog_text: Str, people: Str) -> CommandResult {
+  write_file("catalog.txt", catalog_text)
+  write_file("family.txt", cases.household_text(people))
+  run_command("write catalog.txt family.txt --out booklet.html")
 }
 
-test "the sample offers no child benefit without a child, and a lone child no account or flat"
+fn not_issued(goal: Str) -> Text {
+  "\n\"{goal}\" is missing\n  No recorded procedure issues it in this case.\n  Holds up: \"{goal}\"\n"
+}
+
+const sample_files = embed "../example/catalog/"
+
+test "the sample has no benefit without a child, and no bank or flat without an adult"
     with scenarios {
   with_tool(() => {
     (member, goal, name) = each(
@@ -191,17 +194,38 @@ test "the sample offers no child benefit without a child, and a lone child no ac
       ("child", "landlord-confirmation", "Wohnungsgeberbestätigung"),
     )
 
+    sample = sample_files.map(((_, bytes)) => bytes.utf8_lossy()).join("\n")
     people = "; holds: shelter-confirmation, passport; wants: {goal}\n{member} Ann"
-    expect write_from_sample(people) == CommandResult {
+    expect write_for(sample, people)
+      == CommandResult { exit_code: 1, stdout: "Test: 0 of 1 goal in 0 visits\n{not_issued(name)}" }
+  })
+}
+
+test "a procedure is offered once the household has each kind of member it names" with scenarios {
+  with_tool(() => {
+    text = cases.catalog_text("pass birth ACCOUNT BENEFIT", [
+      "open at bank for household; only with: an adult; needs from each adult: show pass; gives: ACCOUNT",
+      "apply at fund for household; only with: an adult, a child; needs: show ACCOUNT; needs from each child: show birth; posts: BENEFIT",
+    ])
+
+    wants = "; wants: ACCOUNT, BENEFIT"
+    adult = "\nadult Ann; holds: pass"
+    child = "\nchild Bo; holds: birth"
+    expect write_for(text, wants + adult) == CommandResult {
       exit_code: 1,
-      stdout: """
-        H: 0 of 1 goal in 0 visits
-
-        "{name}" is missing
-          No recorded procedure issues it in this case.
-          Holds up: "{name}"
-
-        """,
+      stdout: "Test: 1 of 2 goals in 1 visit\n  1. bank: open\n" + not_issued("BENEFIT"),
     }
+
+    expect write_for(text, wants + child) == CommandResult {
+      exit_code: 1,
+      stdout: "Test: 0 of 2 goals in 0 visits\n" + not_issued("ACCOUNT") + not_issued("BENEFIT"),
+    }
+
+    expect write_for(text, wants + adult + child) == CommandResult {
+      stdout: "Test: 2 of 2 goals in 2 visits\n  1. bank: open\n  2. fund: apply\n",
+    }
+
+    expect write_for(text.replace("a child", "a guardian"), wants + adult)
+      == refusal("catalog.txt:24: expected 'an adult' or 'a child', not 'a guardian'")
   })
 }

@@ -189,7 +189,8 @@ fn Builder.grants(self, issue: Issue, subject: PersonId?) -> List<Grant> {
 
 fn Builder.errand(self, id: ProcedureId, subject: PersonId?) -> Errand {
   claim result.procedure == id and result.person == subject
-  claim if faithful.is_for(@family, @known.procedures[id].group, position(subject)) {
+  claim if faithful.is_open(@family, @known.procedures[id])
+      and faithful.is_for(@family, @known.procedures[id].group, position(subject)) {
     faithful.is_errand(@known, @family, @register.documents, result)
   }
 
@@ -235,6 +236,12 @@ fn subjects(family: Household, group: Group?) -> List<PersonId?> {
   family.members(named).map(person => some(person))
 }
 
+fn is_open(family: Household, procedure: Procedure) -> Bool {
+  claim result == faithful.is_open(family, procedure)
+
+  procedure.only_with.all(kind => family.people.any(person => person.is_child == (kind == :child)))
+}
+
 fn Builder.errands(self) -> List<Errand> {
   claim faithful.has_every_errand(@known.procedures, @family, result)
   claim faithful.has_no_errand_twice(result)
@@ -248,6 +255,7 @@ fn Builder.errands(self) -> List<Errand> {
       Int(errand.procedure) < p and faithful.is_errand(@known, @family, @register.documents, errand)
     }
 
+    if not is_open(@family, procedure) { continue }
     id = ProcedureId.at(@known.procedures, p)
     errands.append(subjects(@family, procedure.group).map(subject => @errand(id, subject)))
   }

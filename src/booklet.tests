@@ -57,6 +57,37 @@ test "if only some of the copies are kept, the list says how many" {
   expect sheets(booklet_of(case))[1].contains("A | ☐ 3 × | Wird dort einbehalten 1 |")
 }
 
+// The bring-along list for a household procedure with this requirement.
+fn brought(requirement: Str, household_holds: Str, ann_holds: Str, bo_holds: Str) -> Text {
+  case = cases.of(
+    "LETTER card pass X",
+    ["register at hall for household; needs: {requirement}; gives: X"],
+    "; holds: {household_holds}; wants: X\nadult Ann; holds: {ann_holds}\nadult Bo; holds: {bo_holds}",
+  )
+
+  sheet = reader.pieces(booklet_of(case).page.text()).get(1) else return "no visit"
+  sheet[4..].join(" ").cut_text(" {Phrase.tasks.german}").0.replace(Phrase.kept.german, "kept")
+}
+
+test "a household paper is brought once for everyone, or else everyone brings their own" {
+  either = each("surrender LETTER or show card", "show card or surrender LETTER")
+  expect brought(either, "2 LETTER", "pass", "pass") == "LETTER ☐ 1 × kept"
+  expect brought(either, "LETTER", "card", "pass") == "LETTER ☐ 1 × kept"
+  expect brought(either, "LETTER", "pass", "card") == "LETTER ☐ 1 × kept"
+  expect brought(either, "LETTER", "card", "card") == "card ☐ 1 × Ann ☐ 1 × Bo"
+  expect brought("{either} or show pass", "LETTER", "card", "pass")
+    == "card ☐ 1 × Ann pass ☐ 1 × Bo"
+
+  expect brought("surrender 2 LETTER or show card", "2 LETTER", "pass", "pass")
+    == "LETTER ☐ 2 × kept"
+  expect brought("surrender 2 LETTER or show card", "LETTER", "card", "pass") == "no visit"
+  expect brought("{either}, {either}", "3 LETTER", "pass", "pass") == "LETTER ☐ 2 × kept"
+  expect brought("surrender card or surrender LETTER", "LETTER", "card", "pass")
+    == "LETTER ☐ 1 × kept"
+  expect brought("surrender card or show LETTER", "LETTER", "card", "card") == "LETTER ☐ 1 ×"
+  expect brought("show card or show LETTER", "LETTER", "card", "pass") == "LETTER ☐ 1 ×"
+}
+
 test "nobody waits for a letter that they've already handed in" {
   case = cases.of(
     "card STAMP X",

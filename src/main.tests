@@ -229,3 +229,27 @@ test "a procedure is offered once the household has each kind of member it names
       == refusal("catalog.txt:24: expected 'an adult' or 'a child', not 'a guardian'")
   })
 }
+
+test "one letter registers two adults, unless the line names a group" with scenarios {
+  with_tool(() => {
+    text = cases.catalog_text("LETTER card X", [
+      "register at hall for household; needs: surrender LETTER or show card; gives: X",
+    ])
+
+    people = "; holds: LETTER; wants: X\nadult Ann\nadult Bo"
+    expect write_for(text, people)
+      == CommandResult { stdout: "Test: 1 of 1 goal in 1 visit\n  1. hall: register\n" }
+    expect write_for(text.replace("needs", "needs from each person"), people) == CommandResult {
+      exit_code: 1,
+      stdout: """
+        Test: 0 of 1 goal in 0 visits
+
+        "LETTER" is still needed after it's surrendered
+          It's kept by "register" (hall).
+          Please ask for another one, or whether a photocopy will do.
+          Holds up: "X"
+
+        """,
+    }
+  })
+}

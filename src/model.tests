@@ -3,8 +3,9 @@
 import random
 import ./cases { Case }
 
-// For a requirement `is_marked` means surrendered, and for a result it means posted.
-pub data Copies { name: Text, count: Int, is_marked: Bool }
+// For a requirement `is_marked` means surrendered, and for a result it means posted. If a household
+// meets a requirement together, every member's choices have that requirement's number in `joint`.
+pub data Copies { name: Text, count: Int, is_marked: Bool, joint: Int? = none }
 
 pub data Job { name: Text, office: Text, needs: List<List<Copies>>, results: List<Copies> }
 
@@ -56,6 +57,16 @@ fn Shape.spread(self, line: Line, subject: Str) -> List<List<Copies>> {
   names.map(name => line.copies.map(it => it.of(name)))
 }
 
+fn Shape.needs(self, lines: [Line], subject: Str) -> List<List<Copies>> {
+  var needs = List<List<Copies>>()
+  for number, line in lines {
+    joint: Int? = if subject.is_empty() and line.group is none { number } else { none }
+    for need in @spread(line, subject) { needs.push(need.map(it => Copies { ..it, joint })) }
+  }
+
+  needs
+}
+
 fn Shape.random_line(self, edit rng: random.Rng, size: Size, marked_in_six: Int) -> Line {
   copies = List.filled_by(size, _ => Copies {
     name: @papers[rng.below(@papers.size)],
@@ -91,7 +102,7 @@ fn Shape.add_procedure(self, edit rng: random.Rng, edit jobs: List<Job>, name: S
     jobs.push(Job {
       name: if person.is_empty() { name } else { "{name}/{person}" },
       office,
-      needs: needs.flat_map(need => @spread(need, person)),
+      needs: @needs(needs, person),
       results: results.flat_map(result => @spread(result, person)).map(copies => copies[0]),
     })
   }
@@ -200,9 +211,26 @@ pub fn receive(edit folder: Folder, results: [Copies]) {
   for result in results { folder.get_or_insert(result.name, 0) += result.count }
 }
 
-fn combinations(needs: [List<Copies>]) -> List<List<Copies>> {
-  first = needs.first() else return [[]]
-  combinations(needs[1..]).flat_map(rest => first.map(choice => [choice] + rest))
+pub fn totals(all: [Copies]) -> Folder {
+  var folder = Folder()
+  receive(edit folder, all)
+  folder
+}
+
+pub fn handed_in(uses: [Copies]) -> Folder { totals(uses.filter(use => use.is_marked)) }
+
+// The ways to go on from these uses, so that one more need is met. A joint requirement takes one
+// household paper, or else a personal one from every member.
+pub fn extended(uses: [Copies], need: [Copies]) -> List<List<Copies>> {
+  earlier = uses.first_where(use => use.joint is not none and use.joint == need[0].joint)
+    else return need.map(choice => uses + [choice])
+  if is_shared(earlier.name) { return [uses] }
+  need.filter(choice => not is_shared(choice.name)).map(choice => uses + [choice])
+}
+
+pub fn combinations(needs: [List<Copies>]) -> List<List<Copies>> {
+  last = needs.last() else return [[]]
+  combinations(needs[..needs.size - 1]).flat_map(uses => extended(uses, last))
 }
 
 pub fn has_all(folder: Folder, goals: [Text]) -> Bool {
@@ -245,7 +273,12 @@ pub fn Town.wander(self, seed: u64) -> Folder {
   rng.shuffle(edit jobs)
   for _ in 0..3 {
     for job in replace(edit jobs, []) {
-      uses = job.needs.map(need => need[rng.below(need.size)])
+      var uses = List<Copies>()
+      for need in job.needs {
+        ways = extended(uses, need)
+        uses = ways[rng.below(ways.size)]
+      }
+
       if presented(folder, uses) is some(left) {
         folder = left
         receive(edit folder, job.results)

@@ -46,8 +46,9 @@ test "what's held is counted for its owner alone" {
 
 // A job with its needs and results in a fixed order, since the spec gives them none.
 fn summary(job: Job) -> Text {
-  needs = job.needs.map(need => "{need}").sorted()
-  "{job.name} at {job.office}: {needs} -> {job.results.map(result => "{result}").sorted()}"
+  needs = job.needs.map(need => "{need.map(it => (it.name, it.count, it.is_marked))}").sorted()
+  results = job.results.map(it => (it.name, it.count, it.is_marked)).sorted()
+  "{job.name} at {job.office}: {needs} -> {results}"
 }
 
 test "the errands of a random household are the model's jobs" {

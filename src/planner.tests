@@ -29,6 +29,11 @@ test "if two goals compete for a paper, the earlier one wins" {
   expect planned("FORM X Y Z", procedures, "; holds: FORM; wants: FORM, X\nadult Ann") == ""
 }
 
+// What an office gets to see, and what it keeps.
+fn on_counter(uses: [Copies]) -> (Set<(Text, Int)>, Folder) {
+  (Set.of(uses.map(use => (use.name, use.count))), model.handed_in(uses))
+}
+
 // Makes the visits as the family would, carrying only what each list says. Returns what they hold.
 fn follow(town: Town, map: Roadmap) -> Folder {
   var home = town.held, done = Set<Text>()
@@ -53,8 +58,7 @@ fn follow(town: Town, map: Roadmap) -> Folder {
         is_marked: use.is_surrendered,
       })
 
-      expect uses.size == job.needs.size
-        and job.needs.all(need => need.any(choice => uses.has(choice)))
+      expect model.combinations(job.needs).any(way => on_counter(way) == on_counter(uses))
       folder = model.presented(folder, uses) else panic("something is missing for {name}")
       model.receive(edit folder, job.results.filter(result => not result.is_marked))
       post.append(job.results.filter(result => result.is_marked))

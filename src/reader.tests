@@ -145,27 +145,21 @@ fn add(edit folder: Folder, more: Folder, sign: Int = 1) {
   for name, count in more { folder.get_or_insert(name, 0) += sign * count }
 }
 
-fn totals(results: [Copies]) -> Folder {
-  var folder = Folder()
-  model.receive(edit folder, results)
-  folder
-}
-
 // Whether the jobs can be done in order with what's in the folder, while handing in exactly `due`.
-// `uses` has the choices so far for the first job.
-fn can_serve(jobs: [Job], uses: [Copies], folder: Folder, due: Folder) -> Bool {
+// `uses` has the choices for the first job's needs before the one at `next`.
+fn can_serve(jobs: [Job], next: Int, uses: [Copies], folder: Folder, due: Folder) -> Bool {
   job = jobs.first() else return due.all((_, count) => count == 0)
   var left = model.presented(folder, uses) else return false
-  need = job.needs.get(uses.size) else {
+  var rest = copy due
+  add(edit rest, model.handed_in(uses), sign: -1)
+  if rest.any((_, count) => count < 0) { return false }
+
+  need = job.needs.get(next) else {
     model.receive(edit left, job.results.filter(result => not result.is_marked))
-    return can_serve(jobs[1..], [], left, due)
+    return can_serve(jobs[1..], 0, [], left, rest)
   }
 
-  need.any(choice => {
-    var rest = copy due
-    if choice.is_marked { rest.get_or_insert(choice.name, 0) -= choice.count }
-    (rest.get(choice.name) else 0) >= 0 and can_serve(jobs, uses + [choice], folder, rest)
-  })
+  model.extended(uses, need).any(more => can_serve(jobs, next + 1, more, folder, due))
 }
 
 // Goes through a sheet's procedures with what's in the folder. Returns what will come by post.
@@ -177,9 +171,9 @@ fn at_the_counter(town: Town, sheet: Sheet, edit folder: Folder) -> Folder {
     )
     results = jobs.flat_map(job => job.results)
     expect jobs.all(job => job.office == sheet.office)
-    expect can_serve(jobs, [], folder, task.surrendered)
-    expect task.received == totals(results.filter(result => not result.is_marked))
-    expect task.posted == totals(results.filter(result => result.is_marked))
+    expect can_serve(jobs, 0, [], folder, task.surrendered)
+    expect task.received == model.totals(results.filter(result => not result.is_marked))
+    expect task.posted == model.totals(results.filter(result => result.is_marked))
 
     add(edit folder, task.received)
     add(edit folder, task.surrendered, sign: -1)

@@ -5,10 +5,6 @@
   or show duplicate`, a family may hand in the passport at its first visit and get the duplicate at
   its second, though the other order would let it keep both. The alternative is to prefer fewer
   surrenders among routes with as many visits, or even at the cost of a visit.
-- **Does one household paper do for everyone, where its substitute is personal?** Taken as no, if
-  it's surrendered. In a household procedure, each member has to meet `surrender landlord-letter or
-  show shelter-card`, so two people with one letter and no cards are told that it's short. The
-  alternative is to take one letter for all of them.
 - **How long may the search take?** It gives up after 5,000 failed attempts, which is often less
   than a second. Forty times as many settled each of 15 small drawn cases where it gave up, but
   would make a large case much slower.

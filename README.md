@@ -77,6 +77,9 @@ are indented below their heading, and a line that begins with `#` is a comment.
 - A number of copies goes before the paper, as in `surrender 2 photo` or `gives: 4 photo`.
 - A personal paper means that person's in a personal procedure, and every member's in a household
   one. To mean others, write `needs from each adult`, `gives to each child` and so on.
+- In a household procedure, a requirement such as `surrender landlord-letter or show passport` is
+  met by the household's paper, once for everyone, or else by a personal one from every member. The
+  two are never mixed. If the line names a group, each of its members meets it alone.
 
 ## A household
 
@@ -119,7 +122,8 @@ the program won't stop with an internal error.
 unless all of this holds, but only tested that the planner's proposals pass:
 - No visit asks for a paper that isn't held yet or has been surrendered. What's posted counts from
   the next visit on.
-- Each step is at its office, and meets every requirement with something that's accepted.
+- Each step is at its office, and meets every requirement with something that's accepted. Where a
+  household paper does for everyone, it counts once, and nobody uses a personal one beside it.
 - A household procedure appears at most once, and a personal one at most once for each member of
   its group.
 - Each of the household's goals is either promised and held at the end, or is named by an obstacle.

@@ -65,7 +65,8 @@ fn brought(requirement: Str, household_holds: Str, ann_holds: Str, bo_holds: Str
     "; holds: {household_holds}; wants: X\nadult Ann; holds: {ann_holds}\nadult Bo; holds: {bo_holds}",
   )
 
-  sheet = reader.pieces(booklet_of(case).page.text()).get(1) else return "no visit"
+  sheet = reader.pieces(booklet_of(case).page.text())[1]
+  if sheet[0] != "Besuch 1" { return "no visit" }
   sheet[4..].join(" ").cut_text(" {Phrase.tasks.german}").0.replace(Phrase.kept.german, "kept")
 }
 

@@ -36,26 +36,30 @@ pub fn is_overdrawn(work: Paperwork, goals: [DocumentId], held: Counts, open: [E
 
   // An errand that the budget relies on has to be run, and a need of it that has only one choice
   // left has to be met by that. Either may force more.
-  var optional = copy open, undecided = List<Need>()
+  var optional = copy open, undecided = List<(ErrandId, Size)>()
+  var met_for_all = List<(ErrandId, Int?)>()  // Joint requirements that take a household paper.
   loop {
     var has_changed = false
     for id in replace(edit optional, []) {
       errand = work.errands[id]
       if errand.grants.any(grant => budget.relies_on(grant.document, grant.count)) {
-        undecided.extend(errand.needs)
+        for n in 0..errand.needs.size { undecided.push((id, n)) }
       } else {
         optional.push(id)
       }
     }
 
-    for need in replace(edit undecided, []) {
+    for (id, n) in replace(edit undecided, []) {
+      need = work.errands[id].needs[n]
+      if met_for_all.has((id, need.joint)) { continue }
       match need.choices.filter(use => budget.allows(use)) {
         [] => return true
         [only] => {
           budget.commit(only)
+          if need.joint is not none and work.is_shared(only) { met_for_all.push((id, need.joint)) }
           has_changed = true
         }
-        else => undecided.push(need)
+        else => undecided.push((id, n))
       }
     }
 

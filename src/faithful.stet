@@ -9,6 +9,9 @@ import ./paperwork { DocumentId, Errand, Grant, Need, Paperwork }
 // Copies of somebody's paper. `is_marked` means surrendered for a need, and posted for a grant.
 pub spec data Copies { paper: PaperId, owner: Int?, count: Count, is_marked: Bool }
 
+// What a requirement asks of one person, or of the household.
+pub spec data Asked { choices: List<Copies>, joint: Int? }
+
 pub spec fn position(person: PersonId?) -> Int? {
   if person is some(id) { some(Int(id)) } else { none }
 }
@@ -41,16 +44,22 @@ pub spec fn concerned(
   if subject is none and has_personal { members(family.people, :everyone) } else { [subject] }
 }
 
-// The choices that the catalog gives each person who has to meet a requirement.
+// The choices that the catalog gives each person who has to meet a procedure's requirement at `r`.
+// It's joint if the procedure is the household's, the line names no group, and it accepts both a
+// household paper and a personal one.
 pub spec fn asked(
   known: Catalog,
   family: Household,
   requirement: Requirement,
+  r: Int,
   subject: Int?,
-) -> [[Copies]] {
+) -> [Asked] {
   has_personal = any choice in requirement.accepted { is_personal(known, choice.paper) }
+  has_shared = any choice in requirement.accepted { not is_personal(known, choice.paper) }
+  is_joint = subject is none and requirement.group is none and has_personal and has_shared
+  joint = if is_joint { some(r) } else { none }
   concerned(family, requirement.group, subject, has_personal)
-    .map(person => choices(known, requirement, person))
+    .map(person => Asked { choices: choices(known, requirement, person), joint })
 }
 
 pub spec fn choices(known: Catalog, requirement: Requirement, person: Int?) -> [Copies] {
@@ -79,15 +88,18 @@ pub spec fn names(documents: [Document], id: DocumentId, paper: PaperId, whose: 
     and position(document.owner) == whose
 }
 
-pub spec fn is_need(documents: [Document], need: Need, expected: [Copies]) -> Bool {
-  need.choices.size == expected.size and every n, use in need.choices {
-    names(documents, use.document, expected[n].paper, expected[n].owner)
-      and use.count == expected[n].count
-      and use.is_surrendered == expected[n].is_marked
-  }
+pub spec fn is_need(documents: [Document], need: Need, wanted: Asked) -> Bool {
+  expected = wanted.choices
+  need.joint == wanted.joint
+    and need.choices.size == expected.size
+    and every n, use in need.choices {
+      names(documents, use.document, expected[n].paper, expected[n].owner)
+        and use.count == expected[n].count
+        and use.is_surrendered == expected[n].is_marked
+    }
 }
 
-pub spec fn are_needs(documents: [Document], needs: [Need], expected: [[Copies]]) -> Bool {
+pub spec fn are_needs(documents: [Document], needs: [Need], expected: [Asked]) -> Bool {
   needs.size == expected.size and every n, need in needs { is_need(documents, need, expected[n]) }
 }
 
@@ -104,8 +116,10 @@ pub spec fn all_asked(
   family: Household,
   requirements: [Requirement],
   subject: Int?,
-) -> [[Copies]] {
-  requirements.flat_map(requirement => asked(known, family, requirement, subject))
+) -> [Asked] {
+  last = requirements.last() else return []
+  r = requirements.size - 1
+  all_asked(known, family, requirements[..r], subject) + asked(known, family, last, r, subject)
 }
 
 pub spec fn all_issued(

@@ -219,7 +219,12 @@ test "five people who compete for two letters get an answer" {
 
 test "a paper that's blamed only because the search gave up comes with a caution" {
   set_time_limit(120s)
-  case = model.city(556).case
+  var case = model.city(556).case
+
+  // It's as if each joint requirement said `from each person`.
+  for edit errand in case.work.errands {
+    for edit need in errand.needs { need.joint = none }
+  }
 
   // With 60,000 attempts, the search finds that D4 isn't short.
   causes = explain(planner.plan(case.work)).map(obstacle => describe(case, obstacle.cause))

@@ -14,8 +14,10 @@ pub type Counts = SideTable<DocumentId, Size>
 // Copies of a document that are put on the counter.
 pub data Use { document: DocumentId, count: Count, is_surrendered: Bool }
 
-// Any one of the choices meets the need.
-pub data Need { choices: List<Use> }
+// Any one of the choices meets the need. A joint requirement is met by one household paper, or else
+// by a personal one from every member. It's a need for each member, and those stand side by side,
+// with the requirement's position in its procedure as `joint`.
+pub data Need { choices: List<Use>, joint: Int? }
 
 pub data Grant { document: DocumentId, count: Count, is_by_post: Bool }
 
@@ -61,6 +63,16 @@ pub fn Errand.issues(self, document: DocumentId) -> Bool {
 pub fn Errand.accepts(self, document: DocumentId) -> Bool {
   @needs.any(need => need.choices.any(use => use.document == document))
 }
+
+// Whether the need at `n` is part of the same joint requirement as the one before it.
+pub fn Errand.is_joined(self, n: Size) -> Bool {
+  @needs.get(n)?.joint is some(joint) and @needs.get(n - 1)?.joint == joint
+}
+
+// Whether it's a household paper that's used.
+pub fn Paperwork.is_shared(self, use: Use) -> Bool { @documents[use.document].owner is none }
+
+pub fn Use.shown(self) -> Use { Use { ..self, is_surrendered: false } }
 
 pub fn Use.is_in(self, held: Counts) -> Bool { held[@document] >= @count }
 
@@ -144,12 +156,11 @@ fn Builder.id(self, paper: PaperId, person: PersonId?) -> DocumentId {
   })
 }
 
-fn Builder.need(self, requirement: Requirement, person: PersonId?) -> Need {
-  claim faithful.is_need(
-    @register.documents,
-    result,
-    faithful.choices(@known, requirement, position(person)),
-  )
+fn Builder.need(self, requirement: Requirement, person: PersonId?, joint: Int?) -> Need {
+  claim faithful.is_need(@register.documents, result, faithful.Asked {
+    choices: faithful.choices(@known, requirement, position(person)),
+    joint,
+  })
 
   Need {
     choices: requirement.accepted.map(choice => Use {
@@ -157,19 +168,24 @@ fn Builder.need(self, requirement: Requirement, person: PersonId?) -> Need {
       count: choice.count,
       is_surrendered: choice.is_surrendered,
     }),
+    joint,
   }
 }
 
-fn Builder.needs(self, requirement: Requirement, subject: PersonId?) -> List<Need> {
+// `r` is the requirement's position in its procedure.
+fn Builder.needs(self, requirement: Requirement, r: Int, subject: PersonId?) -> List<Need> {
   claim faithful.are_needs(
     @register.documents,
     result,
-    faithful.asked(@known, @family, requirement, position(subject)),
+    faithful.asked(@known, @family, requirement, r, position(subject)),
   )
 
   is_personal = requirement.accepted.any(choice => @known.papers[choice.paper].is_personal)
+  is_mixed =
+    is_personal and requirement.accepted.any(choice => not @known.papers[choice.paper].is_personal)
+  joint = if is_mixed and subject is none and requirement.group is none { some(r) } else { none }
   concerned(@family, requirement.group, subject, is_personal)
-    .map(person => @need(requirement, person))
+    .map(person => @need(requirement, person, joint))
 }
 
 fn Builder.grants(self, issue: Issue, subject: PersonId?) -> List<Grant> {
@@ -203,7 +219,7 @@ fn Builder.errand(self, id: ProcedureId, subject: PersonId?) -> Errand {
       faithful.all_asked(@known, @family, procedure.requirements[..r], position(subject)),
     )
 
-    needs.append(@needs(requirement, subject))
+    needs.append(@needs(requirement, r, subject))
   }
 
   for i, issue in procedure.issues {

@@ -19,7 +19,7 @@ test "a household procedure is one errand, with everyone's personal papers" {
     == ["p: pass/Ann pass/Bo LEASE -> card/Ann card/Bo LEASE"]
 }
 
-test "each member may meet a household's requirement in their own way" {
+test "a joint requirement has a need for each member, with the household's paper in each" {
   expect errands("p at hall for household; needs: show pass or show LEASE; gives: LEASE")
     == ["p: pass/Ann|LEASE pass/Bo|LEASE -> LEASE"]
 }

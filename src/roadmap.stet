@@ -3,9 +3,10 @@
 import ./catalog { Catalog, OfficeId, ProcedureId }
 import ./faithful
 import ./household { Household, PersonId }
-import ./paperwork { DocumentId, Errand, ErrandId, Grant, Paperwork, Use }
+import ./paperwork { DocumentId, Errand, ErrandId, Grant, Need, Paperwork, Use }
 
-// An errand, with the choice that's made for each of its needs.
+// An errand, with the choice that's made for each of its needs. If a household paper meets a joint
+// requirement, it's the first member's use, and the others only show those same copies.
 pub data Step { errand: ErrandId, uses: List<Use> }
 
 // Steps are taken in order. What's handed over the counter can be used at once, and what's posted
@@ -83,11 +84,30 @@ spec fn is_in_hand(work: Paperwork, earlier: [Visit], visit: Visit) -> Bool {
   }
 }
 
+spec fn is_household_paper(work: Paperwork, use: Use) -> Bool {
+  work.documents.get(Int(use.document)) is some(document) and document.owner is none
+}
+
+// The use at `n` is one that its need accepts. In a joint requirement, a household paper counts
+// once and for everyone, so it's never mixed with personal ones.
+spec fn meets_need(work: Paperwork, needs: [Need], uses: [Use], n: Int) -> Bool {
+  need = needs.get(n) else return false
+  use = uses.get(n) else return false
+  if need.joint is none or needs.get(n - 1)?.joint != need.joint { return need.choices.has(use) }
+
+  previous = uses[n - 1]
+  if is_household_paper(work, previous) {
+    use.document == previous.document and use.count == previous.count and not use.is_surrendered
+  } else {
+    need.choices.has(use) and not is_household_paper(work, use)
+  }
+}
+
 spec fn is_accepted(work: Paperwork, office: OfficeId, step: Step) -> Bool {
   errand = work.errands.get(Int(step.errand)) else return false
   errand.office == office
     and step.uses.size == errand.needs.size
-    and every n, need in errand.needs { need.choices.has(step.uses[n]) }
+    and every n in 0..errand.needs.size { meets_need(work, errand.needs, step.uses, n) }
 }
 
 spec fn times_run(visits: [Visit], errand: ErrandId) -> Int {
@@ -195,13 +215,22 @@ fn check_in_hand(work: Paperwork, earlier: [Visit], visit: Visit) -> Bool {
   true
 }
 
+fn check_need(work: Paperwork, errand: Errand, uses: [Use], n: Size) -> Bool {
+  claim result == meets_need(work, errand.needs, uses, n)
+
+  is_listed = errand.needs[n].choices.has(uses[n])
+  if not errand.is_joined(n) { return is_listed }
+  if work.is_shared(uses[n - 1]) { return uses[n] == uses[n - 1].shown() }
+  is_listed and not work.is_shared(uses[n])
+}
+
 fn check_accepted(work: Paperwork, office: OfficeId, step: Step) -> Bool {
   claim result == is_accepted(work, office, step)
 
   errand = work.errands[step.errand]
   if errand.office != office or step.uses.size != errand.needs.size { return false }
-  for n, need in errand.needs {
-    if not need.choices.has(step.uses[n]) { return false }
+  for n in 0..errand.needs.size {
+    if not check_need(work, errand, step.uses, n) { return false }
   }
 
   true

@@ -71,6 +71,26 @@ test "the check refuses a requirement that's skipped, or met with the wrong pape
   expect checked(case.work, case.work.goals, visits) is none
 }
 
+test "the check takes one household paper or everyone's own, and no mix of them" {
+  case = cases.of(
+    "LETTER card X",
+    ["register at hall for household; needs: surrender LETTER or show card; gives: X"],
+    "; holds: 2 LETTER, card; wants: X\nadult Ann\nadult Bo",
+  )
+
+  var visits = visits_of(case, "register")
+  needs = case.work.errands[case.find_errand("register")].needs
+  ways = [each("surrenders", "shows", "card"), each("surrenders", "shows", "card")]
+  visits[0].steps[0].uses = List.filled_by(2, n => match ways[n] {
+    "surrenders" => needs[n].choices[0]
+    "shows" => needs[n].choices[0].shown()
+    else => needs[n].choices[1]
+  })
+
+  expect (checked(case.work, case.work.goals, visits) is not none)
+    == (ways == ["surrenders", "shows"] or ways == ["card", "card"])
+}
+
 // Each visit's list, with the visit whose post has to be waited for.
 fn packing_lists(case: Case, text: Str) -> List<Text> {
   map = checked(case.work, [], visits_of(case, text)) else panic("the test's visits are sound")

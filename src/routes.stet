@@ -8,6 +8,7 @@ import ./budget
 import ./household { PersonId }
 import ./paperwork { Counts, DocumentId, Errand, ErrandId, Need, Paperwork, Use }
 import ./roadmap { Step }
+import ./choosing { Ways, pooled }
 
 // What could be done if offices never kept a paper. No real route does more.
 pub data Reach {
@@ -143,7 +144,7 @@ fn Search.settle(edit self, edit at: Position) {
       uses =
         needs.filter_map(need => need.choices.first_where(use => is_harmless(use, at.held, plenty)))
       if uses.size == needs.size {
-        @run(edit at.held, Step { errand: id, uses })
+        @run(edit at.held, Step { errand: id, uses: pooled(@work, id, uses) })
       } else {
         at.open.push(id)
       }
@@ -183,7 +184,7 @@ fn Search.try_contenders(edit self, at: Position, missing: DocumentId) -> Bool {
   settled = @steps.size
   var cleared = List<PersonId?>()
   for id in @contenders(at, missing) {
-    var ways = ways_to_run(@work.errands[id], at.held, plenty)
+    var ways = ways_to_run(@work, id, at.held, plenty)
     while ways.current() is some(uses) {
       if paperwork.can_afford(uses, at.held) {
         var next = Position { held: at.held, open: at.open.filter(other => other != id) }
@@ -276,29 +277,10 @@ fn Search.contenders(self, at: Position, missing: DocumentId) -> List<ErrandId> 
   found
 }
 
-// Every combination of one choice for each need. There can be too many to hold in a list.
-type Ways { choices: List<List<Use>>, picks: List<Size>, is_done: Bool }
-
-fn Ways.current(self) -> List<Use>? {
-  if @is_done { return none }
-  List.filled_by(@picks.size, n => @choices[n][@picks[n]])
-}
-
-// Moves past all the ways that begin with the same `count` choices as the current one.
-fn Ways.skip(edit self, count: Size) {
-  for edit pick in @picks[count..] { pick = 0 }
-  for n in reverse 0..count {
-    @picks[n] = (@picks[n] + 1) % @choices[n].size
-    if @picks[n] > 0 { return }
-  }
-
-  @is_done = true
-}
-
 // The ways to meet an errand's needs with what's held. A harmless choice makes the others
 // pointless.
-fn ways_to_run(errand: Errand, held: Counts, plenty: Counts) -> Ways {
-  choices = errand.needs.map(need => {
+fn ways_to_run(work: Paperwork, id: ErrandId, held: Counts, plenty: Counts) -> Ways {
+  choices = work.errands[id].needs.map(need => {
     harmless = need.choices.filter(use => is_harmless(use, held, plenty))
     if harmless.is_empty() {
       need.choices.filter(use => use.is_in(held))
@@ -307,6 +289,5 @@ fn ways_to_run(errand: Errand, held: Counts, plenty: Counts) -> Ways {
     }
   })
 
-  is_done = choices.any(uses => uses.is_empty())
-  Ways { choices, picks: List.filled(errand.needs.size, 0), is_done }
+  Ways(work, id, choices)
 }

@@ -1,5 +1,6 @@
 // Combines a route's steps into few visits.
 import ./catalog { OfficeId }
+import ./choosing
 import ./paperwork { Counts, DocumentId, ErrandId, Paperwork, Use }
 import ./roadmap { Step, Visit }
 
@@ -113,11 +114,12 @@ fn Draft.adapted(self, work: Paperwork, planned: Step, at_hand: Counts) -> Step?
   for n, need in work.errands[planned.errand].needs {
     choices = need.choices.filter(use => use.is_in(at_hand))
     uses.push(try choices.min_by(use => {
-      is_risky = use.is_surrendered and use != planned.uses[n]
+      is_risky = use.is_surrendered and use.shown() != planned.uses[n].shown()
       (use.is_surrendered, is_risky, @posted.has(use.document))
     }))
   }
 
+  uses = choosing.pooled(work, planned.errand, uses)
   if paperwork.can_afford(uses, at_hand) { Step { errand: planned.errand, uses } } else { none }
 }
 

@@ -253,3 +253,23 @@ test "one letter registers two adults, unless the line names a group" with scena
     }
   })
 }
+
+test "the duplicate is fetched first, and the passport stays at home" with scenarios {
+  with_tool(() => {
+    text = cases.catalog_text("passport duplicate permit", [
+      "apply at hall for each person; needs: surrender passport or show duplicate; gives: permit",
+      "fetch at consulate for each person; gives: duplicate",
+    ])
+
+    expect write_for(text, "\nadult Ann; holds: passport; wants: permit, duplicate")
+      == CommandResult {
+        stdout: "Test: 2 of 2 goals in 2 visits\n  1. consulate: fetch\n  2. hall: apply\n",
+      }
+
+    expect read_file("booklet.html")?.contains("passport") == false
+
+    // Nobody is sent for a duplicate just to keep a paper that isn't a goal.
+    expect write_for(text, "\nadult Ann; holds: passport; wants: permit")
+      == CommandResult { stdout: "Test: 1 of 1 goal in 1 visit\n  1. hall: apply\n" }
+  })
+}

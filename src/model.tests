@@ -21,7 +21,14 @@ pub data Town {
 data Member { name: Text, is_child: Bool }
 
 // What a town is drawn from. Papers in capitals are the household's.
-data Shape { people: List<Member>, papers: List<Text>, procedures: Size, names_groups: Bool }
+data Shape {
+  people: List<Member>,
+  papers: List<Text>,
+  procedures: Size,
+  names_groups: Bool,
+  offices: Size = 3,
+  most_choices: Size = 2,
+}
 
 const few_papers: List<Text> = ["a", "b", "c", "D", "E"]
 const groups: List<Text> = ["each person", "each adult", "each child"]
@@ -81,9 +88,9 @@ fn Shape.random_line(self, edit rng: random.Rng, size: Size, marked_in_six: Int)
 // Returns a random procedure's line for `cases.of`, and adds its jobs. It gives a receipt that no
 // other does, so that goals often force errands that compete for a paper.
 fn Shape.add_procedure(self, edit rng: random.Rng, edit jobs: List<Job>, name: Str) -> Text {
-  office = "office{rng.below(3)}"
+  office = "office{rng.below(@offices)}"
   needs = List.filled_by(rng.below(3), _ => {
-    size = 1 + rng.below(2)
+    size = 1 + rng.below(@most_choices)
     @random_line(edit rng, size, 4)
   })
 
@@ -194,6 +201,21 @@ pub fn city(seed: u64) -> Town {
   procedures = 5 + rng.below(16)
   papers = List.filled_by(10 + rng.below(11), n => if n % 5 < 3 { "a{n}" } else { "D{n}" })
   Shape { people, papers, procedures, names_groups: true }.draw(edit rng)
+}
+
+// One to three people, with many offices and substitutes, so that the order of the visits matters.
+pub fn borough(seed: u64) -> Town {
+  var rng = random.new(seed)
+  count = 1 + rng.below(3)
+  people = random_people(edit rng, count)
+  Shape {
+    people,
+    papers: few_papers,
+    procedures: 8,
+    names_groups: true,
+    offices: 8,
+    most_choices: 4,
+  }.draw(edit rng)
 }
 
 // Puts the papers on the counter. Returns what's left, or none if something is missing.
@@ -382,4 +404,32 @@ fn go_to(
       seen.add(summary(left, folder))
     }
   }
+}
+
+// What's held after some visits, and how many requirements were met by a surrender.
+pub data Ending { folder: Folder, surrenders: Int }
+
+// Every way in which these visits could end, if they're made in this order.
+pub fn Town.endings(self, visits: [List<Job>]) -> List<Ending> {
+  var all: List<Ending> = [Ending { folder: @held, surrenders: 0 }]
+  for jobs in visits {
+    for job in jobs {
+      var next = Map<Text, Ending>()
+      for uses in combinations(job.needs) {
+        for ending in all {
+          var folder = presented(ending.folder, uses) else continue
+          receive(edit folder, job.results.filter(result => not result.is_marked))
+          surrenders = ending.surrenders + uses.count(use => use.is_marked)
+          next["{surrenders} {summary([], folder)}"] = Ending { folder, surrenders }
+        }
+      }
+
+      all = next.values()
+    }
+
+    post = jobs.flat_map(job => job.results.filter(result => result.is_marked))
+    for edit ending in all { receive(edit ending.folder, post) }
+  }
+
+  all
 }

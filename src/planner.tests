@@ -178,3 +178,30 @@ test "no errand can be struck out of a roadmap, whatever the household's size" {
     }
   }
 }
+
+test "no visit could be moved to spare a surrender, whatever the family then chose" {
+  set_time_limit(120s)
+  var worse = 0
+  for seed in 0..3000 {
+    town = model.borough(u64(seed))
+    map = plan(town.case.work).map
+    kept = follow(town, map)
+    visits = map.visits.map(visit => visit.steps.map(step => town.jobs[Int(step.errand)]))
+    steps = map.visits.flat_map(visit => visit.steps)
+    surrenders = steps.sum(step => step.uses.count(use => use.is_surrendered))
+    for from in 0..visits.size {
+      for to in 0..visits.size {
+        var moved = copy visits
+        moved.insert(to, moved.remove(from))
+        for other in town.endings(moved) {
+          is_as_good = kept.all((name, count) => other.folder[name] >= count)
+          is_better = is_as_good and other.folder != kept and other.surrenders < surrenders
+          expect (seed, is_better) == (seed, false)
+          if not is_as_good { worse += 1 }
+        }
+      }
+    }
+  }
+
+  expect worse > 1000
+}

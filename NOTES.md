@@ -1,10 +1,9 @@
 # Notes
 
 ## Open questions about the spec
-- **Should the visits be ordered so as to keep an original?** Taken as no. With `surrender passport
-  or show duplicate`, a family may hand in the passport at its first visit and get the duplicate at
-  its second, though the other order would let it keep both. The alternative is to prefer fewer
-  surrenders among routes with as many visits, or even at the cost of a visit.
+- **Should the steps within one visit be reordered to keep a paper?** Taken as no, since only whole
+  visits were asked for. If one office gives both the permit and the duplicate, and the catalog
+  lists the permit first, the passport is still handed in.
 - **How long may the search take?** It gives up after 5,000 failed attempts, which is often less
   than a second. Forty times as many settled each of 15 small drawn cases where it gave up, but
   would make a large case much slower.

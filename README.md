@@ -96,6 +96,17 @@ are indented below their heading, and a line that begins with `#` is a comment.
 `holds` and `wants` list papers, with commas. A personal paper under `household` means every
 member's. `language: de` makes a booklet in German alone.
 
+## Keeping papers
+If moving one whole visit earlier or later lets the family show a paper in place of surrendering
+one, with the same goals and no more copies of any paper handed in, the visit is moved. That's
+repeated until no such move is left. No visit or errand is added for it, so to be sure of keeping a
+paper, list it first under `wants`.
+
+It goes no further than that. It doesn't move two visits at once, split a visit, reorder the steps
+within one, choose other procedures, or give up one paper to keep another. A move is always found if
+the other surrenders can stay as they are. If they'd have to be shared out anew, only so many ways
+are tried: about 100 for a booklet of 20 errands, and fewer for a longer one.
+
 ## What's proved, and what's tested
 The proofs start at the catalog and the household as they were read, and stop at the roadmap, the
 lists and the obstacles that the page is made from. They're about runs that finish: none says that
@@ -140,6 +151,7 @@ unless all of this holds, but only tested that the planner's proposals pass:
   route that was found by chance, or miss one that seven people could each take alike.
 - That each circle that holds up a goal is spelled out, and that the numbers of copies in the notes
   are right, for up to five people and 12 errands.
+- That no move of one visit would spare a surrender, for up to three people and eight procedures.
 - That no errand can simply be struck out. For two people, none could be spared by reordering the
   others either, and in at least 99 of 100 of those towns no route at all has fewer visits.
 

@@ -409,16 +409,24 @@ fn go_to(
 // What's held after some visits, and how many requirements were met by a surrender.
 pub data Ending { folder: Folder, surrenders: Int }
 
-// Every way in which these visits could end, if they're made in this order.
-pub fn Town.endings(self, visits: [List<Job>]) -> List<Ending> {
+// Every way in which these visits could end, if they're made in this order and the family
+// still holds all that's in `kept`.
+pub fn Town.endings(self, visits: [List<Job>], kept: Folder) -> List<Ending> {
+  var to_come = totals(visits.join([]).flat_map(job => job.results))
   var all: List<Ending> = [Ending { folder: @held, surrenders: 0 }]
   for jobs in visits {
     for job in jobs {
+      given = job.results.filter(result => not result.is_marked)
+      for result in given { to_come[result.name] -= result.count }
       var next = Map<Text, Ending>()
       for uses in combinations(job.needs) {
         for ending in all {
           var folder = presented(ending.folder, uses) else continue
-          receive(edit folder, job.results.filter(result => not result.is_marked))
+          receive(edit folder, given)
+          is_lost = kept.any(
+            (name, count) => (folder.get(name) else 0) + (to_come.get(name) else 0) < count
+          )
+          if is_lost { continue }
           surrenders = ending.surrenders + uses.count(use => use.is_marked)
           next["{surrenders} {summary([], folder)}"] = Ending { folder, surrenders }
         }
@@ -428,6 +436,7 @@ pub fn Town.endings(self, visits: [List<Job>]) -> List<Ending> {
     }
 
     post = jobs.flat_map(job => job.results.filter(result => result.is_marked))
+    for result in post { to_come[result.name] -= result.count }
     for edit ending in all { receive(edit ending.folder, post) }
   }
 

@@ -29,6 +29,40 @@ test "if two goals compete for a paper, the earlier one wins" {
   expect planned("FORM X Y Z", procedures, "; holds: FORM; wants: FORM, X\nadult Ann") == ""
 }
 
+const permit = "apply at hall for household; needs: surrender PASS or show COPY; gives: X"
+
+test "a visit is put off if the paper to show can't be fetched any sooner" {
+  procedures: [Str] = [
+    permit,
+    "order at court for household; gives: SLIP",
+    "fetch at embassy for household; needs: show SLIP; posts: COPY",
+  ]
+
+  expect planned("PASS COPY SLIP X", procedures, "; holds: PASS; wants: X, COPY\nadult Ann")
+    == "order, fetch, apply"
+}
+
+test "a visit isn't moved if that would cost another paper" {
+  verb = each("show", "surrender")
+  fetch = "fetch at embassy for household; needs: show X or {verb} DEED; gives: COPY"
+  expect planned(
+    "PASS COPY DEED X",
+    [permit, fetch],
+    "; holds: PASS, DEED; wants: X, COPY\nadult Ann",
+  ) == if verb == "show" { "fetch, apply" } else { "apply, fetch" }
+}
+
+test "a visit is moved even if the other surrenders then have to be shared out anew" {
+  procedures: [Str] = [
+    "apply at hall for household; needs: surrender PASS or show COPY; gives: X, SLIP",
+    "fetch at embassy for household; needs: surrender SLIP or surrender FORM or surrender PASS; gives: COPY",
+    "file at court for household; needs: show COPY, show X, surrender FORM; gives: Y",
+  ]
+
+  expect planned("PASS COPY FORM SLIP X Y", procedures, "; holds: PASS, FORM; wants: Y\nadult Ann")
+    == "fetch, apply, file"
+}
+
 // What an office gets to see, and what it keeps.
 fn on_counter(uses: [Copies]) -> (Set<(Text, Int)>, Folder) {
   (Set.of(uses.map(use => (use.name, use.count))), model.handed_in(uses))
@@ -181,7 +215,7 @@ test "no errand can be struck out of a roadmap, whatever the household's size" {
 
 test "no visit could be moved to spare a surrender, whatever the family then chose" {
   set_time_limit(120s)
-  var worse = 0
+  var workable = 0
   for seed in 0..3000 {
     town = model.borough(u64(seed))
     map = plan(town.case.work).map
@@ -193,15 +227,13 @@ test "no visit could be moved to spare a surrender, whatever the family then cho
       for to in 0..visits.size {
         var moved = copy visits
         moved.insert(to, moved.remove(from))
-        for other in town.endings(moved) {
-          is_as_good = kept.all((name, count) => other.folder[name] >= count)
-          is_better = is_as_good and other.folder != kept and other.surrenders < surrenders
-          expect (seed, is_better) == (seed, false)
-          if not is_as_good { worse += 1 }
+        for other in town.endings(moved, kept) {
+          expect (seed, other.folder != kept and other.surrenders < surrenders) == (seed, false)
+          if from != to and surrenders > 0 { workable += 1 }
         }
       }
     }
   }
 
-  expect worse > 1000
+  expect workable > 1000
 }

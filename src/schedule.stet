@@ -1,6 +1,7 @@
 // Combines a route's steps into few visits.
 import ./catalog { OfficeId }
 import ./choosing
+import ./keeping
 import ./paperwork { Counts, DocumentId, ErrandId, Paperwork, Use }
 import ./roadmap { Step, Visit }
 
@@ -106,17 +107,12 @@ fn Draft.possible_step(
   none
 }
 
-// The step with the best choices that are at hand, if it's possible now. Showing a paper is better
-// than surrendering one, and the planned surrender is the one that's known to be safe. After that,
-// a paper is better if nobody has to wait for it.
+// The step with the best choices that are at hand, if it's possible now.
 fn Draft.adapted(self, work: Paperwork, planned: Step, at_hand: Counts) -> Step? {
   var uses = List<Use>()
   for n, need in work.errands[planned.errand].needs {
     choices = need.choices.filter(use => use.is_in(at_hand))
-    uses.push(try choices.min_by(use => {
-      is_risky = use.is_surrendered and use.shown() != planned.uses[n].shown()
-      (use.is_surrendered, is_risky, @posted.has(use.document))
-    }))
+    uses.push(try choices.min_by(use => choosing.rank(use, planned.uses[n], @posted)))
   }
 
   uses = choosing.pooled(work, planned.errand, uses)
@@ -136,15 +132,16 @@ fn Draft.can_go_first(self, work: Paperwork, goals: [DocumentId], first: Step) -
   goals.all(goal => held[goal] > 0)
 }
 
-// Joins visits to the same office and strikes out steps, until neither can be done. `visits` can
-// miss a join where an office takes a paper and issues it again, since it never reorders the steps
-// that are left. A route can have a step to spare if the search for one without it gave up.
+// Joins visits to the same office, strikes out steps and moves visits to keep papers, until none of
+// those can be done. `visits` can miss a join where an office takes a paper and issues it again,
+// since it never reorders the steps that are left. A route can have a step to spare if the search
+// for one without it gave up.
 pub fn tidied(work: Paperwork, goals: [DocumentId], take all: List<Visit>) -> List<Visit> {
-  while (join_two(work, goals, all) else strike_one(work, goals, all)) is some(fewer) {
-    all = fewer
+  loop {
+    fewer = join_two(work, goals, all) else strike_one(work, goals, all)
+    better = fewer else keeping.reordered(work, all)
+    all = better else return all
   }
-
-  all
 }
 
 fn strike_one(work: Paperwork, goals: [DocumentId], all: [Visit]) -> List<Visit>? {

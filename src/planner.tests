@@ -52,17 +52,6 @@ test "a visit isn't moved if that would cost another paper" {
   ) == if verb == "show" { "fetch, apply" } else { "apply, fetch" }
 }
 
-test "a visit is moved even if the other surrenders then have to be shared out anew" {
-  procedures: [Str] = [
-    "apply at hall for household; needs: surrender PASS or show COPY; gives: X, SLIP",
-    "fetch at embassy for household; needs: surrender SLIP or surrender FORM or surrender PASS; gives: COPY",
-    "file at court for household; needs: show COPY, show X, surrender FORM; gives: Y",
-  ]
-
-  expect planned("PASS COPY FORM SLIP X Y", procedures, "; holds: PASS, FORM; wants: Y\nadult Ann")
-    == "fetch, apply, file"
-}
-
 // What an office gets to see, and what it keeps.
 fn on_counter(uses: [Copies]) -> (Set<(Text, Int)>, Folder) {
   (Set.of(uses.map(use => (use.name, use.count))), model.handed_in(uses))

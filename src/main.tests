@@ -273,3 +273,30 @@ test "the duplicate is fetched first, and the passport stays at home" with scena
       == CommandResult { stdout: "Test: 1 of 1 goal in 1 visit\n  1. hall: apply\n" }
   })
 }
+
+test "nine adults with eight vouchers are told of the shortage, as seven with six are"
+    with scenarios {
+  with_tool(() => {
+    copies = each(3, 4)
+    text = cases.catalog_text("CITY STATE course", [
+      "enroll at school for each person; needs: surrender CITY or surrender STATE; gives: course",
+    ])
+
+    size = 2 * copies + 1
+    adults = List.filled_by(size, n => "\nadult P{n + 1}").join("")
+    people = "; holds: {copies} CITY, {copies} STATE; wants: course{adults}"
+    expect write_for(text, people) == CommandResult {
+      exit_code: 1,
+      stdout: """
+        Test: {size - 1} of {size} goals in 1 visit
+          1. school: enroll
+
+        "STATE" is still needed after it's surrendered
+          It's kept by "enroll" (school).
+          Please ask for another one, or whether a photocopy will do.
+          Holds up: "course" (P{size})
+
+        """,
+    }
+  })
+}

@@ -1,3 +1,4 @@
+import random
 import ./cases { Case }
 import ./model { Copies, Job }
 import ./planner
@@ -253,4 +254,45 @@ test "a hurried search gives a goal the same reasons as a thorough one, or says 
   }
 
   expect unsure > 50
+}
+
+// `vouchers` has the copies of each kind, and there's one adult more than they're enough for.
+fn expect_one_short(procedures: [Text], vouchers: [Int], places: Int) {
+  kinds = List.filled_by(vouchers.size, n => "V{n}")
+  holds = List.filled_by(vouchers.size, n => "{vouchers[n]} V{n}").join(", ")
+  adults = List.filled_by(places + 1, n => "\nadult P{n}").join("")
+  people = "; holds: {holds}; wants: course{adults}"
+  told = explained("{kinds.join(" ")} course", procedures.map(line => line[..]), people)
+  expect (
+    holds,
+    told.map(line => (line.contains(" kept (enroll"), line.ends_with(": course/P{places}"))),
+  ) == (holds, [(true, true)])
+}
+
+test "however many adults share vouchers, all get a place but the last, who's told of a shortage" {
+  set_time_limit(120s)
+  for seed in 0..60 {
+    var rng = random.new(u64(seed)), vouchers = List<Int>(), choices = List<Text>(), places = 0
+    for n in 0..2 + rng.below(3) {
+      price = 1 + rng.below(2)
+      vouchers.push(price + rng.below(8))
+      choices.push("surrender {price} V{n}")
+      places += vouchers[n] / price
+    }
+
+    enroll = "enroll at school for each person; needs: {choices.join(" or ")}; gives: course"
+    expect_one_short([enroll], vouchers, places)
+  }
+}
+
+test "up to eleven adults are told of the shortage if each voucher has its own procedure" {
+  set_time_limit(120s)
+  procedures = List.filled_by(
+    2,
+    n => "enroll{n} at school for each person; needs: surrender V{n}; gives: course",
+  )
+
+  for places in 2..=10 {
+    expect_one_short(procedures, [places / 2, places - places / 2], places)
+  }
 }

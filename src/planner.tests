@@ -226,3 +226,10 @@ test "no visit could be moved to spare a surrender, whatever the family then cho
 
   expect workable > 1000
 }
+
+// README.md gives this figure.
+test "the search gives up in hardly any of 1,000 large towns" {
+  set_time_limit(600s)
+  seeds = List.filled_by(1000, seed => u64(seed))
+  expect seeds.count(seed => not plan(model.city(seed).case.work).undecided.is_empty()) <= 3
+}

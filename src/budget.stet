@@ -1,5 +1,6 @@
 // Counts copies, to see that goals can't be met without trying each way to share the copies out.
 // Five people can't each surrender one of two letters, whoever goes first.
+import graph { Count, Network }
 import ./paperwork { Counts, DocumentId, ErrandId, Need, Paperwork, Use }
 
 // What holds for every route. `supply` has the copies that are held or could be issued. Of those,
@@ -22,6 +23,43 @@ fn Budget.commit(edit self, use: Use) {
 // Whether there would be too few copies of the document without these.
 fn Budget.relies_on(self, document: DocumentId, count: Int) -> Bool {
   @supply[document] - count < max(@spoken_for[document], @shown[document])
+}
+
+// The choices that are left, if the need is sure to use up copies of its own. A joint one isn't.
+fn Budget.surrenders_for(self, need: Need) -> List<Use>? {
+  can_show = need.choices.any(use => not use.is_surrendered and @allows(use))
+  if can_show or need.joint is not none { return none }
+  need.choices.filter(use => @allows(use))
+}
+
+// If this is false, the spare copies aren't enough for one choice from each list, however they're
+// shared out. It matches the lists with documents, each of which can serve only so many.
+fn Budget.can_share_out(self, needs: [List<Use>]) -> Bool {
+  var smallest = Map<DocumentId, Count>()
+  for choices in needs {
+    for use in choices {
+      smallest[use.document] = min(use.count, smallest.get(use.document) else use.count)
+    }
+  }
+
+  // The nodes are the needs, the documents, a source and a sink.
+  source = needs.size + smallest.size
+  sink = source + 1
+  var edges = List<(Int, Int)>(), capacities = List<u32>(), nodes = Map<DocumentId, Int>()
+  for document, count in smallest {
+    nodes[document] = needs.size + nodes.size
+    edges.push((nodes[document], sink))
+    capacities.push(u32(min((@supply[document] - @spoken_for[document]) / count, needs.size)))
+  }
+
+  for n, choices in needs {
+    edges.push((source, n))
+    for use in choices { edges.push((n, nodes[use.document])) }
+  }
+
+  capacities.grow_to(edges.size, 1)
+  network = Network.from_edges(sink + 1, edges) else panic("every edge is between two nodes")
+  network.max_flow(source, sink, capacities).total == needs.size
 }
 
 // If this is true, the `open` errands can't reach the goals. If it's false, they may or may not.
@@ -63,6 +101,10 @@ pub fn is_overdrawn(work: Paperwork, goals: [DocumentId], held: Counts, open: [E
       }
     }
 
-    if not has_changed { return false }
+    if not has_changed { break }
   }
+
+  not budget.can_share_out(
+    undecided.filter_map(((id, n)) => budget.surrenders_for(work.errands[id].needs[n]))
+  )
 }

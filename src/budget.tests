@@ -25,6 +25,18 @@ test "a goal may be shown, but its only copy is no substitute to surrender" {
   expect overdraws("FORM pass card", [apply], people) == (verb == "surrender")
 }
 
+test "substitutes are counted together, for just the people who can use them" {
+  procedures: [Str] = [
+    "enroll at a for each adult; needs: surrender A or surrender 2 B; gives: card",
+    "join at a for each child; needs: surrender A or surrender C; gives: card",
+  ]
+
+  people = "; wants: card\nadult Ann\nadult Bo\nadult Cy\nchild Di\nchild Ed"
+  expect not overdraws("A B C card", procedures, "; holds: 2 A, 4 B, C{people}")
+  expect overdraws("A B C card", procedures, "; holds: 2 A, 3 B, C{people}")
+  expect overdraws("A B C card", procedures, "; holds: A, 3 B, 4294967295 C{people}")
+}
+
 test "goals that overdraw the budget have no route" {
   set_time_limit(120s)
   var overdrawn = 0

@@ -120,19 +120,21 @@ test "with a goal left open, the booklet covers the rest and the exit code is 1"
 test "if the search gives up, the goal is still named as open" with scenarios {
   set_time_limit(120s)
   with_tool(() => {
-    forms = "paper A\n name: A\n for: household\npaper B\n name: B\n for: household\n"
-    write_file("catalog/town.txt", forms + town.replace("show pass", "surrender A or surrender B"))
-    adults = List.filled_by(9, n => "adult P{n + 1}\n").join("")
-    write_file("family.txt", "household H\n language: de\n holds: 4 A, 4 B\n wants: card\n{adults}")
-    expect run_command(write_booklet) == CommandResult {
+    text = cases.catalog_text("A B card", [
+      "one at hall for each person; needs: surrender A; gives: card",
+      "two at hall for each person; needs: surrender B; gives: card",
+    ])
+
+    adults = List.filled_by(11, n => "\nadult P{n + 1}").join("")
+    expect write_for(text, "; holds: 5 A, 5 B; wants: card{adults}") == CommandResult {
       exit_code: 1,
       stdout: """
-        H: 8 of 9 goals in 1 visit
-          1. Rathaus: Ausweis beantragen
+        Test: 10 of 11 goals in 1 visit
+          1. hall: one, two
 
         The search was given up
           There are too many ways to share out scarce papers. There may be a route, so please try with fewer goals.
-          Holds up: "Ausweis" (P9)
+          Holds up: "card" (P11)
 
         """,
     }

@@ -182,9 +182,13 @@ test "every circle that holds up a goal is spelled out for it" {
 }
 
 test "a search that gives up says so, and doesn't blame a paper" {
-  apply = "apply at hall for each person; needs: surrender FORM or surrender SLIP; gives: card"
+  procedures: [Str] = [
+    "file at hall for each person; needs: surrender FORM; gives: card",
+    "apply at hall for each person; needs: surrender SLIP; gives: card",
+  ]
+
   people = "; holds: FORM, SLIP; wants: card\nadult Ann\nadult Bo\nadult Cy"
-  case = cases.of("FORM SLIP card", [apply], people)
+  case = cases.of("FORM SLIP card", procedures, people)
   hurried = planner.plan(case.work, attempts: 0)
   expect hurried.map.goals.size == 2
   expect explain(hurried) == [Obstacle { cause: :undecided, goals: [case.work.goals[2]] }]

@@ -4,9 +4,6 @@
 - **Should the steps within one visit be reordered to keep a paper?** Taken as no, since only whole
   visits were asked for. If one office gives both the permit and the duplicate, and the catalog
   lists the permit first, the passport is still handed in.
-- **How long may the search take?** It gives up after 5,000 failed attempts, which is often less
-  than a second. Forty times as many settled each of 15 small drawn cases where it gave up, but
-  would make a large case much slower.
 
 ## Rules that must always hold
 1. No visit asks for a paper that we won't hold yet, or have already surrendered.
@@ -32,6 +29,8 @@
   the search gives up on it.
 - Of the routes that are compared, the one with the fewest visits wins, and then the one with the
   fewest errands. They aren't all tried, so the visits needn't be the fewest possible.
+- Before it gives up on a goal, the search may use half of the extra effort that earlier goals have
+  left. So of many hard goals, the later ones are given up sooner.
 - Among substitutes that are at hand, showing beats surrendering. Next a paper wins that needn't be
   waited for, and then the one that's listed first, unless surrendering it could spoil the route.
 - One copy can be shown and then surrendered in the same procedure.

@@ -158,13 +158,17 @@ unless all of this holds, but only tested that the planner's proposals pass:
 **Not guaranteed.** The visits and errands aren't always the fewest possible.
 
 Where several people compete for papers that offices keep, the search may give up on a goal, even
-one that has a route. It then says so, and names no paper or circle for that goal. That needs no
-large catalog. One procedure is enough, if nine people each have to surrender one of two papers and
-there are four of each. It happened in 10 of 1,000 drawn catalogs of 15 to 40 papers, with up to
-seven people and many surrenders. Twelve people who each choose what to surrender can hit the limit
-too, without competing.
+one that has a route. It then says so, and names no paper or circle for that goal. It counts its
+work and reads no clock, so the same files give the same booklet on any computer. It gives up in 3
+of 1,000 drawn catalogs of 15 to 40 papers, with up to seven people and many surrenders. Those three
+took 2 to 6 seconds, and no other took longer.
+
+If people each have to surrender one of several household papers, a plain shortage is found by
+counting, however many they are. If each of those papers has its own procedure, it takes a search,
+which settles 13 people who share two papers, and gives up on 15.
 
 The search for the reason behind a shortage can also give up, and then says that its reasons aren't
 certain. It may name more papers than are really short, or miss a circle that cuts off another copy.
 
-Made-up catalogs of 300 procedures, with 12 people and 20 goals, took 3 to 30 seconds.
+Made-up catalogs of 300 procedures, with 12 people and 20 goals, took 2 to 13 seconds. The search
+gave up on a goal in 1 of those 48.

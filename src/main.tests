@@ -117,33 +117,6 @@ test "with a goal left open, the booklet covers the rest and the exit code is 1"
   })
 }
 
-test "if the search gives up, the goal is still named as open" with scenarios {
-  set_time_limit(120s)
-  with_tool(() => {
-    text = cases.catalog_text("A B card", [
-      "one at hall for each person; needs: surrender A; gives: card",
-      "two at hall for each person; needs: surrender B; gives: card",
-    ])
-
-    adults = List.filled_by(11, n => "\nadult P{n + 1}").join("")
-    expect write_for(text, "; holds: 5 A, 5 B; wants: card{adults}") == CommandResult {
-      exit_code: 1,
-      stdout: """
-        Test: 10 of 11 goals in 1 visit
-          1. hall: one, two
-
-        The search was given up
-          There are too many ways to share out scarce papers. There may be a route, so please try with fewer goals.
-          Holds up: "card" (P11)
-
-        """,
-    }
-
-    page = read_file("booklet.html") else panic("the booklet was saved")
-    expect page.contains("Noch offen") and page.contains("Die Suche wurde abgebrochen")
-  })
-}
-
 test "nothing is written after a mistake, or over an input" with scenarios {
   with_tool(() => {
     input = each("family.txt", "catalog/town.txt")

@@ -5,7 +5,7 @@ import ./household { PersonId }
 import ./paperwork { DocumentId, ErrandId, Need, Paperwork }
 import ./planner { Plan }
 import ./roadmap { Roadmap, Step }
-import ./routes { Reach }
+import ./routes { Patience, Reach }
 
 pub data Choice { paper: PaperId, count: Count }
 
@@ -60,7 +60,7 @@ pub fn unmet_goals(map: Roadmap) -> List<DocumentId> {
   map.work.goals.filter(goal => not map.goals.has(goal))
 }
 
-pub fn explain(plan: Plan, attempts: Int = routes.thorough) -> List<Obstacle> {
+pub fn explain(plan: Plan, patience: Patience = routes.patient) -> List<Obstacle> {
   claim accounts_for(result, plan.map)
   claim result.is_empty() == every goal in plan.map.work.goals { plan.map.goals.has(goal) }
 
@@ -68,7 +68,7 @@ pub fn explain(plan: Plan, attempts: Int = routes.thorough) -> List<Obstacle> {
   work = map.work
   reach = routes.reach(work, work.held, work.all_errands())
   circles = trail_behind(work, reach, work.all_documents()).circles(work, reach)
-  var all = List<Obstacle>()
+  var all = List<Obstacle>(), left = patience
   unmet = unmet_goals(map)
   for g, goal in unmet {
     // The obstacles name exactly the goals that have been looked at.
@@ -80,8 +80,8 @@ pub fn explain(plan: Plan, attempts: Int = routes.thorough) -> List<Obstacle> {
       find_blocks(work, reach, goal)
     } else {
       goals = copy map.goals + [goal]
-      find_shortages(work, goals, reach.possible, attempts)
-        + circles_in_the_way(work, reach, goals, circles, attempts)
+      find_shortages(work, goals, reach.possible, edit left)
+        + circles_in_the_way(work, reach, goals, circles, edit left)
     }
 
     if findings.is_empty() { panic("a goal that can't be reached has a cause") }
@@ -232,12 +232,12 @@ fn circles_in_the_way(
   reach: Reach,
   goals: [DocumentId],
   circles: [Finding],
-  attempts: Int,
+  edit patience: Patience,
 ) -> List<Finding> {
   var found = List<Finding>(), others = copy circles
   while not others.is_empty() {
     lenient = with_waived(copy work, others.flat_map(circle => circle.needs(work, reach)))
-    outcome = routes.find(lenient, goals, work.all_errands(), attempts)
+    outcome = patience.find(lenient, goals, work.all_errands())
     if outcome is :gave_up { found.push(unsure()) }
     :found(route) = outcome else break
     errands = routes.trimmed(lenient, goals, route).map(step => step.errand)
@@ -269,7 +269,7 @@ fn find_shortages(
   work: Paperwork,
   goals: [DocumentId],
   errands: [ErrandId],
-  attempts: Int,
+  edit patience: Patience,
 ) -> List<Finding> {
   everything = work.all_documents()
   :found(first) = routes.find(with_returned(work, everything), goals, errands, 0) else {
@@ -288,7 +288,7 @@ fn find_shortages(
   var has_given_up = false
   for document in copy returned {
     fewer = returned.filter(other => other != document)
-    match routes.find(with_returned(copy work, fewer), goals, errands, attempts) {
+    match patience.find(with_returned(copy work, fewer), goals, errands) {
       :found(other) => {
         returned = fewer
         route = other

@@ -189,7 +189,7 @@ test "a search that gives up says so, and doesn't blame a paper" {
 
   people = "; holds: FORM, SLIP; wants: card\nadult Ann\nadult Bo\nadult Cy"
   case = cases.of("FORM SLIP card", procedures, people)
-  hurried = planner.plan(case.work, attempts: 0)
+  hurried = planner.plan(case.work, Patience { attempts: 0 })
   expect hurried.map.goals.size == 2
   expect explain(hurried) == [Obstacle { cause: :undecided, goals: [case.work.goals[2]] }]
   expect explain(planner.plan(case.work)).map(obstacle => describe(case, obstacle.cause))
@@ -200,7 +200,7 @@ test "if the search for a shortage gives up, it blames no paper that nobody keep
   set_time_limit(120s)
   for seed in 0..150 {
     plan = planner.plan(model.city(u64(seed)).case.work)
-    for obstacle in explain(plan, attempts: 0) {
+    for obstacle in explain(plan, Patience { attempts: 0 }) {
       if obstacle.cause is :surrendered(shortage) {
         expect (seed, shortage.kept_by.is_empty()) == (seed, false)
       }
@@ -232,7 +232,8 @@ test "a paper that's blamed only because the search gave up comes with a caution
   }
 
   // With 60,000 attempts, the search finds that D4 isn't short.
-  causes = explain(planner.plan(case.work)).map(obstacle => describe(case, obstacle.cause))
+  causes = explain(planner.plan(case.work), Patience { attempts: routes.thorough })
+    .map(obstacle => describe(case, obstacle.cause))
   expect causes.has("D4 kept (p15) shown () wanted true") and causes.has("unsure")
 }
 
@@ -242,7 +243,7 @@ test "a hurried search gives a goal the same reasons as a thorough one, or says 
   for seed in 0..3000 {
     case = model.village(u64(seed)).case
     plan = planner.plan(case.work)
-    both = [explain(plan, attempts: seed % 3), explain(plan)]
+    both = [explain(plan, Patience { attempts: seed % 3 }), explain(plan)]
     for goal in unmet_goals(plan.map) {
       reasons = both.map(
         all => Set.of(all.filter(it => it.goals.has(goal)).map(it => describe(case, it.cause)))

@@ -2,7 +2,7 @@
 import ./catalog { ProcedureId }
 import ./paperwork { DocumentId, ErrandId, Paperwork }
 import ./roadmap { Roadmap, Step, Visit }
-import ./routes
+import ./routes { Patience }
 import ./schedule
 
 // Other routes are compared until they add up to this many steps. That's hundreds of routes for a
@@ -23,27 +23,29 @@ data Selection {
   undecided: List<DocumentId> = [],
 }
 
-pub fn plan(work: Paperwork, attempts: Int = routes.thorough) -> Plan {
+pub fn plan(work: Paperwork, patience: Patience = routes.patient) -> Plan {
   claim identical(result.map.work, work)
 
-  chosen = select_goals(work, attempts)
+  chosen = select_goals(work, patience)
   visits = schedule.tidied(work, chosen.goals, best_visits(work, chosen.goals, chosen.route))
   map = roadmap.checked(work, chosen.goals, visits) else panic("the planned visits are unsound")
   Plan { map, undecided: chosen.undecided }
 }
 
 // Keeps each goal that can be reached together with those that were kept before it.
-fn select_goals(work: Paperwork, attempts: Int) -> Selection {
+fn select_goals(work: Paperwork, patience: Patience) -> Selection {
   reach = routes.reach(work, work.held, work.all_errands())
   hopeful = work.goals.filter(goal => reach.supply[goal] > 0)
-  if routes.find(work, hopeful, reach.possible, attempts) is :found(route) {
+
+  // This is only a shortcut, so it leaves the reserve to the searches that decide a goal.
+  if routes.find(work, hopeful, reach.possible, patience.attempts) is :found(route) {
     return Selection { goals: hopeful, route }
   }
 
-  var chosen = Selection {}
+  var chosen = Selection {}, left = patience
   for goal in hopeful {
     goals = copy chosen.goals + [goal]
-    match routes.find(work, goals, reach.possible, attempts) {
+    match left.find(work, goals, reach.possible) {
       :found(route) => {
         chosen.goals = goals
         chosen.route = route

@@ -118,7 +118,7 @@ test "a goal that can be reached is kept, or else the search admits that it gave
   var undecided = 0
   for seed in 0..2000 {
     town = model.village(u64(seed))
-    hurried = plan(town.case.work, attempts: seed % 3)
+    hurried = plan(town.case.work, Patience { attempts: seed % 3 })
     var kept = List<Text>()
     for goal in town.case.work.goals {
       name = town.case.document(goal)
@@ -174,7 +174,7 @@ test "no two visits to one office could be made as one" {
 
 // The errands that could be struck out of the town's roadmap, with nothing else changed.
 fn needless_errands(town: Town) -> List<Text> {
-  map = plan(town.case.work).map
+  map = plan(town.case.work, Patience { attempts: routes.thorough }).map
   var found = List<Text>()
   for v, visit in map.visits {
     for s, step in visit.steps {

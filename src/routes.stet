@@ -23,6 +23,14 @@ pub type Outcome = found(List<Step>) | impossible | gave_up
 pub const thorough = 5_000
 pub const quick = 100
 
+// How long a series of searches may go on. Each is allowed `attempts` failed attempts, and may then
+// use up half of what's left in the `reserve`. An attempt costs the reserve more in a large case,
+// so it lasts about as long in any, though no clock is read.
+pub data Patience { attempts: Int, reserve: Int = 0 }
+
+// The reserve lasts a few seconds.
+pub const patient = Patience { attempts: thorough, reserve: 400_000_000 }
+
 data GaveUp {}
 
 // `open` has the errands that haven't been run, and may still help.
@@ -31,7 +39,7 @@ data Position { held: Counts, open: List<ErrandId> }
 type Search {
   work: read Paperwork,
   goals: List<DocumentId>,
-  attempts_left: Int,
+  left: Patience,
   steps: List<Step> = [],
   dead_ends: Set<(List<ErrandId>, List<Int>)> = Set(),
   stuck: PersonId? = none,  // Whose goals the latest attempt failed at. None is the household.
@@ -39,14 +47,30 @@ type Search {
 
 // Looks for a route that runs only `allowed` errands. It may have steps that could be left out.
 pub fn find(work: Paperwork, goals: [DocumentId], allowed: [ErrandId], attempts: Int) -> Outcome {
+  var patience = Patience { attempts }
+  patience.find(work, goals, allowed)
+}
+
+// The same search, as one of a series.
+pub fn Patience.find(
+  edit self,
+  work: Paperwork,
+  goals: [DocumentId],
+  allowed: [ErrandId],
+) -> Outcome {
   // Finishing with one person before the next lets different attempts meet in the same position.
   by_person = goals.sorted_by(goal => work.documents[goal].owner.map(id => Int(id)) else -1)
-  var search = Search { work, goals: by_person, attempts_left: attempts }
-  is_found = search.finish_from(Position { held: work.held, open: allowed }) catch GaveUp(_) {
-    return :gave_up
+  share = @reserve / 2
+  var search = Search { work, goals: by_person, left: Patience { ..self, reserve: share } }
+  outcome: Outcome = {
+    is_found = search.finish_from(Position { held: work.held, open: allowed })
+    if is_found { :found(search.steps) } else { :impossible }
+  } catch GaveUp(_) {
+    :gave_up
   }
 
-  if is_found { :found(take search.steps) } else { :impossible }
+  @reserve -= share - search.left.reserve
+  outcome
 }
 
 // Drops each step that a route is found without.
@@ -199,7 +223,7 @@ fn Search.try_contenders(edit self, at: Position, missing: DocumentId) -> Bool {
         }
       }
 
-      @count_failed_attempt()
+      @count_failed_attempt(at)
       ways.skip(@choices_to_blame(at, id, uses))
     }
   }
@@ -224,18 +248,29 @@ fn Search.is_doomed(self, at: Position, id: ErrandId, uses: [Use]) -> Bool {
     or budget.is_overdrawn(@work, @goals, held, ahead.possible)
 }
 
-fn Search.count_failed_attempt(edit self) {
-  if @attempts_left == 0 { fail GaveUp {} }
-  @attempts_left -= 1
+fn Search.count_failed_attempt(edit self, at: Position) {
+  if @left.attempts > 0 {
+    @left.attempts -= 1
+    return
+  }
+
+  // An attempt looks at every document, and takes about ten times as long over an errand or a need.
+  cost = @work.documents.size + 10 * at.open.sum(id => 1 + @work.errands[id].needs.size)
+  if cost > @left.reserve { fail GaveUp {} }
+  @left.reserve -= cost
 }
 
 // Whether one person's goals are out of reach from here, even if all the other goals are dropped.
 fn Search.fails_alone(edit self, at: Position, owner: PersonId?) -> Bool {
   goals = @goals.filter(goal => @work.documents[goal].owner == owner)
   if goals.size == @goals.size { return false }
-  var alone = Search { work: @work, goals, attempts_left: @attempts_left }
-  is_found = alone.finish_from(at)
-  @attempts_left = alone.attempts_left
+  var alone = Search { work: @work, goals, left: @left }
+  is_found = alone.finish_from(at) catch gave_up {
+    @left = alone.left
+    fail gave_up
+  }
+
+  @left = alone.left
   not is_found
 }
 

@@ -208,3 +208,28 @@ test "seven people who each hold the same papers have a route if one of them alo
 
   expect with_route > 500
 }
+
+test "searches share one reserve, and each leaves at least half of it to the next" {
+  set_time_limit(120s)
+  var gave_up = 0, rescued = 0
+  for seed in 0..8000 {
+    work = model.village(u64(seed)).case.work
+
+    // Half of this pays for at least one attempt in any village.
+    var patience = Patience { attempts: 0, reserve: 3000 }
+    is_hard = find(work, work.goals, work.all_errands(), 0) is :gave_up
+    for _ in 0..5 {
+      before = patience.reserve
+      outcome = patience.find(work, work.goals, work.all_errands())
+      expect 2 * patience.reserve >= before and (patience.reserve < 3000) == is_hard
+      if outcome is :gave_up {
+        gave_up += 1
+      } else {
+        expect outcome == find(work, work.goals, work.all_errands(), thorough)
+        if is_hard { rescued += 1 }
+      }
+    }
+  }
+
+  expect gave_up > 10 and rescued > 10
+}

@@ -43,6 +43,31 @@ expect_exit 1 "$PROGRAM" write "$example/catalog" "$example/okafor.txt" --out ok
 expect_text out 'Circular requirements'
 expect_text okafor.html '„Kontobestätigung“ gibt es über „Konto eröffnen“ (Bank)'
 
+# If the search gives up, the goal is still named as open.
+{
+  printf 'office hall\n name: hall\n address: Markt 1\npaper card\n name: card\n for: each person\n'
+  for form in A B; do
+    printf 'paper %s\n name: %s\n for: household\n' $form $form
+    printf 'procedure use-%s\n name: use-%s\n office: hall\n for: each person\n' $form $form
+    printf ' needs: surrender %s\n gives: card\n' $form
+  done
+} > forms.txt
+{
+  printf 'household H\n language: de\n holds: 10 A, 10 B\n wants: card\n'
+  printf 'adult P%s\n' $(seq 21)
+} > crowd.txt
+expect_exit 1 timeout 60 "$PROGRAM" write forms.txt crowd.txt --out crowd.html
+diff - out <<END
+H: 20 of 21 goals in 1 visit
+  1. hall: use-A, use-B
+
+The search was given up
+  There are too many ways to share out scarce papers. There may be a route, so please try with fewer goals.
+  Holds up: "card" (P21)
+END
+expect_text crowd.html 'Noch offen'
+expect_text crowd.html 'Die Suche wurde abgebrochen'
+
 expect_exit 2 "$PROGRAM" check missing
 expect_text err 'no such file or folder'
 

@@ -1,6 +1,7 @@
 // Counts copies, to see that goals can't be met without trying each way to share the copies out.
 // Five people can't each surrender one of two letters, whoever goes first.
-import graph { Count, Network }
+import graph { Network }
+import ./catalog { Count }
 import ./paperwork { Counts, DocumentId, ErrandId, Need, Paperwork, Use }
 
 // What holds for every route. `supply` has the copies that are held or could be issued. Of those,

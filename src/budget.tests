@@ -37,6 +37,15 @@ test "substitutes are counted together, for just the people who can use them" {
   expect overdraws("A B C card", procedures, "; holds: A, 3 B, 4294967295 C{people}")
 }
 
+test "substitutes are counted in the largest numbers that a catalog allows" {
+  most = 4294967295
+  enroll =
+    "enroll at a for each person; needs: surrender {most} A or surrender {most} B; gives: card"
+  people = "; holds: {most} A, {most} B; wants: card\nadult Ann\nadult Bo"
+  expect not overdraws("A B card", [enroll], people)
+  expect overdraws("A B card", [enroll], "{people}\nadult Cy")
+}
+
 test "goals that overdraw the budget have no route" {
   set_time_limit(120s)
   var overdrawn = 0

@@ -1,9 +1,11 @@
 # Notes
 
 ## Open questions about the spec
-- **Should the steps within one visit be reordered to keep a paper?** Taken as no, since only whole
-  visits were asked for. If one office gives both the permit and the duplicate, and the catalog
-  lists the permit first, the passport is still handed in.
+- **May `done` name a procedure that isn't open to the household?** Taken as yes, since the ticket
+  doesn't list it as a mistake, and a household's members can change. It counts as done, so a paper
+  from it "was issued already".
+- **Is a paper "issued already" if some copies are left, but too few?** Taken as no. That note is for
+  a paper of which no copy can be had, and the notes on too few copies stay as they were.
 
 ## Rules that must always hold
 1. No visit asks for a paper that we won't hold yet, or have already surrendered.
@@ -14,6 +16,11 @@
 5. A goal is never dropped in silence. A circle of requirements is spelled out for a volunteer.
 6. The booklet is in German and in our language, and the volunteer is told what isn't translated.
 7. We're never sent through a procedure that isn't open to our household.
+8. We're never sent through a procedure that we've already done.
+9. However slow the post is, no visit asks for a paper that hasn't come, unless we were told to wait
+   for it.
+10. If we follow part of a booklet and get a new one from the updated file, it promises the same
+    goals, unless the search gives up.
 
 ## Other rules
 - A person is "concerned" if they want a paper, or need it on the way to one. A household procedure
@@ -33,6 +40,12 @@
   left. So of many hard goals, the later ones are given up sooner.
 - Among substitutes that are at hand, showing beats surrendering. Next a paper wins that needn't be
   waited for, and then the one that's listed first, unless surrendering it could spoil the route.
+- The steps within a visit aren't reordered to keep a paper.
+- Fewer visits and keeping a paper both come before not waiting for an awaited copy.
+- A visit needs an awaited copy if it couldn't be made with what's held, handed over, or posted by
+  the booklet's earlier visits. Within a visit, the earlier steps get the copies that are at hand.
+- A step that relies on one that's put off is put off with it, unless it can stay by showing another
+  paper.
 - One copy can be shown and then surrendered in the same procedure.
 - A line that names a group counts once for each member, even for a household paper. If the group
   has no members, it's met.
@@ -43,6 +56,10 @@
 - The sheet for volunteers is in German, and the terminal is in English.
 - A circle is reported once, however many people are caught in it, and only if it holds up a goal. That
   includes one that cuts off another copy of a scarce paper, or a substitute for it.
-- Refused in a household's file: two people with the same name, a paper that's listed as held twice
-  for one owner, a household paper under a person, and a goal of several copies.
+- Where a goal is open because papers are short, a paper that "was issued already" is named only if
+  having it back would help. People share that note if it comes from the same procedures.
+- Refused in a household's file: two people with the same name, a paper that's listed twice as held
+  or twice as awaited for one owner, a household paper under a person, and a goal of several copies.
+- `after` takes the visits as made with the substitutes that the booklet chose. Its new lines end as
+  their heading does, with LF or CR LF, and a last line that has no ending gets one.
 - `--out` replaces an existing file, but never the household's file or one in the catalog.

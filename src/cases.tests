@@ -35,7 +35,12 @@ pub fn household_text(people: Str) -> Text {
 
 pub fn of(papers: Str, procedures: [Str], people: Str) -> Case {
   known = catalog_file.parse([Source { file: "catalog", text: catalog_text(papers, procedures) }])
-  family = household.parse(known, Source { file: "household", text: household_text(people) })
+  with_file(known, household_text(people))
+}
+
+// `text` is the household's whole file.
+pub fn with_file(known: Catalog, text: Str) -> Case {
+  family = household.parse(known, Source { file: "household", text })
   work = paperwork.of(known, family)
   Case { known, family, work }
 }

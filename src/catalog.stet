@@ -81,6 +81,10 @@ pub fn Catalog.find_paper(self, id: Str) -> PaperId? {
   PaperId.at(@papers, try @papers.find_where(paper => paper.label.id == id))
 }
 
+pub fn Catalog.find_procedure(self, id: Str) -> ProcedureId? {
+  ProcedureId.at(@procedures, try @procedures.find_where(procedure => procedure.label.id == id))
+}
+
 pub fn Language.wording(self, phrase: Phrase) -> Wording {
   var wording = Wording { origin: "phrase {phrase.name}", german: phrase.german }
   if @phrases.get(phrase) is some(text) { wording.translations[@code] = text }

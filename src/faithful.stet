@@ -146,9 +146,15 @@ pub spec fn is_open(family: Household, procedure: Procedure) -> Bool {
     and (has_child or not procedure.only_with.has(:child))
 }
 
-// The errand's procedure is open to the household. The errand is for someone who may go through it,
-// and is at its office. It has all of its requirements and results, for the right owners, and no
-// others.
+pub spec fn is_done(family: Household, procedure: Int, subject: Int?) -> Bool {
+  any done in family.done {
+    Int(done.procedure) == procedure and position(done.person) == subject
+  }
+}
+
+// The errand's procedure is open to the household. The errand is for someone who may go through it
+// and hasn't yet, and is at its office. It has all of its requirements and results, for the right
+// owners, and no others.
 pub spec fn is_errand(
   known: Catalog,
   family: Household,
@@ -159,6 +165,7 @@ pub spec fn is_errand(
   subject = position(errand.person)
   is_open(family, procedure)
     and is_for(family, procedure.group, subject)
+    and not is_done(family, Int(errand.procedure), subject)
     and errand.office == procedure.office
     and are_needs(
       documents,
@@ -174,7 +181,8 @@ pub spec fn has_errand(errands: [Errand], procedure: Int, subject: Int?) -> Bool
   }
 }
 
-// No procedure that's open to the household is left out for anyone that it's for.
+// No procedure that's open to the household is left out for anyone that it's for, unless they've
+// done it.
 pub spec fn has_every_errand(
   procedures: [Procedure],
   family: Household,
@@ -183,7 +191,7 @@ pub spec fn has_every_errand(
   every p, procedure in procedures {
     every subject: Int? {
       if is_open(family, procedure) and is_for(family, procedure.group, subject) {
-        has_errand(errands, p, subject)
+        is_done(family, p, subject) or has_errand(errands, p, subject)
       }
     }
   }
@@ -211,7 +219,7 @@ pub spec fn has_goals(family: Household, work: Paperwork) -> Bool {
 }
 
 // The whole rule. Each open procedure is one errand for the household, or one for each person in
-// its group, and the holdings and the goals are those of the household's file.
+// its group, unless it's done. The holdings and the goals are those of the household's file.
 pub spec fn is_paperwork(known: Catalog, family: Household, work: Paperwork) -> Bool {
   has_holdings(family, work)
     and has_goals(family, work)

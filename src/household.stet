@@ -1,6 +1,6 @@
-// A household: its members, the papers that it holds and the ones that it wants.
+// A household: its members, where it stands, and the papers that it wants.
 import unicode
-import ./catalog { Catalog, Count, Group, Language, PaperId }
+import ./catalog { Catalog, Count, Group, Language, PaperId, ProcedureId }
 import ./catalog_file
 import ./entries { Entry, Field, Place, Source }
 import ./faithful
@@ -12,11 +12,15 @@ pub data Person { name: Text, is_child: Bool }
 // A paper and whose it is. One that belongs to the whole household has no owner.
 pub data Document { paper: PaperId, owner: PersonId? }
 
+// A procedure and who has gone through it. That's none for a household procedure.
+pub data Done { procedure: ProcedureId, person: PersonId? }
+
 pub data Household {
   name: Text,
   language: Language,
   people: List<Person>,
   held: Map<Document, Count> = Map(),
+  done: List<Done> = [],
   goals: List<Document> = [],  // In the file's order. If two goals compete, the earlier one wins.
 }
 
@@ -45,7 +49,7 @@ pub fn parse(known: Catalog, source: Source) -> Household {
   all = entries.parse(source)
   top = all.first() else fail Place { file: source.file, line: 1 }.mistake(no_heading)
   if top.kind != "household" { fail top.place.mistake(no_heading) }
-  top.allow_only(["language", "holds", "wants"])
+  top.allow_only(["language", "holds", "done", "wants"])
 
   code = top.required("language")
   language = known.language(code.value)
@@ -56,8 +60,8 @@ pub fn parse(known: Catalog, source: Source) -> Household {
     fail top.place.mistake("the household has no 'adult' or 'child'")
   }
 
-  family.add_papers(known, top, none)
-  for id in family.members(:everyone) { family.add_papers(known, all[Int(id) + 1], id) }
+  family.add_fields(known, top, none)
+  for id in family.members(:everyone) { family.add_fields(known, all[Int(id) + 1], id) }
   if family.goals.is_empty() { fail top.place.mistake("nobody 'wants' a paper") }
 
   family
@@ -72,7 +76,7 @@ fn parse_people(listed: [Entry]) -> List<Person> {
       fail entry.place.mistake("expected 'adult' or 'child', not '{entry.kind}'")
     }
 
-    entry.allow_only(["holds", "wants"])
+    entry.allow_only(["holds", "done", "wants"])
     key = unicode.name_key(entry.label)
     if names.has(key) {
       fail entry.place.mistake("the booklet couldn't tell two people called '{entry.label}' apart")
@@ -85,27 +89,57 @@ fn parse_people(listed: [Entry]) -> List<Person> {
   people
 }
 
-// Adds what the entry of one person, or else of the household, holds and wants.
-fn Household.add_papers(edit self, known: Catalog, entry: Entry, person: PersonId?) {
+// Adds what's listed in the entry of one person, or else of the household.
+fn Household.add_fields(edit self, known: Catalog, entry: Entry, person: PersonId?) {
   for field in entry.fields {
     if field.key == "language" { continue }
     for part in field.parts() {
-      (paper, count) = catalog_file.parse_copies(known, part, field.place)
-      for document in @documents(known, paper, person, field) {
-        if field.key == "wants" {
-          if count > 1 {
-            fail field.place.mistake("a goal is one copy of a paper, not '{part}'")
-          }
-
-          @goals.push_unique(document)
-        } else if @held.has(document) {
-          // Adding the two up could count on a copy that doesn't exist.
-          fail field.place.mistake("'{known.papers[paper].label.id}' is already listed as held")
-        } else {
-          @held[document] = count
-        }
+      if field.key == "done" {
+        @add_done(known, part, person, field.place)
+      } else {
+        @add_paper(known, part, person, field)
       }
     }
+  }
+}
+
+fn Household.add_paper(edit self, known: Catalog, part: Str, person: PersonId?, field: Field) {
+  (paper, count) = catalog_file.parse_copies(known, part, field.place)
+  for document in @documents(known, paper, person, field) {
+    if field.key == "wants" {
+      if count > 1 {
+        fail field.place.mistake("a goal is one copy of a paper, not '{part}'")
+      }
+
+      @goals.push_unique(document)
+    } else if @held.has(document) {
+      // Adding the two up could count on a copy that doesn't exist.
+      fail field.place.mistake("'{known.papers[paper].label.id}' is already listed as held")
+    } else {
+      @held[document] = count
+    }
+  }
+}
+
+// A personal procedure that's listed under the household's heading stands for its whole group.
+fn Household.add_done(edit self, known: Catalog, id: Str, person: PersonId?, place: Place) {
+  procedure =
+    known.find_procedure(id) else fail place.mistake("the catalog has no procedure '{id}'")
+  var people: List<PersonId?> = [person]
+  if known.procedures[procedure].group is some(group) {
+    if person is none {
+      people = @members(group).map(member => some(member))
+    } else if person is some(member) and not @members(group).has(member) {
+      fail place.mistake("'{id}' is for {group.words}, so it isn't for {@people[member].name}")
+    }
+  } else if person is not none {
+    fail place.mistake("'{id}' is a household procedure, so list it under 'household'")
+  }
+
+  for member in people {
+    done = Done { procedure, person: member }
+    if @done.has(done) { fail place.mistake("'{id}' is already listed as done") }
+    @done.push(done)
   }
 }
 

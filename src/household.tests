@@ -1,3 +1,5 @@
+import ./cases
+
 const papers = """
   language en
     name: English
@@ -63,4 +65,39 @@ test "a mistake in a household is refused" {
   expect complaint("wants", "#") == "h:1: nobody 'wants' a paper"
   expect complaint(sample, "household A\n language: en")
     == "h:1: the household has no 'adult' or 'child'"
+}
+
+// Who has done what, or else the mistake, with these fields for the household, Ann and her child
+// Bo.
+fn done_by(everyone: Str, ann: Str = "", bo: Str = "") -> Text {
+  procedures: [Str] = [
+    "register at hall for household; gives: x",
+    "apply at hall for each person; gives: x",
+    "vote at hall for each adult; gives: x",
+  ]
+
+  people = "; wants: x; {everyone}\nadult Ann; {ann}\nchild Bo; {bo}"
+  case = cases.of("x", procedures, people) catch mistake { return mistake.message }
+  case.family.done
+    .map(done => {
+      id = case.known.procedures[done.procedure].label.id
+      if done.person is some(person) { "{id}/{case.family.people[person].name}" } else { id }
+    })
+    .join(" ")
+}
+
+test "a personal procedure that's done under the household's heading means its whole group" {
+  expect done_by("done: register, apply; done: vote") == "register apply/Ann apply/Bo vote/Ann"
+  expect done_by("", "done: vote", "done: apply") == "vote/Ann apply/Bo"
+}
+
+test "a mistake in what's done names the procedure" {
+  expect done_by("done: rent") == "the catalog has no procedure 'rent'"
+  expect done_by("done: 2 apply") == "the catalog has no procedure '2 apply'"
+  expect done_by("", "done: register")
+    == "'register' is a household procedure, so list it under 'household'"
+  expect done_by("", "", "done: vote") == "'vote' is for each adult, so it isn't for Bo"
+  expect done_by("done: register, register") == "'register' is already listed as done"
+  expect done_by("done: apply", "", "done: apply") == "'apply' is already listed as done"
+  expect done_by("", "done: vote; done: vote") == "'vote' is already listed as done"
 }

@@ -14,6 +14,7 @@ pub type Folder = Map<Text, Int>
 pub data Town {
   case: Case,  // The same town, as the program reads it.
   jobs: List<Job>,
+  done: List<Job> = [],  // These aren't among the jobs.
   held: Folder,
   goals: List<Text>,
 }
@@ -216,6 +217,43 @@ pub fn borough(seed: u64) -> Town {
     offices: 8,
     most_choices: 4,
   }.draw(edit rng)
+}
+
+// The household's file, with each paper and procedure under its owner.
+pub fn Town.file(self) -> Text {
+  fields = @held.map((name, count) => ("holds: {count}", name))
+    + @done.map(job => (Text("done:"), job.name))
+    + @goals.map(name => (Text("wants:"), name))
+  headings = @case.family.people.map(
+    person => "{if person.is_child { "child" } else { "adult" }} {person.name}"
+  )
+
+  var listed = ""
+  for heading in [Text("")] + headings {
+    listed.add("\n{heading}")
+    for (start, name) in fields {
+      (id, owner) = name.cut('/')
+      if owner == heading.words().last() { listed.add("; {start} {id}") }
+    }
+  }
+
+  cases.household_text(listed)
+}
+
+// The same town, for a household that has done some of the jobs, and lost some of their results.
+pub fn Town.halfway(self, seed: u64) -> Town {
+  var rng = random.new(~seed), later = Town { ..self, jobs: [] }
+  for job in @jobs {
+    if rng.below(6) > 0 {
+      later.jobs.push(job)
+    } else {
+      later.done.push(job)
+      receive(edit later.held, job.results.filter(_ => rng.below(3) > 0))
+    }
+  }
+
+  later.case = cases.with_file(@case.known, later.file())
+  later
 }
 
 // Puts the papers on the counter. Returns what's left, or none if something is missing.

@@ -4,7 +4,7 @@ import ./catalog {
   Catalog, Count, Group, Issue, OfficeId, PaperId, Procedure, ProcedureId, Requirement,
 }
 import ./faithful { position }
-import ./household { Document, Household, PersonId }
+import ./household { Document, Done, Household, PersonId }
 
 pub type DocumentId = index of Paperwork.documents
 pub type ErrandId = index of Paperwork.errands
@@ -33,7 +33,7 @@ pub data Paperwork {
   documents: List<Document> = [],
   // How many copies of each document there are before the first visit.
   held: Counts = Counts.new(),
-  errands: List<Errand> = [],
+  errands: List<Errand> = [],  // Those that are done aren't among them.
   goals: List<DocumentId> = [],
 }
 
@@ -206,7 +206,8 @@ fn Builder.grants(self, issue: Issue, subject: PersonId?) -> List<Grant> {
 fn Builder.errand(self, id: ProcedureId, subject: PersonId?) -> Errand {
   claim result.procedure == id and result.person == subject
   claim if faithful.is_open(@family, @known.procedures[id])
-      and faithful.is_for(@family, @known.procedures[id].group, position(subject)) {
+      and faithful.is_for(@family, @known.procedures[id].group, position(subject))
+      and not faithful.is_done(@family, Int(id), position(subject)) {
     faithful.is_errand(@known, @family, @register.documents, result)
   }
 
@@ -258,6 +259,12 @@ fn is_open(family: Household, procedure: Procedure) -> Bool {
   procedure.only_with.all(kind => family.people.any(person => person.is_child == (kind == :child)))
 }
 
+fn is_done(family: Household, procedure: ProcedureId, person: PersonId?) -> Bool {
+  claim result == faithful.is_done(family, Int(procedure), position(person))
+
+  family.done.has(Done { procedure, person })
+}
+
 fn Builder.errands(self) -> List<Errand> {
   claim faithful.has_every_errand(@known.procedures, @family, result)
   claim faithful.has_no_errand_twice(result)
@@ -273,7 +280,8 @@ fn Builder.errands(self) -> List<Errand> {
 
     if not is_open(@family, procedure) { continue }
     id = ProcedureId.at(@known.procedures, p)
-    errands.append(subjects(@family, procedure.group).map(subject => @errand(id, subject)))
+    left = subjects(@family, procedure.group).filter(subject => not is_done(@family, id, subject))
+    errands.append(left.map(subject => @errand(id, subject)))
   }
 
   errands

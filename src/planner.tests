@@ -29,6 +29,16 @@ test "if two goals compete for a paper, the earlier one wins" {
   expect planned("FORM X Y Z", procedures, "; holds: FORM; wants: FORM, X\nadult Ann") == ""
 }
 
+test "a done procedure isn't planned again for whoever did it, and gives and takes nothing" {
+  procedures: [Str] = [
+    "apply at hall for each person; needs: surrender FORM; gives: card",
+    "replace at court for each person; gives: card",
+  ]
+
+  people = "; holds: FORM; wants: card\nadult Ann; done: apply\nadult Bo; done: replace"
+  expect planned("FORM card", procedures, people) == "apply/Bo, replace/Ann"
+}
+
 const permit = "apply at hall for household; needs: surrender PASS or show COPY; gives: X"
 
 test "a visit is put off if the paper to show can't be fetched any sooner" {
@@ -59,7 +69,7 @@ fn on_counter(uses: [Copies]) -> (Set<(Text, Int)>, Folder) {
 
 // Makes the visits as the family would, carrying only what each list says. Returns what they hold.
 fn follow(town: Town, map: Roadmap) -> Folder {
-  var home = town.held, done = Set<Text>()
+  var home = town.held, done = Set.of(town.done.map(job => job.name))
   for v, visit in map.visits {
     var folder = Folder(), post = List<Copies>()
     for document, count in map.packing_list(v) {
@@ -99,8 +109,10 @@ fn follow(town: Town, map: Roadmap) -> Folder {
 test "a family that follows the roadmap gets every goal that it can" {
   set_time_limit(120s)
   is_village = each(false, true)
+  is_halfway = each(false, true)
   for seed in 0..1000 {
-    town = if is_village { model.village(u64(seed)) } else { model.town(u64(seed)) }
+    var town = if is_village { model.village(u64(seed)) } else { model.town(u64(seed)) }
+    if is_halfway { town = town.halfway(u64(seed)) }
     var goals = List<Text>()
     for goal in town.goals {
       if town.can_reach(goals + [goal], town.jobs) { goals.push(goal) }

@@ -120,9 +120,9 @@ spec fn is_run_of(work: Paperwork, step: Step, procedure: ProcedureId, person: P
     and errand.person == person
 }
 
-// In the catalog's terms: nobody goes through a procedure twice, or through one that isn't for
-// them or isn't open to their household. So a household procedure appears at most once, and never
-// for one person.
+// In the catalog's terms: nobody goes through a procedure twice, or through one that they've
+// already done, that isn't for them or that isn't open to their household. So a household procedure
+// appears at most once, and never for one person.
 pub proof fn no_procedure_is_repeated(
   known: Catalog,
   family: Household,
@@ -139,6 +139,10 @@ pub proof fn no_procedure_is_repeated(
     known.procedures.get(Int(procedure)) is some(found)
       and faithful.is_open(family, found)
       and faithful.is_for(family, found.group, faithful.position(person))
+  }
+
+  claim every done in family.done {
+    if done.procedure == procedure and done.person == person { runs == 0 }
   }
 }
 

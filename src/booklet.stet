@@ -8,7 +8,7 @@ import ./notes { Narrator }
 import ./obstacles { Obstacle }
 import ./paperwork { DocumentId }
 import ./phrases { Phrase }
-import ./roadmap { Roadmap, Step }
+import ./roadmap { Request, Roadmap, Step }
 
 const style: Html = embed "style.html"
 
@@ -16,7 +16,7 @@ const style: Html = embed "style.html"
 pub data Booklet { page: Html, untranslated: List<Wording> }
 
 // A line of a list of papers. Only a bring-along list has `kept` or `awaited_from`.
-data Line { document: Document, count: Int = 1, kept: Int = 0, awaited_from: Size? = none }
+data Line { document: Document, count: Int = 1, kept: Int = 0, awaited_from: Request? = none }
 
 type Writer {
   known: read Catalog,
@@ -96,6 +96,11 @@ fn Writer.cover(edit self) -> Html {
     parts.push("<p>{@phrase(:intro)}</p>\n<ol>\n{offices}</ol>\n")
   }
 
+  awaited = @awaited_lines()
+  if not awaited.is_empty() {
+    parts.push("<h2>{@phrase(:awaited)}</h2>\n{@paper_list(awaited)}")
+  }
+
   if not @map.goals.is_empty() {
     parts.push("<h2>{@phrase(:goals)}</h2>\n{@paper_list(@goal_lines(@map.goals))}")
   }
@@ -114,6 +119,11 @@ fn isolated(name: Str) -> Html { "<bdi>{name}</bdi> " }
 
 fn Writer.goal_lines(self, goals: [DocumentId]) -> List<Line> {
   goals.map(goal => Line { document: @map.work.documents[goal] })
+}
+
+fn Writer.awaited_lines(self) -> List<Line> {
+  @map.work.documents.filter_map(document => @family.awaited.get(document)
+    .map(count => Line { document, count }))
 }
 
 fn Writer.visit(edit self, v: Size) -> Html {
@@ -205,14 +215,21 @@ fn Writer.paper_list(edit self, lines: [Line], is_checklist: Bool = false) -> Ht
       parts.push("<p class='warning'>{@phrase(:kept, number)}</p>")
     }
 
-    if first.awaited_from is some(from) {
-      parts.push("<p class='warning'>{@phrase(:wait)}{@phrase(:requested, from + 1)}</p>")
+    if first.awaited_from is some(request) {
+      parts.push("<p class='warning'>{@phrase(:wait)}{@request(request)}</p>")
     }
 
     items.push("<li>{parts}</li>\n")
   }
 
   "<ul class='papers'>\n{items}</ul>\n"
+}
+
+fn Writer.request(edit self, request: Request) -> Html {
+  match request {
+    :earlier => @phrase(:earlier)
+    :at_visit(v) => @phrase(:requested, v + 1)
+  }
 }
 
 // Returns "☐ 2 × Amal", without the parts that say nothing.

@@ -105,6 +105,31 @@ test "nobody waits for a letter that they've already handed in" {
   expect all[3].contains("Bitte mitbringen | card | ☐ 1 × Ann | STAMP | ☐ 1 × | Das erledigen")
 }
 
+test "an awaited paper is on the cover, and its warning says that it was requested earlier" {
+  people = "; done: register; wants: card\nadult Ann; holds: 2 photo; awaits: number"
+    + "\nchild Bo; holds: number, photo; awaits: number, 3 photo"
+  all = sheets(booklet_of(sample(people)))
+  expect all[0].contains(
+    "police | Darauf warten Sie noch | photo | 3 × Bo | number | Ann | Bo | Diese Papiere"
+  )
+
+  wait = "{Phrase.wait.german} | Schon früher beantragt"
+  expect all[1].contains(
+    "Bitte mitbringen | number | ☐ 1 × Ann | {wait} | photo | ☐ 2 × Ann | Wird dort einbehalten | "
+      + "number | ☐ 1 × Bo | photo | ☐ 2 × Bo | Wird dort einbehalten | {wait} | Das erledigen"
+  )
+}
+
+test "an awaited goal is promised without a visit" {
+  expect sheets(
+    booklet_of(sample("; holds: LEASE, pass; awaits: number; wants: number\nadult Ann"))
+  )
+    == [
+      "Ihr Weg durch die Ämter | Test | Ann | Ihre Besuche | Zurzeit ist kein Besuch geplant. | "
+        + "Darauf warten Sie noch | number | Ann | Diese Papiere haben Sie am Ende | number | Ann",
+    ]
+}
+
 test "a goal that's left out is on the cover, and explained on the last sheet" {
   expect sheets(booklet_of(sample("; holds: pass; wants: number\nadult Ann"))) == [
     "Ihr Weg durch die Ämter | Test | Ann | Ihre Besuche | Zurzeit ist kein Besuch geplant. | "
@@ -116,17 +141,20 @@ test "a goal that's left out is on the cover, and explained on the last sheet" {
 
 test "a family that has only the printed page gets what its cover promises" {
   set_time_limit(120s)
+  is_halfway = each(false, true)
   var waits = 0, partly_kept = 0, open = 0
   for seed in 0..2400 {
-    town = match seed % 30 {
+    var town = match seed % 30 {
       0 => model.city(u64(seed))
       1..=9 => model.town(u64(seed))
       else => model.village(u64(seed))
     }
 
+    if is_halfway { town = town.halfway(u64(seed)) }
     printed = reader.read_back(town, booklet_of(town.case).page.text())
     expect (seed, model.has_all(reader.follow(town, printed), printed.promised)) == (seed, true)
     expect printed.offices == printed.sheets.map(sheet => sheet.office)
+    expect printed.awaited == town.awaited
 
     // Nothing is printed twice, whether it's the household's or one person's.
     jobs = printed.sheets.flat_map(sheet => sheet.tasks.flat_map(task => task.jobs))
@@ -208,8 +236,10 @@ fn translate(edit label: Label, missing: Set<Text>) {
 test "every text on the family's sheets is translated, or else the volunteer is told" {
   set_time_limit(120s)
   var printed = Set<Text>()
-  for seed in 0..300 {
-    var rng = random.new(u64(seed)), case = model.village(u64(seed)).case
+  for seed in 0..400 {
+    town = model.village(u64(seed))
+    var rng = random.new(u64(seed))
+    var case = if seed < 300 { town.case } else { town.halfway(u64(seed)).case }
     ids = case.known.offices.map(it => it.label.id)
       + case.known.papers.map(it => it.label.id)
       + case.known.procedures.map(it => it.label.id)

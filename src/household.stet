@@ -20,6 +20,7 @@ pub data Household {
   language: Language,
   people: List<Person>,
   held: Map<Document, Count> = Map(),
+  awaited: Map<Document, Count> = Map(),  // These are in the post, and aren't among the held.
   done: List<Done> = [],
   goals: List<Document> = [],  // In the file's order. If two goals compete, the earlier one wins.
 }
@@ -49,7 +50,7 @@ pub fn parse(known: Catalog, source: Source) -> Household {
   all = entries.parse(source)
   top = all.first() else fail Place { file: source.file, line: 1 }.mistake(no_heading)
   if top.kind != "household" { fail top.place.mistake(no_heading) }
-  top.allow_only(["language", "holds", "done", "wants"])
+  top.allow_only(["language", "holds", "awaits", "done", "wants"])
 
   code = top.required("language")
   language = known.language(code.value)
@@ -76,7 +77,7 @@ fn parse_people(listed: [Entry]) -> List<Person> {
       fail entry.place.mistake("expected 'adult' or 'child', not '{entry.kind}'")
     }
 
-    entry.allow_only(["holds", "done", "wants"])
+    entry.allow_only(["holds", "awaits", "done", "wants"])
     key = unicode.name_key(entry.label)
     if names.has(key) {
       fail entry.place.mistake("the booklet couldn't tell two people called '{entry.label}' apart")
@@ -112,12 +113,17 @@ fn Household.add_paper(edit self, known: Catalog, part: Str, person: PersonId?, 
       }
 
       @goals.push_unique(document)
-    } else if @held.has(document) {
-      // Adding the two up could count on a copy that doesn't exist.
-      fail field.place.mistake("'{known.papers[paper].label.id}' is already listed as held")
-    } else {
-      @held[document] = count
+      continue
     }
+
+    edit copies = if field.key == "holds" { @held } else { @awaited }
+    if copies.has(document) {
+      // Adding the two up could count on a copy that doesn't exist.
+      state = if field.key == "holds" { "held" } else { "awaited" }
+      fail field.place.mistake("'{known.papers[paper].label.id}' is already listed as {state}")
+    }
+
+    copies[document] = count
   }
 }
 

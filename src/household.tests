@@ -67,6 +67,20 @@ test "a mistake in a household is refused" {
     == "h:1: the household has no 'adult' or 'child'"
 }
 
+test "awaits has the forms and the mistakes of holds, and a paper may be in both" {
+  family = parsed(sample.replace("holds: lease", "awaits: 3 photo, lease"))
+  expect family.held.map((document, count) => (numbers(document), count)) == [((0, 0), 2)]
+  expect family.awaited.map((document, count) => (numbers(document), count))
+    == [((0, 0), 3), ((0, 1), 3), ((2, none), 1)]
+
+  expect complaint("holds: 2 photo", "awaits: lease")
+    == "h:6: 'lease' is a household paper, so list it under 'household'"
+  expect complaint("holds: lease", "awaits: photo, 2 photo")
+    == "h:3: 'photo' is already listed as awaited"
+  expect complaint("holds: lease", "awaits: 0 lease") == "h:3: '0' isn't a number of copies"
+  expect complaint("holds: lease", "awaits: deed") == "h:3: the catalog has no paper 'deed'"
+}
+
 // Who has done what, or else the mistake, with these fields for the household, Ann and her child
 // Bo.
 fn done_by(everyone: Str, ann: Str = "", bo: Str = "") -> Text {

@@ -16,6 +16,7 @@ pub data Town {
   jobs: List<Job>,
   done: List<Job> = [],  // These aren't among the jobs.
   held: Folder,
+  awaited: Folder = Folder(),
   goals: List<Text>,
 }
 
@@ -222,6 +223,7 @@ pub fn borough(seed: u64) -> Town {
 // The household's file, with each paper and procedure under its owner.
 pub fn Town.file(self) -> Text {
   fields = @held.map((name, count) => ("holds: {count}", name))
+    + @awaited.map((name, count) => ("awaits: {count}", name))
     + @done.map(job => (Text("done:"), job.name))
     + @goals.map(name => (Text("wants:"), name))
   headings = @case.family.people.map(
@@ -240,7 +242,8 @@ pub fn Town.file(self) -> Text {
   cases.household_text(listed)
 }
 
-// The same town, for a household that has done some of the jobs, and lost some of their results.
+// The same town, for a household that has done some of the jobs and lost some of their results,
+// and that has some of its copies still in the post.
 pub fn Town.halfway(self, seed: u64) -> Town {
   var rng = random.new(~seed), later = Town { ..self, jobs: [] }
   for job in @jobs {
@@ -252,8 +255,21 @@ pub fn Town.halfway(self, seed: u64) -> Town {
     }
   }
 
+  for name, count in replace(edit later.held, Folder()) {
+    in_post = rng.below(count + 1)
+    if in_post > 0 { later.awaited[name] = in_post }
+    if in_post < count { later.held[name] = count - in_post }
+  }
+
   later.case = cases.with_file(@case.known, later.file())
   later
+}
+
+// What the household has once the post has come, before any visit.
+pub fn Town.start(self) -> Folder {
+  var folder = @held
+  for name, count in @awaited { folder.get_or_insert(name, 0) += count }
+  folder
 }
 
 // Puts the papers on the counter. Returns what's left, or none if something is missing.
@@ -323,13 +339,13 @@ fn explore(jobs: [Job], folder: Folder, goals: [Text], edit seen: Set<Text>) -> 
 // Tries these jobs in every order, with every choice.
 pub fn Town.can_reach(self, goals: [Text], jobs: [Job]) -> Bool {
   var seen = Set<Text>()
-  explore(jobs, @held, goals, edit seen)
+  explore(jobs, @start(), goals, edit seen)
 }
 
 // Runs jobs in a random order, with random choices, and returns what's held afterwards. However
 // large the town is, there's a route to all of that.
 pub fn Town.wander(self, seed: u64) -> Folder {
-  var rng = random.new(seed), folder = @held, jobs = copy @jobs
+  var rng = random.new(seed), folder = @start(), jobs = copy @jobs
   rng.shuffle(edit jobs)
   for _ in 0..3 {
     for job in replace(edit jobs, []) {
@@ -353,7 +369,7 @@ pub fn Town.wander(self, seed: u64) -> Folder {
 
 // All that could be had if offices never kept a paper.
 pub fn Town.at_best(self) -> Folder {
-  var folder = @held, left = copy @jobs
+  var folder = @start(), left = copy @jobs
   while left.find_where(job => job.needs.all(need => is_met(folder, need))) is some(index) {
     receive(edit folder, left.remove(index).results)
   }
@@ -398,7 +414,7 @@ pub fn Town.waiving(self, waived: [(Job, List<Copies>)]) -> List<Job> {
 
 // The fewest visits that reach the goals by any route, which has to exist.
 pub fn Town.fewest_visits(self, goals: [Text]) -> Int {
-  var days: List<Progress> = [Progress { left: @jobs, folder: @held }]
+  var days: List<Progress> = [Progress { left: @jobs, folder: @start() }]
   var seen = Set<Text>(), count = 0
   while not days.any(day => has_all(day.folder, goals)) {
     var next = List<Progress>()
@@ -451,7 +467,7 @@ pub data Ending { folder: Folder, surrenders: Int }
 // still holds all that's in `kept`.
 pub fn Town.endings(self, visits: [List<Job>], kept: Folder) -> List<Ending> {
   var to_come = totals(visits.join([]).flat_map(job => job.results))
-  var all: List<Ending> = [Ending { folder: @held, surrenders: 0 }]
+  var all: List<Ending> = [Ending { folder: @start(), surrenders: 0 }]
   for jobs in visits {
     for job in jobs {
       given = job.results.filter(result => not result.is_marked)

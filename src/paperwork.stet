@@ -31,9 +31,10 @@ pub data Errand {
 
 pub data Paperwork {
   documents: List<Document> = [],
-  // How many copies of each document there are before the first visit.
+  // How many copies of each document there are before the first visit, once the post has come.
   held: Counts = Counts.new(),
-  errands: List<Errand> = [],  // Those that are done aren't among them.
+  awaited: Counts = Counts.new(),  // How many of those are still in the post.
+  errands: List<Errand> = [],      // Those that are done aren't among them.
   goals: List<DocumentId> = [],
 }
 
@@ -119,7 +120,12 @@ pub fn of(known: Catalog, family: Household) -> Paperwork {
   Paperwork {
     documents: register.documents,
     held: Counts {
-      items: register.documents.map(document => Size(family.held.get(document) else 0)),
+      items: register.documents.map(
+        document => Size(family.held.get(document) else 0) + (family.awaited.get(document) else 0)
+      ),
+    },
+    awaited: Counts {
+      items: register.documents.map(document => Size(family.awaited.get(document) else 0)),
     },
     goals: family.goals.map(goal => register.id(goal)),
     errands: Builder { known, family, register }.errands(),

@@ -9,12 +9,14 @@ pub table Phrase | german: Str {
   advice         | "Für diese Papiere haben wir noch keinen Weg gefunden. Bitte sprechen Sie mit Ihrer Beratung, bevor Sie ein Original abgeben."
   overview       | "Ihre Besuche"
   idle           | "Zurzeit ist kein Besuch geplant."
+  awaited        | "Darauf warten Sie noch"
   visit          | "Besuch"
   bring          | "Bitte mitbringen"
   nothing        | "Sie müssen keine Papiere mitbringen."
   kept           | "Wird dort einbehalten"
   wait           | "Gehen Sie erst hin, wenn dies mit der Post gekommen ist"
   requested      | "Beantragt bei Besuch"
+  earlier        | "Schon früher beantragt"
   tasks          | "Das erledigen Sie dort"
   household      | "Einmal für den ganzen Haushalt"
   people         | "Für"

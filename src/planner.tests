@@ -69,7 +69,7 @@ fn on_counter(uses: [Copies]) -> (Set<(Text, Int)>, Folder) {
 
 // Makes the visits as the family would, carrying only what each list says. Returns what they hold.
 fn follow(town: Town, map: Roadmap) -> Folder {
-  var home = town.held, done = Set.of(town.done.map(job => job.name))
+  var home = town.start(), done = Set.of(town.done.map(job => job.name))
   for v, visit in map.visits {
     var folder = Folder(), post = List<Copies>()
     for document, count in map.packing_list(v) {

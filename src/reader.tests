@@ -13,7 +13,8 @@ pub fn pieces(page: Str) -> List<List<Text>> {
   )
 }
 
-// A line of a list of papers. `after` is the number of the visit whose post is waited for.
+// A line of a list of papers. `after` is the number of the visit whose post is waited for, or 0
+// for the post that was on its way before the first.
 pub data Item { name: Text, count: Int, kept: Int = 0, after: Int? = none }
 
 // A procedure, with a job's name for each person who goes through it.
@@ -23,6 +24,7 @@ pub data Sheet { office: Text, bring: List<Item>, tasks: List<Task> }
 
 pub data Printed {
   offices: List<Text>,
+  awaited: Folder,
   promised: List<Text>,
   open: List<Text>,
   sheets: List<Sheet>,
@@ -76,7 +78,14 @@ fn Reader.papers(edit self) -> List<Item> {
 
     is_all_kept = @skip(:kept)
     kept = @number(:kept) else 0
-    after = if @skip(:wait) { @number(:requested) } else { none }
+    after: Int? = if not @skip(:wait) {
+      none
+    } else if @skip(:earlier) {
+      0
+    } else {
+      @number(:requested)
+    }
+
     for item in items {
       all.push(Item { ..item, kept: if is_all_kept { item.count } else { kept }, after })
     }
@@ -129,6 +138,7 @@ pub fn read_back(town: Town, page: Str) -> Printed {
   var offices = List<Text>()
   while cover.left.first()?.starts_with("office") == true { offices.push(cover.next()) }
 
+  awaited = cover.folder(:awaited)
   promised = cover.folder(:goals).keys()
   open: List<Text> = if cover.skip(:open) { cover.folder(:advice).keys() } else { [] }
   expect cover.left.is_empty()
@@ -138,7 +148,14 @@ pub fn read_back(town: Town, page: Str) -> Printed {
     reader.sheet(v + 1)
   })
 
-  Printed { offices, promised, open, sheets, for_volunteers: all[offices.size + 1..].join([]) }
+  Printed {
+    offices,
+    awaited,
+    promised,
+    open,
+    sheets,
+    for_volunteers: all[offices.size + 1..].join([]),
+  }
 }
 
 fn add(edit folder: Folder, more: Folder, sign: Int = 1) {
@@ -192,7 +209,7 @@ fn at_the_counter(town: Town, sheet: Sheet, edit folder: Folder) -> Folder {
 // Makes the visits, carrying only what each list says. The post is as slow as it can be: a letter
 // comes only when a list says to wait for it. Returns what's held once all of it has come.
 pub fn follow(town: Town, printed: Printed) -> Folder {
-  var home = town.held, post = List<Folder>()
+  var home = town.held, post: List<Folder> = [town.awaited]
 
   // The copies that the family started with, was handed, or has already had in its folder.
   var seen = town.held
@@ -205,8 +222,8 @@ pub fn follow(town: Town, printed: Printed) -> Folder {
       seen[item.name] = max(at_hand - item.count, 0)
 
       if item.after is some(number) {
-        expect post[number - 1].has(item.name)
-        for edit letters in post[..number] {
+        expect post.find_last_where(letters => letters.has(item.name)) == number
+        for edit letters in post[..number + 1] {
           if edit letters.get(item.name) is some(count) {
             home.get_or_insert(item.name, 0) += replace(edit count, 0)
           }

@@ -308,6 +308,7 @@ pub fn Roadmap.packing_list(self, v: Size) -> Map<DocumentId, Int> {
 // How many copies there are after these visits if no letter has come yet. It can be negative.
 spec fn held_without_post(work: Paperwork, visits: [Visit], document: DocumentId) -> Int {
   (work.held.get(document) else 0)
+    - (work.awaited.get(document) else 0)
     + visits.sum(visit => gained_at_counter(work, visit.steps, document))
 }
 
@@ -323,29 +324,37 @@ spec fn must_have_come(
   }
 }
 
+// A copy that's waited for was requested before the first visit, or at the one in this position.
+pub type Request = earlier | at_visit(Size)
+
 // A family that has made the earlier visits, and isn't told to wait, has the copies however slow
 // the post is. One that's told to wait needs a copy that may still be on its way, and is pointed to
-// the last of the earlier visits that has a copy sent.
+// the last of the earlier visits that has a copy sent. If none has, it already awaited one.
 spec fn is_wait_right(
   work: Paperwork,
   earlier: [Visit],
   document: DocumentId,
   count: Int,
-  awaited_from: Size?,
+  awaited_from: Request?,
 ) -> Bool {
   from_post = count - held_without_post(work, earlier, document)
   is_at_hand = must_have_come(work, earlier, document, from_post)
-  from = awaited_from else return is_at_hand
-  not is_at_hand
-    and earlier.get(from) is some(visit)
-    and posted(work, visit.steps, document) > 0
-    and every later in earlier[from + 1..] { posted(work, later.steps, document) == 0 }
+  request = awaited_from else return is_at_hand
+  not is_at_hand and match request {
+    :earlier => (work.awaited.get(document) else 0) > 0
+      and every visit in earlier { posted(work, visit.steps, document) == 0 }
+    :at_visit(from) => earlier.get(from) is some(visit)
+      and posted(work, visit.steps, document) > 0
+      and every later in earlier[from + 1..] { posted(work, later.steps, document) == 0 }
+  }
 }
 
 fn count_held_without_post(work: Paperwork, visits: [Visit], document: DocumentId) -> Int {
   claim result == held_without_post(work, visits, document)
 
-  work.held[document] + visits.sum(visit => count_gained_at_counter(work, visit.steps, document))
+  work.held[document]
+    - work.awaited[document]
+    + visits.sum(visit => count_gained_at_counter(work, visit.steps, document))
 }
 
 fn check_needed(work: Paperwork, visit: Visit, document: DocumentId, count: Int) -> Bool {
@@ -378,8 +387,8 @@ fn check_must_have_come(
 }
 
 // If the visit at `v` can't have `count` copies without one that may still be in the post, returns
-// the latest visit that has a copy sent.
-fn Roadmap.awaited_from(self, v: Size, document: DocumentId, count: Int) -> Size? {
+// the latest request for a copy.
+fn Roadmap.awaited_from(self, v: Size, document: DocumentId, count: Int) -> Request? {
   require v <= @visits.size
   claim if count <= held_after(@work, @visits[..v], document) {
     is_wait_right(@work, @visits[..v], document, count, result)
@@ -388,12 +397,13 @@ fn Roadmap.awaited_from(self, v: Size, document: DocumentId, count: Int) -> Size
   earlier = @visits[..v]
   from_post = count - count_held_without_post(@work, earlier, document)
   if check_must_have_come(@work, earlier, document, from_post) { return none }
-  earlier.find_last_where(visit => count_posted(@work, visit.steps, document) > 0)
+  from = earlier.find_last_where(visit => count_posted(@work, visit.steps, document) > 0)
+  if from is some(last) { :at_visit(last) } else { :earlier }
 }
 
 // A line of a bring-along list, with its warnings: how many of the copies the office keeps, and
-// which visit's post has to be waited for.
-pub data Item { document: DocumentId, count: Int, kept: Int, awaited_from: Size? }
+// which request's post has to be waited for.
+pub data Item { document: DocumentId, count: Int, kept: Int, awaited_from: Request? }
 
 // The list that's printed for the visit at `v`.
 pub fn Roadmap.bring_along(self, v: Size) -> List<Item> {

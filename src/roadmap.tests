@@ -98,7 +98,12 @@ fn packing_lists(case: Case, text: Str) -> List<Text> {
     map.visits.size,
     v => map.packing_list(v)
       .map((document, count) => {
-        wait = if map.awaited_from(v, document, count) is some(from) { " after {from}" } else { "" }
+        wait = match map.awaited_from(v, document, count) {
+          none => ""
+          some(:earlier) => " from earlier"
+          some(:at_visit(from)) => " after {from}"
+        }
+
         "{count} {case.document(document)}{wait}"
       })
       .join(", "),
@@ -131,4 +136,19 @@ test "post is waited for only if there's no other copy" {
   number = case.work.errands[case.find_errand("enroll/Ann")].needs[0].choices[0].document
   case.work.held[number] = 1
   expect packing_lists(case, "fill/Ann, enroll/Ann")[1] == "1 number/Ann"
+}
+
+test "an awaited copy is from earlier, unless a visit has had another one sent" {
+  case = cases.of(
+    "CARD X",
+    [
+      "order at hall for household; posts: CARD",
+      "enroll at school for household; needs: show CARD; gives: X",
+      "open at bank for household; needs: show CARD; gives: X",
+    ],
+    "; awaits: CARD; wants: X\nadult Ann",
+  )
+
+  expect packing_lists(case, "enroll, order, open") == ["1 CARD from earlier", "", "1 CARD"]
+  expect packing_lists(case, "order, enroll") == ["", "1 CARD after 0"]
 }

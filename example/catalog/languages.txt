@@ -10,12 +10,14 @@ language en
   phrase advice: We haven't found a way to these papers yet. Please talk to your volunteer before you hand in an original.
   phrase overview: Your visits
   phrase idle: No visit is planned for now.
+  phrase awaited: You are still waiting for these
   phrase visit: Visit
   phrase bring: Please bring
   phrase nothing: You don't need to bring any papers.
   phrase kept: The office keeps this
   phrase wait: Don't go until this has come by post
   phrase requested: Requested at visit
+  phrase earlier: Already requested earlier
   phrase tasks: What you do there
   phrase household: Once for the whole household
   phrase people: For
@@ -33,12 +35,14 @@ language ar
   phrase advice: لم نجد بعد طريقاً للحصول على هذه الأوراق. يرجى التحدث مع المتطوع قبل تسليم أي وثيقة أصلية.
   phrase overview: زياراتكم
   phrase idle: لا توجد زيارة مخطط لها حالياً.
+  phrase awaited: ما زلتم تنتظرون هذه الأوراق
   phrase visit: الزيارة
   phrase bring: يرجى إحضار
   phrase nothing: لا حاجة لإحضار أي أوراق.
   phrase kept: تحتفظ الدائرة بهذه الورقة
   phrase wait: لا تذهبوا قبل وصول هذه الورقة بالبريد
   phrase requested: طُلبت في الزيارة
+  phrase earlier: طُلبت في وقت سابق
   phrase tasks: ما تنجزونه هناك
   phrase household: مرة واحدة للأسرة كلها
   phrase people: من أجل

@@ -1,6 +1,7 @@
 // Moves whole visits, so that the family shows a paper in place of surrendering one.
 import ./choosing { Ways }
 import ./paperwork { Counts, DocumentId, Paperwork, Use }
+import ./post { Post }
 import ./roadmap { Visit }
 
 // After a move, the first try keeps to the planned surrenders where nothing can be shown. Other
@@ -104,7 +105,7 @@ fn rehearsed(
 ) -> List<Visit>? {
   from work
 
-  var held = copy work.held, posted = Set<DocumentId>(), taken = 0
+  var held = copy work.held, post = Post(work), taken = 0
   for edit visit in visits {
     var at_hand = copy held
     for edit step in visit.steps {
@@ -114,7 +115,7 @@ fn rehearsed(
           possible = errand.needs[n].choices.filter(
             use => use.is_in(at_hand) and (not use.is_surrendered or use.is_in(allowed))
           )
-          ranked = possible.sorted_by(use => choosing.rank(use, step.uses[n], posted))
+          ranked = possible.sorted_by(use => choosing.rank(use, step.uses[n], post, at_hand))
 
           // A paper that can be shown makes the other choices pointless.
           if ranked.all(use => use.is_surrendered) { ranked } else { copy ranked[..1] }
@@ -131,12 +132,9 @@ fn rehearsed(
       }
 
       for use in surrenders { allowed[use.document] -= use.count }
+      post.record(work, step, at_hand)
       work.apply(edit at_hand, step.errand, step.uses, with_post: false)
       work.apply(edit held, step.errand, step.uses, with_post: true)
-      for grant in errand.grants {
-        if grant.is_by_post { posted.add(grant.document) }
-      }
-
       taken += 1
     }
   }

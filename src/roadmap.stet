@@ -152,6 +152,11 @@ fn Step.count_surrendered(self, document: DocumentId) -> Int {
   @uses.sum(use => if use.document == document and use.is_surrendered { Int(use.count) } else { 0 })
 }
 
+// How many copies have to be in the folder for one of the step's uses.
+pub fn Step.count_asked(self, use: Use) -> Int {
+  max(Int(use.count), @count_surrendered(use.document))
+}
+
 fn count_granted(work: Paperwork, step: Step, document: DocumentId, is_by_post: Bool) -> Int {
   claim result == granted(work, step, document, is_by_post)
 
@@ -201,8 +206,7 @@ fn count_to_bring(work: Paperwork, visit: Visit, s: Size, use: Use) -> Int {
     is_enough(work, visit, s, use, brought) == (brought >= result)
   }
 
-  asked = max(Int(use.count), visit.steps[s].count_surrendered(use.document))
-  asked - count_gained_at_counter(work, visit.steps[..s], use.document)
+  visit.steps[s].count_asked(use) - count_gained_at_counter(work, visit.steps[..s], use.document)
 }
 
 fn check_in_hand(work: Paperwork, earlier: [Visit], visit: Visit) -> Bool {

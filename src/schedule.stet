@@ -3,6 +3,7 @@ import ./catalog { OfficeId }
 import ./choosing
 import ./keeping
 import ./paperwork { Counts, DocumentId, ErrandId, Paperwork, Use }
+import ./post { Post }
 import ./roadmap { Step, Visit }
 
 // How many unfinished schedules are followed at a time. Up to this many, every order of offices is
@@ -14,12 +15,14 @@ const beam_width = 32
 data Draft {
   visits: List<Frozen<Visit>> = [],
   held: Counts,  // This includes what's in the post.
-  posted: Set<DocumentId> = Set(),
+  post: Post,
   left: List<Frozen<Step>>,
 }
 
 pub fn visits(work: Paperwork, goals: [DocumentId], route: [Step]) -> List<Visit> {
-  var drafts: List<Draft> = [Draft { held: work.held, left: route.map(step => Frozen.of(step)) }]
+  var drafts: List<Draft> = [
+    Draft { held: work.held, post: Post(work), left: route.map(step => Frozen.of(step)) },
+  ]
   loop {
     if drafts[0].left.is_empty() {
       return drafts[0].visits.map(visit => Visit { office: visit.office, steps: visit.steps })
@@ -66,12 +69,9 @@ fn Draft.after_visit(self, work: Paperwork, goals: [DocumentId], office: OfficeI
     candidates = next.steps_at(work, office, steps)
     step = next.possible_step(work, goals, candidates, at_hand) else break
     next.left.retain(other => other.errand != step.errand)
+    next.post.record(work, step, at_hand)
     work.apply(edit at_hand, step.errand, step.uses, with_post: false)
     work.apply(edit next.held, step.errand, step.uses, with_post: true)
-    for grant in work.errands[step.errand].grants {
-      if grant.is_by_post { next.posted.add(grant.document) }
-    }
-
     steps.push(step)
   }
 
@@ -100,7 +100,7 @@ fn Draft.possible_step(
   for planned in candidates {
     step = @adapted(work, planned, at_hand) else continue
     if step.uses.all(use => not use.is_surrendered) or @can_go_first(work, goals, step) {
-      return step
+      return @with_fewer_waits(work, goals, step, at_hand)
     }
   }
 
@@ -112,11 +112,49 @@ fn Draft.adapted(self, work: Paperwork, planned: Step, at_hand: Counts) -> Step?
   var uses = List<Use>()
   for n, need in work.errands[planned.errand].needs {
     choices = need.choices.filter(use => use.is_in(at_hand))
-    uses.push(try choices.min_by(use => choosing.rank(use, planned.uses[n], @posted)))
+    uses.push(try choices.min_by(use => choosing.rank(use, planned.uses[n], @post, at_hand)))
   }
 
   uses = choosing.pooled(work, planned.errand, uses)
   if paperwork.can_afford(uses, at_hand) { Step { errand: planned.errand, uses } } else { none }
+}
+
+// A route takes no notice of the post, so it may surrender an awaited copy where one in the folder
+// would do. Swaps each such copy, unless that spoils the other steps.
+fn Draft.with_fewer_waits(
+  self,
+  work: Paperwork,
+  goals: [DocumentId],
+  take step: Step,
+  at_hand: Counts,
+) -> Step {
+  needs = work.errands[step.errand].needs
+  for n, need in needs {
+    for c in 0..need.choices.size {
+      if not step.uses[n].is_surrendered or not @post.is_awaited(step.uses[n], at_hand) { break }
+
+      // A household paper can only be replaced in a joint requirement if everyone does without it.
+      is_for_all = need.joint is not none and work.is_shared(step.uses[n])
+      var planned = copy step
+      for m, other in needs {
+        if m == n or (is_for_all and other.joint == need.joint) {
+          planned.uses[m] = other.choices[c]
+        }
+      }
+
+      swapped = @adapted(work, planned, at_hand) else continue
+      if @count_waits(swapped, at_hand) < @count_waits(step, at_hand)
+          and @can_go_first(work, goals, swapped) {
+        step = swapped
+      }
+    }
+  }
+
+  step
+}
+
+fn Draft.count_waits(self, step: Step, at_hand: Counts) -> Int {
+  step.uses.count(use => @post.may_delay(use, at_hand))
 }
 
 // Whether the other steps that are left still lead to the goals after this one.

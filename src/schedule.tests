@@ -90,6 +90,35 @@ test "a later visit doesn't wait for the post if a substitute is at hand" {
   expect last_uses("CARD SLIP X", procedures, "; wants: X\nadult Ann") == ["SLIP"]
 }
 
+test "a substitute in the folder beats an awaited one, but showing still beats surrendering" {
+  (requirement, fields, expected) = each(
+    ("show A or show B", "holds: B; awaits: A", "B"),
+    ("show A or show B", "holds: A, B; awaits: A", "A"),
+    ("show A or show B", "holds: B; awaits: A, B", "B"),
+    ("show 2 A or show B", "holds: A, B; awaits: A", "B"),
+    ("show A or show B", "awaits: A, B", "A"),
+    ("surrender B or show A", "holds: B; awaits: A", "A"),
+    ("surrender A or surrender B", "holds: B; awaits: A", "B"),
+    ("surrender A or surrender B", "holds: B; awaits: A; wants: B", "A"),
+    ("surrender A or surrender B or surrender C", "holds: B, C; awaits: A; wants: B", "C"),
+    ("surrender A or surrender card", "holds: card; awaits: A", "card/Ann card/Bo"),
+    ("surrender card or surrender A", "holds: A; awaits: card", "A A"),
+  )
+
+  procedure = "apply at hall for household; needs: {requirement}; gives: X"
+  people = "; {fields}; wants: X\nadult Ann\nadult Bo"
+  expect last_uses("A B C card X", [procedure], people).join(" ") == expected
+}
+
+test "an awaited paper that an earlier visit needed has come" {
+  procedures: [Str] = [
+    "first at hall for household; needs: show B; gives: X",
+    "second at school for household; needs: show X, show A or show B; gives: Y",
+  ]
+
+  expect last_uses("A B X Y", procedures, "; awaits: A, B; wants: Y\nadult Ann") == ["X", "B"]
+}
+
 test "everyone goes through a procedure together, in the household's order" {
   procedures: [Str] = [
     "second at hall for each person; needs: show x; gives: y",

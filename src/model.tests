@@ -9,6 +9,8 @@ pub data Copies { name: Text, count: Int, is_marked: Bool, joint: Int? = none }
 
 pub data Job { name: Text, office: Text, needs: List<List<Copies>>, results: List<Copies> }
 
+pub fn Job.issues(self, name: Str) -> Bool { @results.any(result => result.name == name) }
+
 pub type Folder = Map<Text, Int>
 
 pub data Town {

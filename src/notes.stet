@@ -106,6 +106,26 @@ fn Narrator.too_few(self, id: PaperId, demands: Set<Demand>, available: Size) ->
   Note { heading: @say("{paper} reicht nicht aus", "There aren't enough of {paper}"), lines }
 }
 
+fn Narrator.issued_already(self, id: PaperId, sources: [ProcedureId]) -> Note {
+  var lines = sources.map(source => {
+    procedure = @procedure(source)
+    @say(
+      "Es kommt von {procedure}, und das ist schon erledigt.",
+      "It comes from {procedure}, which is done.",
+    )
+  })
+
+  lines.push(
+    @say(
+      "Bitte fragen Sie, ob es verloren, abgegeben oder noch in der Post ist.",
+      "Please ask whether it's lost, handed in or still in the post.",
+    )
+  )
+
+  paper = @paper(id)
+  Note { heading: @say("{paper} wurde schon ausgestellt", "{paper} was issued already"), lines }
+}
+
 fn Narrator.cause(self, cause: Cause) -> Note {
   match cause {
     :circle(links) => @circle(links)
@@ -137,6 +157,7 @@ fn Narrator.cause(self, cause: Cause) -> Note {
         ),
       ],
     }
+    :issued_already(paper, sources) => @issued_already(paper, sources)
     :too_few(paper, demands, available) => @too_few(paper, demands, available)
   }
 }

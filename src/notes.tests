@@ -49,6 +49,30 @@ test "a shortage names who keeps the paper and who else needs it" {
   ]
 }
 
+test "a paper that was issued already names each done procedure once, in the catalog's order" {
+  procedures: [Str] = [
+    "register at hall for household; posts: CARD",
+    "order at shop for each person; gives: CARD",
+  ]
+
+  people = "; done: order, register; wants: CARD\nadult Ann\nadult Bo"
+  expect told("CARD", procedures, people) == [
+    `"CARD" was issued already`,
+    `It comes from "register" (hall), which is done.`,
+    `It comes from "order" (shop), which is done.`,
+    "Please ask whether it's lost, handed in or still in the post.",
+    `Holds up: "CARD"`,
+  ]
+
+  expect told("CARD", procedures, people, is_german: true) == [
+    "„CARD“ wurde schon ausgestellt",
+    "Es kommt von „register“ (hall), und das ist schon erledigt.",
+    "Es kommt von „order“ (shop), und das ist schon erledigt.",
+    "Bitte fragen Sie, ob es verloren, abgegeben oder noch in der Post ist.",
+    "Deshalb offen: „CARD“",
+  ]
+}
+
 test "too few copies are counted" {
   apply = "apply at hall for household; needs: show 3 FORM; gives: X"
   expect told("FORM X", [apply], "; holds: FORM; wants: X\nadult Ann") == [
@@ -148,4 +172,49 @@ test "wherever several copies are asked for in vain, the notes have the catalog'
   }
 
   expect counted > 100 and circles > 100
+}
+
+test "each paper behind a goal that's gone was issued already, and is never called missing" {
+  set_time_limit(120s)
+  var gone = 0
+  for seed in 0..2000 {
+    town = model.village(u64(seed)).halfway(u64(seed))
+    case = town.case
+    narrator = Narrator { known: case.known, family: case.family, is_german: false }
+    all = obstacles.explain(planner.plan(case.work))
+    at_best = town.at_best()
+    for goal in case.work.goals {
+      name = case.document(goal)
+      if model.has_all(at_best, [name]) { continue }
+      notes = all.filter(it => it.goals.has(goal)).map(it => narrator.note(case.work, it))
+      behind = [name] + town.hopeless()
+        .filter(((job, _)) => town.waits_for([name], job))
+        .flat_map(((_, need)) => need.map(choice => choice.name))
+
+      var expected = Set<(Text, Text)>(), missing = Set<Text>()
+      for paper in behind.filter(it => not model.has_all(at_best, [it])) {
+        for job in town.done.filter(job => job.issues(paper)) {
+          line = "It comes from {job.as_told()}, which is done."
+          expected.add(("{quoted_id(paper)} was issued already", line))
+        }
+
+        if not (town.done + town.jobs).any(job => job.issues(paper)) {
+          missing.add("{quoted_id(paper)} is missing")
+        }
+      }
+
+      found = notes.flat_map(
+        note => note.lines
+          .filter(line => line.ends_with("is done."))
+          .map(line => (note.heading, line))
+      )
+
+      expect (seed, Set.of(found)) == (seed, expected)
+      expect Set.of(notes.map(note => note.heading).filter(it => it.ends_with("missing")))
+        == missing
+      gone += expected.size
+    }
+  }
+
+  expect gone > 100
 }

@@ -27,6 +27,7 @@ pub type Cause =
   // Each link's paper is needed by an earlier one, and the first's by a later one.
   | circle(links: Set<Link>)
   | not_issued(paper: PaperId)
+  | issued_already(paper: PaperId, sources: List<ProcedureId>)  // Those procedures are done.
   | too_few(paper: PaperId, demands: Set<Demand>, available: Size)
   | surrendered(Shortage)
   | undecided  // The search for a route gave up.
@@ -172,7 +173,9 @@ fn find_blocks(work: Paperwork, reach: Reach, goal: DocumentId) -> List<Finding>
   for id in trail.documents {
     paper = work.documents[id].paper
     available = reach.supply[id]
-    if available == 0 and not trail.edges.any(((from, _)) => from == id) {
+    if issued_already(work, reach, id) is some(finding) {
+      findings.push(finding)
+    } else if available == 0 and not trail.edges.any(((from, _)) => from == id) {
       findings.push(Finding { cause: :not_issued(paper), documents: [id] })
     }
 
@@ -182,6 +185,16 @@ fn find_blocks(work: Paperwork, reach: Reach, goal: DocumentId) -> List<Finding>
   }
 
   findings
+}
+
+// Returns none unless no copy of the document can be had, though a done errand issues it.
+fn issued_already(work: Paperwork, reach: Reach, id: DocumentId) -> Finding? {
+  sources = Set.of(work.done.filter(errand => errand.issues(id)).map(errand => errand.procedure))
+  if reach.supply[id] > 0 or sources.is_empty() { return none }
+  Finding {
+    cause: :issued_already(work.documents[id].paper, sources.keys().sorted()),
+    documents: [id],
+  }
 }
 
 // The unmet needs by which `document` depends on one of these.

@@ -16,6 +16,8 @@ fn describe(case: Case, cause: Cause) -> Text {
     :undecided => "undecided"
     :unsure => "unsure"
     :not_issued(paper) => "no {papers[Int(paper)]}"
+    :issued_already(paper, sources) =>
+      "{papers[Int(paper)]} gone ({sources.map(id => procedures[Int(id)]).join(" ")})"
     :too_few(paper, demands, available) => {
       needed = demands.map(demand => "{demand.count}").join("|")
       "{available} of {needed} {papers[Int(paper)]}"
@@ -100,6 +102,26 @@ test "a circle that cuts off another copy of a scarce paper is spelled out, but 
     "FORM kept (apply) shown () wanted false: : card/Bo",
     "ACCOUNT from open needs LEASE; LEASE from rent needs ACCOUNT: : card/Bo",
   ]
+}
+
+test "a paper was issued already only for those to whom a done procedure issues it" {
+  apply = "apply at hall for household; gives to each adult: card"
+  expect explained("card", [apply], "; done: apply; wants: card\nadult Ann\nadult Bo\nchild Cy")
+    == ["card gone (apply): Ann Bo: card/Ann card/Bo", "no card: Cy: card/Cy"]
+}
+
+test "a paper was issued already even if its other sources are blocked, but not if one is open" {
+  procedures: [Str] = [
+    "issue at hall for household; gives: PASS",
+    "renew at hall for household; needs: surrender PASS; gives: PASS",
+    "replace at hall for household; needs: show REPORT; gives: PASS",
+    "open at bank for household; needs: show PASS; gives: X",
+  ]
+
+  people = "; done: issue; wants: X\nadult Ann"
+  expect explained("PASS REPORT X", procedures, people)
+    == ["PASS from renew needs PASS: : X", "PASS gone (issue): : X", "no REPORT: : X"]
+  expect explained("PASS REPORT X", procedures, "; holds: REPORT{people}").is_empty()
 }
 
 fn Link.accepts(self, paper: PaperId) -> Bool { @accepted.any(choice => choice.paper == paper) }

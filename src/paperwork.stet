@@ -35,6 +35,7 @@ pub data Paperwork {
   held: Counts = Counts.new(),
   awaited: Counts = Counts.new(),  // How many of those are still in the post.
   errands: List<Errand> = [],      // Those that are done aren't among them.
+  done: List<Errand> = [],         // These only explain where a paper went.
   goals: List<DocumentId> = [],
 }
 
@@ -117,6 +118,7 @@ pub fn of(known: Catalog, family: Household) -> Paperwork {
     }
   }
 
+  builder = Builder { known, family, register }
   Paperwork {
     documents: register.documents,
     held: Counts {
@@ -128,7 +130,8 @@ pub fn of(known: Catalog, family: Household) -> Paperwork {
       items: register.documents.map(document => Size(family.awaited.get(document) else 0)),
     },
     goals: family.goals.map(goal => register.id(goal)),
-    errands: Builder { known, family, register }.errands(),
+    errands: builder.errands(),
+    done: family.done.map(done => builder.errand(done.procedure, done.person)),
   }
 }
 

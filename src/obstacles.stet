@@ -83,6 +83,7 @@ pub fn explain(plan: Plan, patience: Patience = routes.patient) -> List<Obstacle
       goals = copy map.goals + [goal]
       find_shortages(work, goals, reach.possible, edit left)
         + circles_in_the_way(work, reach, goals, circles, edit left)
+        + gone_in_the_way(work, reach, goals, edit left)
     }
 
     if findings.is_empty() { panic("a goal that can't be reached has a cause") }
@@ -258,6 +259,48 @@ fn circles_in_the_way(
     if crossed.is_empty() { panic("the goals have no route unless an office gives way") }
     others.retain(circle => not crossed.has(circle))
     found.append(crossed)
+  }
+
+  found
+}
+
+// The same paperwork, if the household still had what the done errands issued of these documents.
+fn with_restored(work: Paperwork, restored: [DocumentId]) -> Paperwork {
+  var held = copy work.held
+  for grant in work.done.flat_map(errand => errand.grants) {
+    if restored.has(grant.document) { held[grant.document] += grant.count }
+  }
+
+  Paperwork { ..work, held }
+}
+
+// Where papers are short, one that's gone may be a substitute, or the way to another copy. Finds
+// some that would free the goals, with none to spare, and then looks among the others.
+fn gone_in_the_way(
+  work: Paperwork,
+  reach: Reach,
+  goals: [DocumentId],
+  edit patience: Patience,
+) -> List<Finding> {
+  var found = List<Finding>()
+  var others = work.all_documents().filter(id => issued_already(work, reach, id) is not none)
+  while not others.is_empty() {
+    outcome = patience.find(with_restored(work, others), goals, work.all_errands())
+    if outcome is :gave_up { found.push(unsure()) }
+    :found(route) = outcome else break
+    var needed = others.filter(id => route.any(step => step.uses.any(use => use.document == id)))
+    for document in copy needed {
+      fewer = needed.filter(other => other != document)
+      match patience.find(with_restored(work, fewer), goals, work.all_errands()) {
+        :found(_) => needed = fewer
+        :impossible => {}
+        :gave_up => found.push(unsure())
+      }
+    }
+
+    if needed.is_empty() { panic("the goals have no route unless a paper turns up") }
+    others.retain(id => not needed.has(id))
+    found.append(needed.filter_map(id => issued_already(work, reach, id)))
   }
 
   found

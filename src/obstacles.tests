@@ -124,6 +124,43 @@ test "a paper was issued already even if its other sources are blocked, but not 
   expect explained("PASS REPORT X", procedures, "; holds: REPORT{people}").is_empty()
 }
 
+test "a paper that's gone is named behind a shortage, but only if it would help" {
+  procedures: [Str] = [
+    "certify at notary for household; gives: COPY, STUB",
+    "apply at hall for household; needs: surrender PASS or show COPY, show STUB or show PASS; gives: X",
+  ]
+
+  people = "; holds: PASS; done: certify; wants: PASS, X\nadult Ann"
+  expect explained("PASS COPY STUB X", procedures, people)
+    == ["PASS kept (apply) shown (apply) wanted true: : X", "COPY gone (certify): : X"]
+}
+
+test "if having one paper back would end a shortage, it's named" {
+  set_time_limit(120s)
+  var named = 0
+  for seed in 0..8000 {
+    town = model.town(u64(seed)).halfway(u64(seed))
+    case = town.case
+    plan = planner.plan(case.work)
+    all = explain(plan)
+    at_best = town.at_best()
+    for goal in unmet_goals(plan.map) {
+      if not model.has_all(at_best, [case.document(goal)]) { continue }
+      goals = (copy plan.map.goals + [goal]).map(id => case.document(id))
+      told = all.filter(it => it.goals.has(goal)).map(it => describe(case, it.cause))
+      for name, count in model.totals(town.done.flat_map(job => job.results)) {
+        var lucky = copy town
+        lucky.held[name] = count
+        if model.has_all(at_best, [name]) or not lucky.can_reach(goals, town.jobs) { continue }
+        expect (seed, told.any(line => line.starts_with("{name.cut('/').0} gone"))) == (seed, true)
+        named += 1
+      }
+    }
+  }
+
+  expect named > 10
+}
+
 fn Link.accepts(self, paper: PaperId) -> Bool { @accepted.any(choice => choice.paper == paper) }
 
 test "every goal is reached or explained, and every circle closes" {

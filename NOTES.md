@@ -44,6 +44,7 @@
 - Fewer visits and keeping a paper both come before not waiting for an awaited copy.
 - A visit needs an awaited copy if it couldn't be made with what's held, handed over, or posted by
   the booklet's earlier visits. Within a visit, the earlier steps get the copies that are at hand.
+- The visit that waits doesn't switch to a substitute that it would have to wait for too.
 - A step that relies on one that's put off is put off with it, unless it can stay by showing another
   paper.
 - One copy can be shown and then surrendered in the same procedure.

@@ -45,7 +45,7 @@ fn Dealings.may_gain_ahead_of(self, earlier: Dealings) -> Bool {
 // handed in, and no more of any document.
 fn with_fewer_surrenders(work: Paperwork, planned: [Visit]) -> List<Visit>? {
   before = all_uses(planned)
-  rehearsal.find(work, planned, visits => {
+  rehearsal.find(work, planned, 0, visits => {
     after = all_uses(visits)
     for n, use in before {
       if use.is_surrendered and not after[n].is_surrendered {

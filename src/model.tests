@@ -466,11 +466,19 @@ fn go_to(
 pub data Ending { folder: Folder, surrenders: Int }
 
 // Every way in which these visits could end, if they're made in this order and the family
-// still holds all that's in `kept`.
-pub fn Town.endings(self, visits: [List<Job>], kept: Folder) -> List<Ending> {
+// still holds all that's in `kept`. What it awaits comes just before the visit at `arrival`, if
+// there is one.
+pub fn Town.endings(self, visits: [List<Job>], kept: Folder, arrival: Int = 0) -> List<Ending> {
   var to_come = totals(visits.join([]).flat_map(job => job.results))
-  var all: List<Ending> = [Ending { folder: @start(), surrenders: 0 }]
-  for jobs in visits {
+  awaited = @awaited.map((name, count) => Copies { name, count, is_marked: true })
+  receive(edit to_come, awaited)
+  var all: List<Ending> = [Ending { folder: @held, surrenders: 0 }]
+  for v, jobs in visits {
+    if v == arrival {
+      for copies in awaited { to_come[copies.name] -= copies.count }
+      for edit ending in all { receive(edit ending.folder, awaited) }
+    }
+
     for job in jobs {
       given = job.results.filter(result => not result.is_marked)
       for result in given { to_come[result.name] -= result.count }

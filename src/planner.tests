@@ -216,9 +216,11 @@ test "no errand can be struck out of a roadmap, whatever the household's size" {
 
 test "no visit could be moved to spare a surrender, whatever the family then chose" {
   set_time_limit(120s)
+  is_halfway = each(false, true)
   var workable = 0
   for seed in 0..3000 {
-    town = model.borough(u64(seed))
+    var town = model.borough(u64(seed))
+    if is_halfway { town = town.halfway(u64(seed)) }
     map = plan(town.case.work).map
     kept = follow(town, map)
     visits = map.visits.map(visit => visit.steps.map(step => town.jobs[Int(step.errand)]))

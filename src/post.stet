@@ -22,6 +22,13 @@ pub fn Post.is_awaited(self, use: Use, at_hand: Counts) -> Bool {
   @awaited.get(use.document) is some(count) and at_hand[use.document] - count < use.count
 }
 
+pub fn Post.holds_up(self, step: Step, at_hand: Counts) -> Bool {
+  step.uses.any(
+    use => @awaited.get(use.document) is some(count)
+      and at_hand[use.document] - count < step.count_asked(use)
+  )
+}
+
 pub fn Post.may_delay(self, use: Use, at_hand: Counts) -> Bool {
   @sent.has(use.document) or @is_awaited(use, at_hand)
 }

@@ -22,12 +22,19 @@ pub fn surrendered(work: Paperwork, uses: [Use]) -> Counts {
 }
 
 // The same errands in the same order, with the first choices that work and are wanted. No more
-// copies of any document are handed in, so whatever was held at the end still is.
-pub fn find(work: Paperwork, planned: [Visit], is_wanted: fn([Visit]) -> Bool) -> List<Visit>? {
+// copies of any document are handed in, so whatever was held at the end still is. The first
+// `unaided` visits need no awaited copy.
+pub fn find(
+  work: Paperwork,
+  planned: [Visit],
+  unaided: Size,
+  is_wanted: fn([Visit]) -> Bool,
+) -> List<Visit>? {
   allowed = surrendered(work, all_uses(planned))
   var trail = List<Ways>(), tried = 0
   while tried < steps_to_try {
-    if rehearsed(work, planned, allowed, edit trail) is some(visits) and is_wanted(visits) {
+    if rehearsed(work, planned, unaided, allowed, edit trail) is some(visits)
+        and is_wanted(visits) {
       return visits
     }
 
@@ -54,20 +61,23 @@ fn advance(edit trail: List<Ways>) -> Bool {
 fn rehearsed(
   work: Paperwork,
   take visits: List<Visit>,
+  unaided: Size,
   take allowed: Counts,
   edit trail: List<Ways>,
 ) -> List<Visit>? {
   from work
 
   var held = copy work.held, post = Post(work), taken = 0
-  for edit visit in visits {
+  for v, edit visit in visits {
     var at_hand = copy held
     for edit step in visit.steps {
       errand = work.errands[step.errand]
       if taken == trail.size {
         choices = List.filled_by(errand.needs.size, n => {
           possible = errand.needs[n].choices.filter(
-            use => use.is_in(at_hand) and (not use.is_surrendered or use.is_in(allowed))
+            use => use.is_in(at_hand)
+              and (not use.is_surrendered or use.is_in(allowed))
+              and (v >= unaided or not post.is_awaited(use, at_hand))
           )
           ranked = possible.sorted_by(use => choosing.rank(use, step.uses[n], post, at_hand))
 
@@ -81,7 +91,8 @@ fn rehearsed(
       step.uses = try trail[taken].current()
       surrenders = step.uses.filter(use => use.is_surrendered)
       if not paperwork.can_afford(step.uses, at_hand)
-          or not paperwork.can_afford(surrenders, allowed) {
+          or not paperwork.can_afford(surrenders, allowed)
+          or (v < unaided and post.holds_up(step, at_hand)) {
         return none
       }
 

@@ -390,6 +390,26 @@ fn check_must_have_come(
   false
 }
 
+// How many copies have to have come by post for these visits to be made.
+pub fn count_come(work: Paperwork, visits: [Visit], document: DocumentId) -> Int {
+  claim result >= 0 and must_have_come(work, visits, document, result)
+  claim not must_have_come(work, visits, document, result + 1)
+
+  var come = 0
+  for v, visit in visits {
+    at_hand = count_held_without_post(work, visits[..v], document)
+    for s, step in visit.steps {
+      for use in step.uses {
+        if use.document == document {
+          come = max(come, count_to_bring(work, visit, s, use) - at_hand)
+        }
+      }
+    }
+  }
+
+  come
+}
+
 // If the visit at `v` can't have `count` copies without one that may still be in the post, returns
 // the latest request for a copy.
 fn Roadmap.awaited_from(self, v: Size, document: DocumentId, count: Int) -> Request? {

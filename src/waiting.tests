@@ -1,0 +1,168 @@
+import ./cases
+import ./model { Copies, Job, Town }
+import ./planner
+import ./roadmap { Roadmap, Step }
+
+fn planned(papers: Str, procedures: [Str], people: Str) -> Text {
+  case = cases.of(papers, procedures, people)
+  case.outline(planner.plan(case.work).map.visits)
+}
+
+const collect = "collect at hall for household; needs: show LETTER; gives: PERMIT"
+
+test "visits that need no awaited copy go first, in their own order" {
+  procedures: [Str] = [
+    collect,
+    "open at bank for household; gives: X",
+    "rent at estate for household; needs: show X; gives: Y",
+  ]
+
+  (fields, expected) = each(
+    ("holds: LETTER", "collect, open, rent"),
+    ("holds: LETTER; awaits: LETTER", "collect, open, rent"),
+    ("awaits: LETTER", "open, rent, collect"),
+  )
+
+  expect planned("LETTER PERMIT X Y", procedures, "; {fields}; wants: PERMIT, Y\nadult Ann")
+    == expected
+}
+
+test "a visit goes first with another substitute, unless that costs a paper" {
+  verb = each("show", "surrender")
+  apply = "apply at fund for household; needs: show PERMIT or {verb} SLIP; gives: X"
+  people = "; holds: SLIP; awaits: LETTER; wants: PERMIT, X\nadult Ann"
+  expect planned("LETTER PERMIT SLIP X", [collect, apply], people)
+    == if verb == "show" { "apply, collect" } else { "collect, apply" }
+}
+
+test "the copy in the folder is surrendered first, and the awaited one later" {
+  either = "for household; needs: surrender A or surrender B"
+  case = cases.of(
+    "A B X Y",
+    ["first at hall {either}; gives: X", "second at bank {either}, show X; gives: Y"],
+    "; holds: B; awaits: A; wants: Y\nadult Ann",
+  )
+
+  uses = rehearsal.all_uses(planner.plan(case.work).map.visits)
+  expect uses.map(use => case.document(use.document)) == ["B", "A", "X"]
+}
+
+test "a visit doesn't wait for a newer letter in place of an awaited one" {
+  case = cases.of(
+    "OLD NEW SLIP X Y",
+    [
+      "order at hall for household; gives: SLIP; posts: NEW",
+      "enroll at school for household; needs: show SLIP, show OLD or show NEW; gives: X",
+      "open at bank for household; needs: show SLIP; gives: Y",
+    ],
+    "; awaits: OLD; wants: X, Y\nadult Ann",
+  )
+
+  visits = planner.plan(case.work).map.visits
+  expect case.outline(visits) == "order, open, enroll"
+  expect case.document(visits[2].steps[0].uses[1].document) == "OLD"
+}
+
+fn copies_used(town: Town, step: Step) -> List<Copies> {
+  step.uses.map(use => Copies {
+    name: town.case.document(use.document),
+    count: use.count,
+    is_marked: use.is_surrendered,
+  })
+}
+
+// Follows the roadmap as if the awaited copies never came. Returns the first visit that can't be
+// made, and the positions of its steps that can't be taken.
+fn held_up(town: Town, map: Roadmap) -> (Size, List<Size>)? {
+  var folder = town.held
+  for v, visit in map.visits {
+    var stuck = List<Size>(), post = List<Copies>()
+    for s, step in visit.steps {
+      folder = model.presented(folder, copies_used(town, step)) else {
+        stuck.push(s)
+        continue
+      }
+
+      results = town.jobs[Int(step.errand)].results
+      model.receive(edit folder, results.filter(result => not result.is_marked))
+      post.append(results.filter(result => result.is_marked))
+    }
+
+    if not stuck.is_empty() { return (v, stuck) }
+    model.receive(edit folder, post)
+  }
+
+  none
+}
+
+// What's held once the roadmap has been followed.
+fn kept_after(town: Town, map: Roadmap) -> model.Folder {
+  var folder = town.start()
+  for step in map.visits.flat_map(visit => visit.steps) {
+    folder = model.presented(folder, copies_used(town, step)) else panic("the roadmap is sound")
+    model.receive(edit folder, town.jobs[Int(step.errand)].results)
+  }
+
+  folder
+}
+
+fn jobs_of(town: Town, map: Roadmap) -> List<List<Job>> {
+  map.visits.map(visit => visit.steps.map(step => town.jobs[Int(step.errand)]))
+}
+
+// Whether one of these jobs is among the visits, and accepts a paper that an earlier one posts.
+fn may_swap_letters(visits: [List<Job>], waited: [Job]) -> Bool {
+  v = visits.find_where(jobs => jobs.any(job => waited.has(job))) else return false
+  posted = visits[..v].join([]).flat_map(job => job.results.filter(result => result.is_marked))
+  visits[v].any(job => job.needs.join([]).any(choice => posted.any(it => it.name == choice.name)))
+}
+
+test "no visit could be moved to get more done before the wait, whatever the family then chose" {
+  set_time_limit(120s)
+  var waits = 0
+  for seed in 0..3000 {
+    town = model.borough(u64(seed)).halfway(u64(seed))
+    map = planner.plan(town.case.work).map
+    (wait, _) = held_up(town, map) else continue
+    visits = jobs_of(town, map)
+    kept = kept_after(town, map)
+    expect not town.endings(visits, kept, arrival: wait).is_empty()
+    for from in 0..visits.size {
+      for to in 0..visits.size {
+        var moved = copy visits
+        moved.insert(to, moved.remove(from))
+        if may_swap_letters(moved[..wait + 1], visits[wait]) { continue }
+        expect (seed, town.endings(moved, kept, arrival: wait + 1).size) == (seed, 0)
+      }
+    }
+
+    waits += 1
+  }
+
+  expect waits > 500
+}
+
+test "a shorter wait adds no visit or errand, and costs no copy of any paper" {
+  set_time_limit(120s)
+  var changed = 0
+  for seed in 0..3000 {
+    town = model.borough(u64(seed)).halfway(u64(seed))
+    work = town.case.work
+
+    // These visits are planned as if the post had come.
+    unaware = planner.plan(Paperwork { ..work, awaited: Counts.filled(work.documents, 0) }).map
+    visits = shortened(work, unaware.visits) else continue
+    map = roadmap.checked(work, unaware.goals, visits) else panic("the visits keep the goals")
+    expect visits.size <= unaware.visits.size
+    names = [map, unaware].map(it => jobs_of(town, it).join([]).map(job => job.name).sorted())
+    expect names[0] == names[1]
+
+    kept = kept_after(town, map)
+    expect kept_after(town, unaware).all((name, count) => (kept.get(name) else 0) >= count)
+    (before, _) = held_up(town, unaware) else panic("there was a wait")
+    expect (held_up(town, map)?.0 else visits.size) > before
+    changed += 1
+  }
+
+  expect changed > 200
+}

@@ -45,8 +45,8 @@
 - A visit needs an awaited copy if it couldn't be made with what's held, handed over, or posted by
   the booklet's earlier visits. Within a visit, the earlier steps get the copies that are at hand.
 - The visit that waits doesn't switch to a substitute that it would have to wait for too.
-- A step that relies on one that's put off is put off with it, unless it can stay by showing another
-  paper.
+- A step that relies on one that's put off goes with it, unless it can stay with a substitute. Those
+  that are put off come first in the later visit, or else as early in it as they can.
 - One copy can be shown and then surrendered in the same procedure.
 - A line that names a group counts once for each member, even for a household paper. If the group
   has no members, it's met.

@@ -222,6 +222,21 @@ pub fn borough(seed: u64) -> Town {
   }.draw(edit rng)
 }
 
+// One to three people, with few offices, so that they often go to one of them twice.
+pub fn hamlet(seed: u64) -> Town {
+  var rng = random.new(seed)
+  count = 1 + rng.below(3)
+  people = random_people(edit rng, count)
+  Shape {
+    people,
+    papers: few_papers,
+    procedures: 8,
+    names_groups: true,
+    offices: 2,
+    most_choices: 3,
+  }.draw(edit rng)
+}
+
 // The household's file, with each paper and procedure under its owner.
 pub fn Town.file(self) -> Text {
   fields = @held.map((name, count) => ("holds: {count}", name))

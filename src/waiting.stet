@@ -1,21 +1,38 @@
 // Rearranges visits, so that more of them can be made before the first that needs an awaited copy.
-import ./paperwork { Counts, Paperwork }
+import ./choosing
+import ./paperwork { Counts, Paperwork, Use }
 import ./rehearsal
-import ./roadmap { Visit }
+import ./roadmap { Step, Visit }
+
+// For this many of a visit's steps that are held up, every mix of staying and being put off is
+// tried.
+const steps_to_mix = 6
 
 // Makes each change that lets one more visit be made. Returns none if there isn't one.
 pub fn shortened(work: Paperwork, all: [Visit]) -> List<Visit>? {
   var best = copy all
   while first_wait(work, best) is some(wait) {
-    best = with_visit_moved(work, best, wait) else break
+    best = with_visit_moved(work, best, wait) else with_steps_put_off(work, best, wait) else break
   }
 
   if best == all { none } else { best }
 }
 
+// What's held after these visits, if the awaited copies haven't come. None of them may need one.
+fn without_awaited(work: Paperwork, visits: [Visit]) -> Counts {
+  var held = Counts { items: work.all_documents().map(id => work.held[id] - work.awaited[id]) }
+  for visit in visits {
+    for step in visit.steps {
+      work.apply(edit held, step.errand, step.uses, with_post: true)
+    }
+  }
+
+  held
+}
+
 // The position of the first visit that needs an awaited copy.
 fn first_wait(work: Paperwork, all: [Visit]) -> Size? {
-  var held = Counts { items: work.all_documents().map(id => work.held[id] - work.awaited[id]) }
+  var held = without_awaited(work, [])
   for v, visit in all {
     var at_hand = copy held
     for step in visit.steps {
@@ -62,6 +79,71 @@ fn with_visit_moved(work: Paperwork, all: [Visit], wait: Size) -> List<Visit>? {
     var moved = copy all
     moved.insert(to, moved.remove(from))
     if without_wait(work, all, wait, moved) is some(better) { return better }
+  }
+
+  none
+}
+
+// The steps of the visit at `wait` that can't be taken without an awaited copy, even with the
+// substitutes that they `may_use`.
+fn held_up_steps(
+  work: Paperwork,
+  all: [Visit],
+  wait: Size,
+  may_use: fn(Use) -> Bool,
+) -> List<Step> {
+  var found = List<Step>(), at_hand = without_awaited(work, all[..wait])
+  for step in all[wait].steps {
+    var uses = copy step.uses
+    for n, need in work.errands[step.errand].needs {
+      possible = need.choices.filter(use => use.is_in(at_hand) and may_use(use))
+      best = possible.min_by(use => use.is_surrendered) else continue
+      if not best.is_surrendered or not uses[n].is_in(at_hand) { uses[n] = best }
+    }
+
+    uses = choosing.pooled(work, step.errand, uses)
+    if paperwork.can_afford(uses, at_hand) {
+      work.apply(edit at_hand, step.errand, uses, with_post: false)
+    } else {
+      found.push(step)
+    }
+  }
+
+  found
+}
+
+// The sets of steps that are worth putting off. It's best if a step stays with a substitute, but it
+// may then take a paper that's needed by one that's put off.
+fn selections(work: Paperwork, all: [Visit], wait: Size) -> List<List<Step>> {
+  allowed = rehearsal.surrendered(work, rehearsal.all_uses(all))
+  as_planned = held_up_steps(work, all, wait, _ => false)
+  var mixed: List<List<Step>> = [as_planned]
+  for step in as_planned.first_items(steps_to_mix) {
+    mixed.append(mixed.map(steps => steps.filter(other => other.errand != step.errand)))
+  }
+
+  var found: List<List<Step>> = [
+    held_up_steps(work, all, wait, use => not use.is_surrendered or use.is_in(allowed)),
+  ]
+
+  found.push_unique(held_up_steps(work, all, wait, use => not use.is_surrendered))
+  for steps in mixed { found.push_unique(steps) }
+  found.filter(steps => not steps.is_empty())
+}
+
+fn with_steps_put_off(work: Paperwork, all: [Visit], wait: Size) -> List<Visit>? {
+  for leaving in selections(work, all, wait) {
+    for later in wait + 1..all.size {
+      if all[later].office != all[wait].office { continue }
+      steps = all[later].steps
+      for at in 0..=steps.size {
+        var changed = copy all
+        changed[wait].steps.retain(step => not leaving.has(step))
+        changed[later].steps = copy steps[..at] + leaving + steps[at..]
+        changed.retain(visit => not visit.steps.is_empty())
+        if without_wait(work, all, wait, changed) is some(better) { return better }
+      }
+    }
   }
 
   none

@@ -63,6 +63,31 @@ test "a visit doesn't wait for a newer letter in place of an awaited one" {
   expect case.document(visits[2].steps[0].uses[1].document) == "OLD"
 }
 
+const permit: [Str] = [
+  "apply at hall for each person; posts: letter",
+  "collect at hall for each person; needs: show letter; gives: permit",
+]
+
+const ann_awaits = "\nadult Ann; awaits: letter; done: apply"
+
+test "a step that needs an awaited copy is put off to a later visit, but none is added for it" {
+  expect planned("letter permit", permit, "; wants: permit{ann_awaits}\nchild Bo")
+    == "apply/Bo, collect/Ann collect/Bo"
+  expect planned("letter permit", permit, "{ann_awaits}; wants: permit\nchild Bo; wants: letter")
+    == "apply/Bo collect/Ann"
+}
+
+test "a step that relies on one that's put off goes with it, unless it can show another paper" {
+  (holds, expected) = each(
+    ("", "apply/Bo, collect/Ann work/Ann collect/Bo"),
+    ("; holds: visa", "apply/Bo work/Ann, collect/Ann collect/Bo"),
+  )
+
+  work = "work at hall for each adult; needs: show permit or show visa, show letter or show visa; gives: job"
+  people = "; wants: permit{ann_awaits}; wants: job{holds}\nchild Bo"
+  expect planned("letter permit visa job", permit + [work], people) == expected
+}
+
 fn copies_used(town: Town, step: Step) -> List<Copies> {
   step.uses.map(use => Copies {
     name: town.case.document(use.document),
@@ -142,11 +167,57 @@ test "no visit could be moved to get more done before the wait, whatever the fam
   expect waits > 500
 }
 
+// Each way to put off some of the `stuck` steps of the visit at `wait` to a later one at its
+// office.
+fn put_off(visits: [List<Job>], wait: Size, stuck: [Size]) -> List<List<List<Job>>> {
+  var all = List<List<List<Job>>>(), subsets: List<List<Job>> = [[]]
+  for s in stuck {
+    subsets.append(subsets.map(jobs => jobs + [visits[wait][s]]))
+  }
+
+  for leaving in subsets[1..] {
+    for later in wait + 1..visits.size {
+      if visits[later][0].office != leaving[0].office { continue }
+      for at in 0..=visits[later].size {
+        var changed = copy visits
+        changed[wait].retain(job => not leaving.has(job))
+        changed[later] = copy visits[later][..at] + leaving + visits[later][at..]
+        all.push(changed.filter(jobs => not jobs.is_empty()))
+      }
+    }
+  }
+
+  all
+}
+
+test "no steps could be put off to get more done before the wait, whatever the family then chose" {
+  set_time_limit(120s)
+  var tried = 0
+
+  // In the last towns, it matters which steps stay, or where the others go in the later visit.
+  for seed in List.filled_by(6000, n => n) + [9863, 11050, 13564, 16165, 45426, 172848] {
+    town = model.hamlet(u64(seed)).halfway(u64(seed))
+    map = planner.plan(town.case.work).map
+    (wait, stuck) = held_up(town, map) else continue
+    visits = jobs_of(town, map)
+    kept = kept_after(town, map)
+    for changed in put_off(visits, wait, stuck) {
+      if may_swap_letters(changed[..wait + 1], visits[wait]) { continue }
+      expect (seed, town.endings(changed, kept, arrival: wait + 1).size) == (seed, 0)
+      tried += 1
+    }
+  }
+
+  expect tried > 500
+}
+
 test "a shorter wait adds no visit or errand, and costs no copy of any paper" {
   set_time_limit(120s)
+  is_hamlet = each(false, true)
   var changed = 0
   for seed in 0..3000 {
-    town = model.borough(u64(seed)).halfway(u64(seed))
+    drawn = if is_hamlet { model.hamlet(u64(seed)) } else { model.borough(u64(seed)) }
+    town = drawn.halfway(u64(seed))
     work = town.case.work
 
     // These visits are planned as if the post had come.
@@ -164,5 +235,5 @@ test "a shorter wait adds no visit or errand, and costs no copy of any paper" {
     changed += 1
   }
 
-  expect changed > 200
+  expect changed > 100
 }

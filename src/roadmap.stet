@@ -476,3 +476,24 @@ pub fn Roadmap.bring_along(self, v: Size) -> List<Item> {
     awaited_from: @awaited_from(v, document, count),
   })
 }
+
+// The copies of a document that are in the folder, and those that may still be in the post.
+pub data Standing { held: Int, awaited: Int }
+
+// Where the household stands with a document after the first `made` visits.
+pub fn Roadmap.standing(self, made: Size, document: DocumentId) -> Standing {
+  require made <= @visits.size
+  spec visits = @visits[..made]
+
+  // No copy is lost or made up.
+  claim result.held + result.awaited == held_after(@work, visits, document)
+
+  // As many copies have come by post as the visits couldn't have been made without, and no more.
+  spec from_post = result.held - held_without_post(@work, visits, document)
+  claim from_post >= 0 and must_have_come(@work, visits, document, from_post)
+  claim not must_have_come(@work, visits, document, from_post + 1)
+
+  earlier = @visits[..made]
+  held = count_held_without_post(@work, earlier, document) + count_come(@work, earlier, document)
+  Standing { held, awaited: count_held_after(@work, earlier, document) - held }
+}

@@ -1,4 +1,5 @@
 // roadmaps write CATALOG HOUSEHOLD --out FILE
+// roadmaps after CATALOG HOUSEHOLD N
 // roadmaps check CATALOG
 //
 // Reads the files that the command line names, and reports. The logic is in the other modules.
@@ -16,6 +17,7 @@ import ./obstacles { Obstacle }
 import ./paperwork
 import ./planner
 import ./roadmap { Roadmap }
+import ./update
 
 // No file is changed in any other way than by `write` saving the booklet.
 claim never uses files except [files.read, write]
@@ -25,6 +27,8 @@ data Options { command: Command }
 
 type Command =
   | write(catalog: cli.File, household: cli.File, Output)  // write a household's booklet
+  // print a household's file as it stands after N visits
+  | after(catalog: cli.File, household: cli.File, n: Text)
   | check(catalog: cli.File)  // look for mistakes and missing translations in a catalog
 
 data Output {
@@ -35,7 +39,7 @@ Options is cli.Cli { command as "COMMAND" }
 Output is cli.Cli { out as "-o --out FILE" }
 
 // Why a run ends without a result, apart from a mistake in a file or a file that can't be read.
-type Refusal = no_catalog_files(folder: Text) | output_is_input
+type Refusal = no_catalog_files(folder: Text) | output_is_input | no_such_visit(visits: Int)
 
 fn read_source(path: Path) -> Source { Source { file: "{path}", text: io.read_text(path) } }
 
@@ -131,6 +135,21 @@ fn print_summary(narrator: Narrator, map: Roadmap, in_the_way: [Obstacle]) {
   }
 }
 
+// `number` is read here, so that the refusal of any other can say how many visits there are.
+fn print_after(catalog_path: Path, household_path: Path, number: Str) -> u8 {
+  known = read_catalog(catalog_path)
+  source = read_source(household_path)
+  family = household.parse(known, source)
+  map = planner.plan(paperwork.of(known, family)).map
+  made = number.to_int() else fail Refusal.no_such_visit(map.visits.size)
+  if not 0 <= made <= map.visits.size { fail Refusal.no_such_visit(map.visits.size) }
+
+  text = update.file_after(known, family, source, map, made)
+  io.write_stdout(text) catch e { return report(3, "the file wasn't printed: {e.unquoted()}") }
+
+  0
+}
+
 fn report(exit_code: u8, message: Str) -> u8 {
   io.report(exit_code, "roadmaps: {system.unquoted_line(message)}")
 }
@@ -140,6 +159,7 @@ fn main() -> u8 {
   {
     match options.command {
       :write(known, family, output) => write(known.path(), family.path(), output.out.path())
+      :after(known, family, number) => print_after(known.path(), family.path(), number)
       :check(known) => check(known.path())
     }
   } catch e {
@@ -148,6 +168,10 @@ fn main() -> u8 {
       Refusal(:no_catalog_files(folder)) => report(2, "{folder} has no .txt files")
       Refusal(:output_is_input) =>
         report(2, "--out can't be the household's file or part of the catalog")
+      Refusal(:no_such_visit(visits)) => report(
+        2,
+        "the booklet has {visits.with_noun("visit", "visits")}, so N runs from 0 to {visits}",
+      )
       io.Error(failure) => report(2, failure.unquoted())
     }
   }

@@ -275,3 +275,315 @@ test "nine adults with eight vouchers are told of the shortage, as seven with si
     }
   })
 }
+
+const leipzig = """
+  office town-hall
+    name: Bürgerbüro
+    address: Musterstraße 1
+  office immigration
+    name: Ausländerbehörde
+    address: Musterstraße 1
+  office jobcenter
+    name: Jobcenter
+    address: Musterstraße 1
+  paper passport
+    for: each person
+    name: Reisepass
+  paper photo
+    for: each person
+    name: Passfoto
+  paper landlord-letter
+    for: household
+    name: Wohnungsgeberbestätigung
+  paper registration
+    for: household
+    name: Meldebestätigung
+  paper tax-id
+    for: each person
+    name: Steuer-ID
+  paper interim-permit
+    for: each person
+    name: Fiktionsbescheinigung
+  paper permit-letter
+    for: each person
+    name: Abholbrief
+  paper permit
+    for: each person
+    name: Aufenthaltstitel
+  paper benefit-notice
+    for: household
+    name: Leistungsbescheid
+  procedure register
+    office: town-hall
+    for: household
+    name: Wohnsitz anmelden
+    needs: show passport, surrender landlord-letter
+    gives: registration
+    posts: tax-id
+  procedure apply-permit
+    office: immigration
+    for: each person
+    name: Aufenthaltstitel beantragen
+    needs: show passport, show registration, surrender 2 photo
+    gives: interim-permit
+    posts: permit-letter
+  procedure collect-permit
+    office: immigration
+    for: each person
+    name: Aufenthaltstitel abholen
+    needs: show permit-letter, surrender interim-permit
+    gives: permit
+  procedure apply-benefits
+    office: jobcenter
+    for: household
+    name: Grundsicherung beantragen
+    needs: show permit or show interim-permit
+    needs: show registration
+    posts: benefit-notice
+  """
+
+// Runs `write`, or else `after` with this number.
+fn come_back(file: Str, number: Str? = none) -> CommandResult {
+  write_file("catalog.txt", leipzig)
+  write_file("family.txt", file)
+  made = number else return run_command("write catalog.txt family.txt --out booklet.html")
+  result = run_command("after catalog.txt family.txt {made}")
+  expect read_file("family.txt") == file
+  result
+}
+
+const first_time = """
+  # Comes on Tuesdays.
+  household Familie Test
+    language: de
+    holds: landlord-letter, passport
+    wants: permit
+
+  adult Amal
+    # The photos are new.
+    holds: 4 photo
+
+  child Omar
+    holds: 2 photo
+
+  """
+
+test "the job center doesn't wait for the letter about the permit" with scenarios {
+  with_tool(() => {
+    file = """
+      household Familie Test
+        language: de
+        holds: registration
+        done: register
+        wants: permit, benefit-notice
+
+      adult Amal
+        holds: passport, 2 photo, interim-permit
+        awaits: permit-letter
+        done: apply-permit
+
+      """
+
+    expect come_back(file) == CommandResult {
+      stdout: """
+        Familie Test: 2 of 2 goals in 2 visits
+          1. Jobcenter: Grundsicherung beantragen
+          2. Ausländerbehörde: Aufenthaltstitel abholen
+
+        """,
+    }
+  })
+}
+
+test "one member's collection is put off until the other's" with scenarios {
+  with_tool(() => {
+    file = """
+      household Familie Test
+        language: de
+        holds: registration, passport
+        done: register
+        wants: permit
+
+      adult Amal
+        holds: interim-permit
+        awaits: permit-letter
+        done: apply-permit
+
+      child Omar
+        holds: 2 photo
+
+      """
+
+    expect come_back(file) == CommandResult {
+      stdout: """
+        Familie Test: 2 of 2 goals in 2 visits
+          1. Ausländerbehörde: Aufenthaltstitel beantragen
+          2. Ausländerbehörde: Aufenthaltstitel abholen
+
+        """,
+    }
+  })
+}
+
+test "a tax number that's neither held nor awaited was issued already" with scenarios {
+  with_tool(() => {
+    file = """
+      household Familie Test
+        language: de
+        holds: landlord-letter, registration, passport
+        done: register
+        wants: tax-id
+
+      adult Amal
+        awaits: tax-id
+
+      child Omar
+
+      """
+
+    expect come_back(file) == CommandResult {
+      exit_code: 1,
+      stdout: """
+        Familie Test: 1 of 2 goals in 0 visits
+
+        "Steuer-ID" was issued already
+          It comes from "Wohnsitz anmelden" (Bürgerbüro), which is done.
+          Please ask whether it's lost, handed in or still in the post.
+          Concerns: Omar
+          Holds up: "Steuer-ID" (Omar)
+
+        """,
+    }
+  })
+}
+
+test "after prints the file as it stands, with its comments" with scenarios {
+  with_tool(() => {
+    expect come_back(first_time, "2") == CommandResult {
+      stdout: """
+        # Comes on Tuesdays.
+        household Familie Test
+          holds: registration
+          done: register
+          language: de
+          wants: permit
+
+        adult Amal
+          holds: passport, 2 photo, interim-permit
+          awaits: tax-id, permit-letter
+          done: apply-permit
+          # The photos are new.
+
+        child Omar
+          holds: passport, interim-permit
+          awaits: tax-id, permit-letter
+          done: apply-permit
+
+        """,
+    }
+  })
+}
+
+test "after counts only the copies that must have come" with scenarios {
+  with_tool(() => {
+    file = """
+      household Familie Test
+        language: de
+        holds: registration
+        done: register
+
+      adult Amal
+        wants: permit
+        awaits: 3 photo
+        holds: photo, passport
+
+      """
+
+    expect come_back(file, "2") == CommandResult {
+      stdout: """
+        household Familie Test
+          holds: registration
+          done: register
+          language: de
+
+        adult Amal
+          holds: passport, permit-letter, permit
+          awaits: 2 photo
+          done: apply-permit, collect-permit
+          wants: permit
+
+        """,
+    }
+  })
+}
+
+test "after no visit, what's personal moves under each person" with scenarios {
+  with_tool(() => {
+    file = """
+      household Familie Test
+        language: de
+        done: apply-permit, register
+        awaits: permit-letter
+        wants: permit
+
+      adult Amal
+        holds: interim-permit
+
+      child Omar
+
+      """
+
+    expect come_back(file, "0") == CommandResult {
+      stdout: """
+        household Familie Test
+          done: register
+          language: de
+          wants: permit
+
+        adult Amal
+          holds: interim-permit
+          awaits: permit-letter
+          done: apply-permit
+
+        child Omar
+          awaits: permit-letter
+          done: apply-permit
+
+        """,
+    }
+  })
+}
+
+test "any other number of visits is refused, with how many there are" with scenarios {
+  with_tool(() => {
+    expect come_back(first_time, each("4", "-1", "1.5", "99999999999999999999", "two"))
+      == refusal("the booklet has 3 visits, so N runs from 0 to 3")
+    expect come_back(first_time, "3").exit_code == 0
+  })
+}
+
+test "after exits with 0 even if a goal is open" with scenarios {
+  with_tool(() => {
+    file = "household H\n  language: de\n  wants: permit\nadult Amal\n"
+    expect come_back(file).exit_code == 1
+    expect come_back(file, "0") == CommandResult { stdout: file }
+  })
+}
+
+test "a household procedure that's done under a person is refused" with scenarios {
+  with_tool(() => {
+    file = """
+      household Familie Test
+        language: de
+        wants: tax-id
+
+      adult Amal
+        holds: passport
+        done: register
+
+      """
+
+    expect come_back(file, each(none, some("0")))
+      == refusal("family.txt:7: 'register' is a household procedure, so list it under 'household'")
+  })
+}

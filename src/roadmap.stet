@@ -477,6 +477,64 @@ pub fn Roadmap.bring_along(self, v: Size) -> List<Item> {
   })
 }
 
+// No more copies have to come than were awaited or posted.
+proof fn only_sent_copies_come(
+  work: Paperwork,
+  visits: [Visit],
+  document: DocumentId,
+  copies: Int,
+) {
+  require every v, visit in visits { is_in_hand(work, visits[..v], visit) }
+  require must_have_come(work, visits, document, copies)
+  claim held_without_post(work, visits, document) + copies <= held_after(work, visits, document)
+
+  last = visits.last() else return
+  earlier = visits[..visits.size - 1]
+  prove posted(work, last.steps, document) >= 0
+  if must_have_come(work, earlier, document, copies) {
+    only_sent_copies_come(work, earlier, document, copies)
+  } else {
+    prove is_needed(work, last, document, held_without_post(work, earlier, document) + copies)
+    prove is_in_hand(work, earlier, last)
+  }
+}
+
+// A folder that's enough for a visit's steps doesn't run below zero.
+proof fn steps_leave_no_debt(
+  work: Paperwork,
+  visit: Visit,
+  document: DocumentId,
+  brought: Int,
+  taken: Int,
+) {
+  require brought >= 0, 0 <= taken <= visit.steps.size
+  require not is_needed(work, visit, document, brought + 1)
+  claim brought + gained_at_counter(work, visit.steps[..taken], document) >= 0
+
+  if taken == 0 { return }
+  steps_leave_no_debt(work, visit, document, brought, taken - 1)
+  step = visit.steps[taken - 1]
+  prove granted(work, step, document, false) >= 0
+  prove surrendered(step, document) == 0 or any use in step.uses { use.document == document }
+}
+
+proof fn visits_leave_no_debt(work: Paperwork, visits: [Visit], document: DocumentId, come: Int) {
+  require come >= 0, held_without_post(work, [], document) >= 0
+  require not must_have_come(work, visits, document, come + 1)
+  claim held_without_post(work, visits, document) + come >= 0
+
+  last = visits.last() else return
+  earlier = visits[..visits.size - 1]
+  visits_leave_no_debt(work, earlier, document, come)
+  steps_leave_no_debt(
+    work,
+    last,
+    document,
+    held_without_post(work, earlier, document) + come,
+    last.steps.size,
+  )
+}
+
 // The copies of a document that are in the folder, and those that may still be in the post.
 pub data Standing { held: Int, awaited: Int }
 
@@ -485,8 +543,10 @@ pub fn Roadmap.standing(self, made: Size, document: DocumentId) -> Standing {
   require made <= @visits.size
   spec visits = @visits[..made]
 
-  // No copy is lost or made up.
+  // No copy is lost or made up, and neither number falls below zero.
   claim result.held + result.awaited == held_after(@work, visits, document)
+  claim result.awaited >= 0
+  claim if held_without_post(@work, [], document) >= 0 { result.held >= 0 }
 
   // As many copies have come by post as the visits couldn't have been made without, and no more.
   spec from_post = result.held - held_without_post(@work, visits, document)
@@ -494,6 +554,14 @@ pub fn Roadmap.standing(self, made: Size, document: DocumentId) -> Standing {
   claim not must_have_come(@work, visits, document, from_post + 1)
 
   earlier = @visits[..made]
-  held = count_held_without_post(@work, earlier, document) + count_come(@work, earlier, document)
+  come = count_come(@work, earlier, document)
+  proof only_sent_copies_come(@work, earlier, document, come)
+  prove if held_without_post(@work, [], document) >= 0 {
+    held_without_post(@work, earlier, document) + come >= 0
+  } by {
+    visits_leave_no_debt(@work, earlier, document, come)
+  }
+
+  held = count_held_without_post(@work, earlier, document) + come
   Standing { held, awaited: count_held_after(@work, earlier, document) - held }
 }

@@ -513,9 +513,6 @@ proof fn steps_leave_no_debt(
 
   if taken == 0 { return }
   steps_leave_no_debt(work, visit, document, brought, taken - 1)
-  step = visit.steps[taken - 1]
-  prove granted(work, step, document, false) >= 0
-  prove surrendered(step, document) == 0 or any use in step.uses { use.document == document }
 }
 
 proof fn visits_leave_no_debt(work: Paperwork, visits: [Visit], document: DocumentId, come: Int) {

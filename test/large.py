@@ -43,3 +43,18 @@ visits = int(re.match(r"Groß: 185 of 185 goals in (\d+) visits\n", run.stdout)[
 assert visits <= 28, f"{visits} visits, where 28 are known to be enough"
 with open("booklet.html", encoding="utf-8") as file:
     assert file.read().count("<section>") == visits
+
+# The household comes back after three visits, and half of what it began with is in the post.
+command = [os.environ["PROGRAM"], "after", "catalog.txt", "household.txt", "3"]
+with open("household.txt", "w", encoding="utf-8") as file:
+    file.write(re.sub(r"holds: (p[4-7])", r"awaits: \1", "\n".join(household)))
+run = subprocess.run(command, capture_output=True, encoding="utf-8", timeout=180)
+assert (run.returncode, run.stderr) == (0, ""), run
+assert "  awaits: " in run.stdout and "  done: " in run.stdout
+
+with open("later.txt", "w", encoding="utf-8") as file:
+    file.write(run.stdout)
+command = [os.environ["PROGRAM"], "write", "catalog.txt", "later.txt", "--out", "booklet.html"]
+run = subprocess.run(command, capture_output=True, encoding="utf-8", timeout=180)
+assert (run.returncode, run.stderr) == (0, ""), run
+assert run.stdout.startswith("Groß: 185 of 185 goals in "), run.stdout

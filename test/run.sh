@@ -39,6 +39,44 @@ END
 diff /dev/null err
 expect_text haddad.html "<span>Besuch 9</span><span lang='ar' dir='rtl'>الزيارة 9</span>"
 
+# The return visit that README.md shows.
+expect_exit 0 "$PROGRAM" after "$example/catalog" "$example/haddad.txt" 1
+diff - out <<END
+household Familie Haddad
+  holds: registration
+  done: register
+  language: ar
+  wants: permit, benefit-notice, child-benefit
+
+adult Amal Haddad
+  holds: passport, 2 photo
+  awaits: tax-id
+
+adult Karim Haddad
+  holds: arrival-certificate
+  awaits: tax-id
+
+child Omar Haddad
+  holds: passport, birth-certificate
+  awaits: tax-id
+END
+awk '!seen && /awaits: tax-id/ { sub(/awaits/, "holds"); seen = 1 } 1' out > later.txt
+expect_exit 0 "$PROGRAM" write "$example/catalog" later.txt --out later.html
+diff - out <<END
+Familie Haddad: 5 of 5 goals in 8 visits
+  1. Bank: Konto eröffnen
+  2. Fotostudio: Passfotos machen lassen
+  3. Übersetzungsbüro: Geburtsurkunde übersetzen lassen
+  4. Krankenkasse: Krankenversicherung beantragen
+  5. Ausländerbehörde: Aufenthaltstitel beantragen
+  6. Jobcenter: Grundsicherung beantragen
+  7. Ausländerbehörde: Aufenthaltstitel abholen
+  8. Familienkasse: Kindergeld beantragen
+END
+diff /dev/null err
+expect_text later.html "<span>Darauf warten Sie noch</span><span lang='ar'"
+expect_text later.html "<span>Schon früher beantragt</span><span lang='ar'"
+
 expect_exit 1 "$PROGRAM" write "$example/catalog" "$example/okafor.txt" --out okafor.html
 expect_text out 'Circular requirements'
 expect_text okafor.html '„Kontobestätigung“ gibt es über „Konto eröffnen“ (Bank)'

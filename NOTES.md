@@ -4,8 +4,8 @@
 - **May `done` name a procedure that isn't open to the household?** Taken as yes, since the ticket
   doesn't list it as a mistake, and a household's members can change. It counts as done, so a paper
   from it "was issued already".
-- **Is a paper "issued already" if some copies are left, but too few?** Taken as no. That note is for
-  a paper of which no copy can be had, and the notes on too few copies stay as they were.
+- **Is a paper "issued already" if some copies are left, but too few?** Taken as no. That note is
+  for a paper of which no copy can be had, and the notes on too few copies stay as they were.
 
 ## Rules that must always hold
 1. No visit asks for a paper that we won't hold yet, or have already surrendered.

@@ -18,10 +18,10 @@ requirements, and no native speaker has read its Arabic.
 
 | Exit code | Meaning |
 |-|-|
-| 0 | The booklet reaches every goal, or `check` found no mistake. |
+| 0 | The booklet reaches every goal, `after` printed the file, or `check` found no mistake. |
 | 1 | The booklet was written, but a goal is left open. |
 | 2 | There's a mistake in a file or in the command, or a file can't be read. Nothing was written. |
-| 3 | The booklet couldn't be saved. |
+| 3 | The booklet couldn't be saved, or `after` couldn't print the file. |
 | 101 | There was an internal error, or the summary couldn't be printed. The booklet may have been saved. |
 
 ## The catalog
@@ -96,6 +96,59 @@ are indented below their heading, and a line that begins with `#` is a comment.
 `holds` and `wants` list papers, with commas. A personal paper under `household` means every
 member's. `language: de` makes a booklet in German alone.
 
+- `holds` is what's in the folder today.
+- `awaits` lists what's in the post, in the same way. A paper may be both held and awaited. The
+  cover lists these papers, and the first visit that needs one says to wait for it.
+- `done` lists procedures, with commas. They aren't planned again for whoever did them, and they
+  give and take nothing. A personal one under `household` means every member of its group. If a goal
+  is held up by a paper that came from one, the volunteer is told that it "was issued already".
+
+## A return visit
+The Haddads come back after the first visit of their booklet. `after` prints their file as it stands
+then, and changes no file. Give the new one another name, since the shell would empty the old one.
+
+    tmp/roadmaps after example/catalog example/haddad.txt 1 > tmp/haddad-later.txt
+
+The shelter's confirmation has been handed in, and the tax numbers are in the post:
+
+    household Familie Haddad
+      holds: registration
+      done: register
+      language: ar
+      wants: permit, benefit-notice, child-benefit
+
+    adult Amal Haddad
+      holds: passport, 2 photo
+      awaits: tax-id
+
+    adult Karim Haddad
+      holds: arrival-certificate
+      awaits: tax-id
+
+    child Omar Haddad
+      holds: passport, birth-certificate
+      awaits: tax-id
+
+Only the `holds`, `awaits` and `done` lines are new. A letter counts as come only if the visits
+couldn't have been made without it, so ask the family. Amal's tax number has come, so change her
+`awaits: tax-id` to `holds: tax-id`. Then write the new booklet:
+
+    tmp/roadmaps write example/catalog tmp/haddad-later.txt --out tmp/haddad-later.html
+
+    Familie Haddad: 5 of 5 goals in 8 visits
+      1. Bank: Konto eröffnen
+      2. Fotostudio: Passfotos machen lassen
+      3. Übersetzungsbüro: Geburtsurkunde übersetzen lassen
+      4. Krankenkasse: Krankenversicherung beantragen
+      5. Ausländerbehörde: Aufenthaltstitel beantragen
+      6. Jobcenter: Grundsicherung beantragen
+      7. Ausländerbehörde: Aufenthaltstitel abholen
+      8. Familienkasse: Kindergeld beantragen
+
+Its cover lists Karim's and Omar's tax numbers as awaited, and visit 8 says to wait for them. Next
+time, run `after` on the new file, and count the new booklet's visits, from 0 to 8. It plans that
+booklet again, so run it before you edit the file or the catalog.
+
 ## Keeping papers
 If moving one whole visit earlier or later lets the family show a paper in place of surrendering
 one, with the same goals and no more copies of any paper handed in, the visit is moved. That's
@@ -107,24 +160,38 @@ within one, choose other procedures, or give up one paper to keep another. A mov
 the other surrenders can stay as they are. If they'd have to be shared out anew, only so many ways
 are tried: about 100 for a booklet of 20 errands, and fewer for a longer one.
 
+## Waiting for letters
+If that lets more visits be made before the first that needs an awaited copy, one whole visit is
+moved, or the steps that need such copies are put off to a later visit at their office. Other
+substitutes are chosen if need be, but no more copies of any paper are handed in, and no visit is
+added. That's repeated until no such change is left. It isn't done for the letters that the
+booklet's own visits ask for, and the visit that waits isn't switched to one of those.
+
+Surrenders are shared out anew within the same limit as above. Where some of the steps that are held
+up could stay with a substitute, every mix is tried for up to six steps, and only some for more.
+
 ## What's proved, and what's tested
 The proofs start at the catalog and the household as they were read, and stop at the roadmap, the
-lists and the obstacles that the page is made from. They're about runs that finish: none says that
-the program won't stop with an internal error.
+lists, the obstacles and the numbers that the page or the updated file is made from. They're about
+runs that finish: none says that the program won't stop with an internal error.
 
 **Proved.**
 - No visit has a procedure whose `only with` names a kind of member that the household lacks.
+- Nobody is sent through a procedure that's listed as done for them.
 - Of the other procedures, a household one becomes one errand, and a personal one becomes one for
   each member of its group. Each errand has its procedure's office, and all of its requirements and
-  results, for the right owners. What's held and wanted is what the household listed. A booklet can
-  only be made from such errands (src/faithful.stet).
+  results, for the right owners. What's held, awaited and wanted is what the household listed. A
+  booklet can only be made from such errands (src/faithful.stet).
 - A visit's bring-along list is enough for all its steps. It has only what's held by then, and no
   copy that its steps could do without (src/roadmap.stet).
 - The list marks as kept as many of its copies as the visit surrenders. As many as aren't marked
   come home again.
 - Without a warning to wait, a family that has made the earlier visits has the copies, however slow
   the post is. A warning is given only if the visit needs more copies from the post than the earlier
-  visits did. It names the last earlier visit that has a copy sent.
+  visits did. It names the last earlier visit that has a copy sent, and says "earlier" only if none
+  has and a copy was awaited.
+- The numbers that `after` works out lose no copy and make none up. As many count as come as the
+  visits couldn't have been made without, with the booklet's substitutes, and the rest as awaited.
 - The only file that's written is `--out`, with the booklet's page, once the system has said that it
   isn't an input. Exit code 0 from `write` means that it was saved and reaches every goal, and 1
   that it was saved and doesn't (src/main.stet).
@@ -132,7 +199,7 @@ the program won't stop with an internal error.
 **Checked on every run.** The planner only proposes visits. It's proved that there's no booklet
 unless all of this holds, but only tested that the planner's proposals pass:
 - No visit asks for a paper that isn't held yet or has been surrendered. What's posted counts from
-  the next visit on.
+  the next visit on, and what's awaited from the first.
 - Each step is at its office, and meets every requirement with something that's accepted. Where a
   household paper does for everyone, it counts once, and nobody uses a personal one beside it.
 - A household procedure appears at most once, and a personal one at most once for each member of
@@ -142,6 +209,8 @@ unless all of this holds, but only tested that the planner's proposals pass:
 
 **Only tested,** mostly against a slow model, on random towns with households of up to seven:
 - Reading the files.
+- The file that `after` prints, with its `done` lines, and that its booklet promises the same goals
+  as the one before, unless the search gives up.
 - The printed page. A reader that knows only its text packs each list, waits for the post only where
   it's told to, and has to end up with what the cover promises. Every other goal has to be named as
   open. Each text on the family's sheets, apart from the family's names and the offices' addresses,
@@ -152,6 +221,10 @@ unless all of this holds, but only tested that the planner's proposals pass:
 - That each circle that holds up a goal is spelled out, and that the numbers of copies in the notes
   are right, for up to five people and 12 errands.
 - That no move of one visit would spare a surrender, for up to three people and eight procedures.
+- That no move of one visit, and no putting off of steps, would get more done before an awaited copy
+  is needed, and that those changes cost no visit or paper, for towns of that size too.
+- That a paper behind an open goal "was issued already" if it can't be had and a done procedure
+  issues it, for up to five people and 12 errands. Behind a shortage, that's tested for two people.
 - That no errand can simply be struck out. For two people, none could be spared by reordering the
   others either, and in at least 99 of 100 of those towns no route at all has fewer visits.
 
@@ -168,7 +241,8 @@ counting, however many they are. If each of those papers has its own procedure, 
 which settles 13 people who share two papers, and gives up on 15.
 
 The search for the reason behind a shortage can also give up, and then says that its reasons aren't
-certain. It may name more papers than are really short, or miss a circle that cuts off another copy.
+certain. It may name more papers than are really short, or miss a circle that cuts off another copy,
+or a paper that was issued already.
 
 Made-up catalogs of 300 procedures, with 12 people and 20 goals, took 2 to 13 seconds. The search
 gave up on a goal in 1 of those 48.

@@ -1,11 +1,13 @@
 # Notes
 
 ## Open questions about the spec
-- **May `done` name a procedure that isn't open to the household?** Taken as yes, since the ticket
-  doesn't list it as a mistake, and a household's members can change. It counts as done, so a paper
-  from it "was issued already".
-- **Is a paper "issued already" if some copies are left, but too few?** Taken as no. That note is
-  for a paper of which no copy can be had, and the notes on too few copies stay as they were.
+- **What if the visit with the appointment can't be first?** It may need a paper from an earlier
+  visit, or hand in one that another visit or a goal can't do without. The ticket doesn't say, and
+  rules 1, 4 and 11 outrank it. Taken as: the booklet and the exit code stay as they are without the
+  line, and `write` warns on standard error. The visit isn't split, or moved part of the way.
+- **May "the same steps" be taken with other substitutes?** Taken as yes, since the appointment
+  counts for more than keeping a paper. They're the same procedures for the same people, in the same
+  order. Any visit may then hand in a paper that it would have kept, unless that costs a goal.
 
 ## Rules that must always hold
 1. No visit asks for a paper that we won't hold yet, or have already surrendered.
@@ -21,6 +23,7 @@
    for it.
 10. If we follow part of a booklet and get a new one from the updated file, it promises the same
     goals, unless the search gives up.
+11. An appointment never costs us a goal, and never adds a visit or an errand.
 
 ## Other rules
 - A person is "concerned" if they want a paper, or need it on the way to one. A household procedure
@@ -42,6 +45,10 @@
   waited for, and then the one that's listed first, unless surrendering it could spoil the route.
 - The steps within a visit aren't reordered to keep a paper.
 - Fewer visits and keeping a paper both come before not waiting for an awaited copy.
+- An appointment comes before keeping a paper and before not waiting. Its visit is moved last of
+  all, and no visits are joined or moved after that.
+- The visit that's moved for an appointment does without an awaited copy if other substitutes allow
+  it, with no more copies of any paper handed in.
 - A visit needs an awaited copy if it couldn't be made with what's held, handed over, or posted by
   the booklet's earlier visits. Within a visit, the earlier steps get the copies that are at hand.
 - The visit that waits doesn't switch to a substitute that it would have to wait for too.
@@ -57,10 +64,15 @@
 - The sheet for volunteers is in German, and the terminal is in English.
 - A circle is reported once, however many people are caught in it, and only if it holds up a goal. That
   includes one that cuts off another copy of a scarce paper, or a substitute for it.
+- `done` may name a procedure that isn't open to the household. It counts as done, so a paper from
+  it "was issued already".
+- A paper "was issued already" only if no copy of it can be had. If some are left, but too few, it
+  gets the note on too few copies.
 - Where a goal is open because papers are short, a paper that "was issued already" is named only if
   having it back would help. People share that note if it comes from the same procedures.
 - Refused in a household's file: two people with the same name, a paper that's listed twice as held
-  or twice as awaited for one owner, a household paper under a person, and a goal of several copies.
+  or twice as awaited for one owner, a household paper under a person, a goal of several copies, and
+  several offices on one `appointment` line.
 - `after` takes the visits as made with the substitutes that the booklet chose. Its new lines end as
   their heading does, with LF or CR LF, and a last line that has no ending gets one.
 - `--out` replaces an existing file, but never the household's file or one in the catalog.

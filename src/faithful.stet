@@ -222,10 +222,12 @@ pub spec fn has_goals(family: Household, work: Paperwork) -> Bool {
 }
 
 // The whole rule. Each open procedure is one errand for the household, or one for each person in
-// its group, unless it's done. The holdings and the goals are those of the household's file.
+// its group, unless it's done. The holdings, the goals and the appointment are those of the
+// household's file.
 pub spec fn is_paperwork(known: Catalog, family: Household, work: Paperwork) -> Bool {
   has_holdings(family, work)
     and has_goals(family, work)
+    and work.appointment == family.appointment
     and has_every_errand(known.procedures, family, work.errands)
     and has_no_errand_twice(work.errands)
     and every errand in work.errands { is_errand(known, family, work.documents, errand) }

@@ -1,6 +1,6 @@
 // A household: its members, where it stands, and the papers that it wants.
 import unicode
-import ./catalog { Catalog, Count, Group, Language, PaperId, ProcedureId }
+import ./catalog { Catalog, Count, Group, Language, OfficeId, PaperId, ProcedureId }
 import ./catalog_file
 import ./entries { Entry, Field, Place, Source }
 import ./faithful
@@ -23,6 +23,7 @@ pub data Household {
   awaited: Map<Document, Count> = Map(),  // These are in the post, and aren't among the held.
   done: List<Done> = [],
   goals: List<Document> = [],  // In the file's order. If two goals compete, the earlier one wins.
+  appointment: OfficeId? = none,
 }
 
 pub fn Household.members(self, group: Group) -> List<PersonId> {
@@ -50,7 +51,7 @@ pub fn parse(known: Catalog, source: Source) -> Household {
   all = entries.parse(source)
   top = all.first() else fail Place { file: source.file, line: 1 }.mistake(no_heading)
   if top.kind != "household" { fail top.place.mistake(no_heading) }
-  top.allow_only(["language", "holds", "awaits", "done", "wants"])
+  top.allow_only(["language", "appointment", "holds", "awaits", "done", "wants"])
 
   code = top.required("language")
   language = known.language(code.value)
@@ -61,6 +62,10 @@ pub fn parse(known: Catalog, source: Source) -> Household {
     fail top.place.mistake("the household has no 'adult' or 'child'")
   }
 
+  if top.optional("appointment") is some(field) {
+    family.appointment = parse_appointment(known, field)
+  }
+
   family.add_fields(known, top, none)
   for id in family.members(:everyone) { family.add_fields(known, all[Int(id) + 1], id) }
   if family.goals.is_empty() { fail top.place.mistake("nobody 'wants' a paper") }
@@ -69,6 +74,15 @@ pub fn parse(known: Catalog, source: Source) -> Household {
 }
 
 const no_heading = "the file has to begin with 'household' and a name"
+
+fn parse_appointment(known: Catalog, field: Field) -> OfficeId {
+  if field.parts().size > 1 {
+    fail field.place.mistake("an appointment is at one office, not '{field.value}'")
+  }
+
+  known.find_office(field.value)
+    else fail field.place.mistake("the catalog has no office '{field.value}'")
+}
 
 fn parse_people(listed: [Entry]) -> List<Person> {
   var people = List<Person>(), names = Set<Text>()
@@ -93,7 +107,7 @@ fn parse_people(listed: [Entry]) -> List<Person> {
 // Adds what's listed in the entry of one person, or else of the household.
 fn Household.add_fields(edit self, known: Catalog, entry: Entry, person: PersonId?) {
   for field in entry.fields {
-    if field.key == "language" { continue }
+    if field.key == "language" or field.key == "appointment" { continue }
     for part in field.parts() {
       if field.key == "done" {
         @add_done(known, part, person, field.place)

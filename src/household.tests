@@ -115,3 +115,32 @@ test "a mistake in what's done names the procedure" {
   expect done_by("done: apply", "", "done: apply") == "'apply' is already listed as done"
   expect done_by("", "done: vote; done: vote") == "'vote' is already listed as done"
 }
+
+// The office of the appointment, or else the mistake, with these fields for the household and Ann.
+fn appointment_of(everyone: Str, ann: Str = "") -> Text {
+  procedures: [Str] = [
+    "register at hall for household; gives: x",
+    "open at bank for household; gives: x",
+  ]
+  case = cases.of("x", procedures, "; {everyone}; wants: x\nadult Ann; {ann}") catch mistake {
+    return mistake.text()
+  }
+
+  office = case.work.appointment else return "none"
+  case.known.offices[office].label.id
+}
+
+test "a household may have an appointment at one of the catalog's offices" {
+  expect appointment_of("appointment: bank") == "bank"
+  expect appointment_of("") == "none"
+}
+
+test "an unknown office, a second appointment and one under a person are mistakes" {
+  expect appointment_of("appointment: court") == "household:4: the catalog has no office 'court'"
+  expect appointment_of("appointment: bank; appointment: {each("bank", "hall")}")
+    == "household:5: 'appointment' is given twice"
+  expect appointment_of("appointment: bank, hall")
+    == "household:4: an appointment is at one office, not 'bank, hall'"
+  expect appointment_of("", "appointment: bank")
+    == "household:7: 'appointment' isn't one of the fields here: holds, awaits, done, wants"
+}

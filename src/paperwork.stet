@@ -37,6 +37,7 @@ pub data Paperwork {
   errands: List<Errand> = [],      // Those that are done aren't among them.
   done: List<Errand> = [],         // These only explain where a paper went.
   goals: List<DocumentId> = [],
+  appointment: OfficeId? = none,
 }
 
 pub fn Paperwork.all_documents(self) -> List<DocumentId> {
@@ -132,6 +133,7 @@ pub fn of(known: Catalog, family: Household) -> Paperwork {
     goals: family.goals.map(goal => register.id(goal)),
     errands: builder.errands(),
     done: family.done.map(done => builder.errand(done.procedure, done.person)),
+    appointment: family.appointment,
   }
 }
 

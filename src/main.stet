@@ -7,6 +7,7 @@ import cli
 import io
 import printf
 import system
+import ./appointment { Setback }
 import ./booklet
 import ./catalog { Catalog, Language, Wording }
 import ./catalog_file
@@ -55,6 +56,14 @@ fn read_catalog(path: Path) -> Catalog {
 
 fn untranslated_line(language: Language, wording: Wording) -> Text {
   "no '{language.code}' translation for the {wording.origin}: {wording.german}"
+}
+
+fn setback_line(office: Str, setback: Setback) -> Text {
+  match setback {
+    :no_visit => "no visit to '{office}' is planned"
+    :short_of_papers(at) =>
+      "'{office}' stays visit {at + 1}, since a paper would be missing if it came first"
+  }
 }
 
 fn print(line: Str) { Console.print(printf.replace_control_chars(line)) }
@@ -111,6 +120,10 @@ fn write(catalog_path: Path, household_path: Path, out: Path) -> u8 {
   }
 
   print_summary(Narrator { known, family, is_german: false }, map, in_the_way)
+  if family.appointment is some(office) and plan.setback is some(setback) {
+    io.print_error("roadmaps: {setback_line(known.offices[office].label.id, setback)}")
+  }
+
   for wording in written.untranslated {
     io.print_error("roadmaps: {untranslated_line(family.language, wording)}")
   }

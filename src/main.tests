@@ -2,6 +2,7 @@
 import server/scenarios { CommandResult, check_all_or_nothing, read_file, run_command, write_file }
 import ./cases
 import ./phrases
+import ./reader
 
 const town = """
   office hall
@@ -585,5 +586,209 @@ test "a household procedure that's done under a person is refused" with scenario
 
     expect come_back(file, each(none, some("0")))
       == refusal("family.txt:7: 'register' is a household procedure, so list it under 'household'")
+  })
+}
+
+const four_offices = """
+  office bank
+    name: Bank
+    address: Musterstraße 1
+  office translator
+    name: Übersetzungsbüro
+    address: Musterstraße 1
+  office insurer
+    name: Krankenkasse
+    address: Musterstraße 1
+  office immigration
+    name: Ausländerbehörde
+    address: Musterstraße 1
+  paper passport
+    for: each person
+    name: Reisepass
+  paper photo
+    for: each person
+    name: Passfoto
+  paper birth-certificate
+    for: each person
+    name: Geburtsurkunde
+  paper registration
+    for: household
+    name: Meldebestätigung
+  paper account
+    for: household
+    name: Kontobestätigung
+  paper birth-translation
+    for: each person
+    name: Übersetzung der Geburtsurkunde
+  paper insurance
+    for: each person
+    name: Versicherungsnachweis
+  paper interim-permit
+    for: each person
+    name: Fiktionsbescheinigung
+  paper permit-letter
+    for: each person
+    name: Abholbrief
+  paper permit
+    for: each person
+    name: Aufenthaltstitel
+  procedure open-account
+    office: bank
+    for: household
+    name: Konto eröffnen
+    needs: show passport, show registration
+    gives: account
+  procedure translate-birth
+    office: translator
+    for: each person
+    name: Geburtsurkunde übersetzen lassen
+    needs: show birth-certificate
+    gives: birth-translation
+  procedure insure
+    office: insurer
+    for: each person
+    name: Krankenversicherung beantragen
+    needs: show registration, surrender photo
+    gives: insurance
+  procedure apply-permit
+    office: immigration
+    for: each person
+    name: Aufenthaltstitel beantragen
+    needs: show passport, show registration, surrender photo
+    gives: interim-permit
+    posts: permit-letter
+  procedure collect-permit
+    office: immigration
+    for: each person
+    name: Aufenthaltstitel abholen
+    needs: show permit-letter, surrender interim-permit
+    gives: permit
+  """
+
+fn with_appointment(office: Str, wants: Str = "account, birth-translation, insurance") -> Text {
+  """
+    household Familie Test
+      holds: registration
+      language: de
+      appointment: {office}
+      wants: {wants}
+
+    adult Amal
+      holds: passport, 2 photo, birth-certificate
+
+    """
+}
+
+fn run_for(
+  file: Str,
+  command: Str = "write catalog.txt family.txt --out booklet.html",
+) -> CommandResult {
+  write_file("catalog.txt", four_offices)
+  write_file("family.txt", file)
+  run_command(command)
+}
+
+test "the booklet begins at the office where there's an appointment" with scenarios {
+  with_tool(() => {
+    expect run_for(with_appointment("insurer")) == CommandResult {
+      stdout: """
+        Familie Test: 3 of 3 goals in 3 visits
+          1. Krankenkasse: Krankenversicherung beantragen
+          2. Bank: Konto eröffnen
+          3. Übersetzungsbüro: Geburtsurkunde übersetzen lassen
+
+        """,
+    }
+  })
+}
+
+test "a later visit to that office keeps its place, and waits for visit 1's letter" with scenarios {
+  with_tool(() => {
+    expect run_for(with_appointment("immigration", "account, insurance, permit")) == CommandResult {
+      stdout: """
+        Familie Test: 3 of 3 goals in 4 visits
+          1. Ausländerbehörde: Aufenthaltstitel beantragen
+          2. Bank: Konto eröffnen
+          3. Krankenkasse: Krankenversicherung beantragen
+          4. Ausländerbehörde: Aufenthaltstitel abholen
+
+        """,
+    }
+
+    sheets = reader.pieces(read_file("booklet.html") else panic("the booklet was saved"))
+    expect sheets[0].join(" ").contains("Ausländerbehörde Bank Krankenkasse Ausländerbehörde")
+    expect sheets[1][..2] == ["Besuch 1", "Ausländerbehörde"]
+    expect sheets[4].has("Beantragt bei Besuch 1")
+  })
+}
+
+test "an appointment goes first even if its visit has to wait for a letter" with scenarios {
+  with_tool(() => {
+    file = with_appointment("immigration", "account, permit").replace(
+      "2 photo, birth-certificate",
+      "interim-permit\n  awaits: permit-letter\n  done: apply-permit",
+    )
+    expect run_for(file) == CommandResult {
+      stdout: """
+        Familie Test: 2 of 2 goals in 2 visits
+          1. Ausländerbehörde: Aufenthaltstitel abholen
+          2. Bank: Konto eröffnen
+
+        """,
+    }
+
+    sheets = reader.pieces(read_file("booklet.html") else panic("the booklet was saved"))
+    expect sheets[1].has("Schon früher beantragt")
+  })
+}
+
+test "an appointment without a visit gets a warning, and changes nothing else" with scenarios {
+  with_tool(() => {
+    warning = "roadmaps: no visit to 'immigration' is planned\n"
+    file = with_appointment("immigration")
+    expect run_for(file) == CommandResult {
+      stdout: """
+        Familie Test: 3 of 3 goals in 3 visits
+          1. Bank: Konto eröffnen
+          2. Übersetzungsbüro: Geburtsurkunde übersetzen lassen
+          3. Krankenkasse: Krankenversicherung beantragen
+
+        """,
+      stderr: warning,
+    }
+
+    no_passport = file.replace("passport, ", "")
+    usual = run_for(no_passport.replace("appointment", "#"))
+    expect usual.exit_code == 1
+    expect run_for(no_passport) == CommandResult { ..usual, stderr: warning }
+  })
+}
+
+// With no account, there's no insurance.
+fn account_first() -> Text {
+  four_offices.replace("needs: show registration, surrender photo", "needs: show account")
+}
+
+test "a visit that can't be first gets a warning, and the booklet stays as it is" with scenarios {
+  with_tool(() => {
+    people = "; holds: registration; wants: insurance\nadult Amal; holds: passport"
+    usual = write_for(account_first(), people)
+    page = read_file("booklet.html")
+    expect write_for(account_first(), "; appointment: insurer{people}") == CommandResult {
+      stdout: usual.stdout,
+      stderr: "roadmaps: 'insurer' stays visit 2, since a paper would be missing if it came first\n",
+    }
+
+    expect read_file("booklet.html") == page
+  })
+}
+
+test "an unknown office and a second appointment are refused" with scenarios {
+  with_tool(() => {
+    expect run_for(with_appointment("jobcenter"))
+      == refusal("family.txt:4: the catalog has no office 'jobcenter'")
+    expect run_for(with_appointment("bank\n  appointment: insurer"))
+      == refusal("family.txt:5: 'appointment' is given twice")
+    expect read_file("booklet.html") is none
   })
 }

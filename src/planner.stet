@@ -1,4 +1,5 @@
 // Chooses the goals that can be reached together, and the route to them with the fewest visits.
+import ./appointment { Setback }
 import ./catalog { ProcedureId }
 import ./paperwork { DocumentId, ErrandId, Paperwork }
 import ./roadmap { Roadmap, Step, Visit }
@@ -13,8 +14,9 @@ const steps_to_compare = 30_000
 data Proposal { avoided: List<ProcedureId>, visits: List<Visit> }
 
 // The roadmap's goals are those of the household that can be reached. Of the others, `undecided`
-// has those for which the search gave up, so that there may be a route after all.
-pub data Plan { map: Roadmap, undecided: List<DocumentId> }
+// has those for which the search gave up, so that there may be a route after all. `setback` says
+// why an appointment's visit isn't first.
+pub data Plan { map: Roadmap, undecided: List<DocumentId>, setback: Setback? }
 
 // Goals, and a route that reaches all of them.
 data Selection {
@@ -29,7 +31,8 @@ pub fn plan(work: Paperwork, patience: Patience = routes.patient) -> Plan {
   chosen = select_goals(work, patience)
   visits = schedule.tidied(work, chosen.goals, best_visits(work, chosen.goals, chosen.route))
   map = roadmap.checked(work, chosen.goals, visits) else panic("the planned visits are unsound")
-  Plan { map, undecided: chosen.undecided }
+  outcome = appointment.put_first(map)
+  Plan { map: outcome.map, undecided: chosen.undecided, setback: outcome.setback }
 }
 
 // Keeps each goal that can be reached together with those that were kept before it.

@@ -792,3 +792,38 @@ test "an unknown office and a second appointment are refused" with scenarios {
     expect read_file("booklet.html") is none
   })
 }
+
+test "after counts in the new order, and drops the appointment with its visit" with scenarios {
+  with_tool(() => {
+    file = with_appointment("insurer")
+    expect run_for(file, "after catalog.txt family.txt 0") == CommandResult { stdout: file }
+    expect run_for(file, "after catalog.txt family.txt 1") == CommandResult {
+      stdout: """
+        household Familie Test
+          holds: registration
+          language: de
+          wants: account, birth-translation, insurance
+
+        adult Amal
+          holds: passport, photo, birth-certificate, insurance
+          done: insure
+
+        """,
+    }
+  })
+}
+
+test "after keeps the appointment as written until a visit to its office is made" with scenarios {
+  with_tool(() => {
+    (office, made, is_kept) =
+      each(("insurer", 1, true), ("insurer", 2, false), ("translator", 2, true))
+    line = "\tappointment :  {office} \r\n"
+    people = "{line}; holds: registration; wants: insurance\nadult Amal; holds: passport"
+    expect write_for(account_first(), people).exit_code == 0
+
+    result = run_command("after catalog.txt family.txt {made}")
+    expect result.exit_code == 0 and result.stderr == ""
+    expect result.stdout.contains(line) == is_kept
+    expect result.stdout.contains("appointment") == is_kept
+  })
+}

@@ -22,12 +22,15 @@ pub fn file_after(
   // The household's entry comes first, and then each person's.
   all = entries.parse(source)
   owners: List<PersonId?> = [none] + family.members(:everyone).map(id => some(id))
-  replaced = all.flat_map(entry => entry.fields.filter(field => replaced_keys.has(field.key)))
+  is_attended = map.visits[..made].any(visit => family.appointment == visit.office)
+  dropped = all
+    .flat_map(entry => entry.fields)
+    .filter(field => replaced_keys.has(field.key) or (is_attended and field.key == "appointment"))
 
   // Splitting at LF alone leaves a CR where it was.
   var text = ""
   for index, line in source.text.trim_suffix("\n").split('\n').list() {
-    if replaced.any(field => field.place.line == index + 1) { continue }
+    if dropped.any(field => field.place.line == index + 1) { continue }
     text.add("{line}\n")
     heading = all.find_where(entry => entry.place.line == index + 1) else continue
     ending = if line.ends_with("\r") { "\r\n" } else { "\n" }

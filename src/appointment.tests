@@ -1,6 +1,9 @@
 import ./cases
+import ./model { Copies, Town }
 import ./paperwork { Paperwork }
 import ./planner
+import ./rehearsal
+import ./routes
 
 // The visits, or else the setback.
 fn planned(papers: Str, procedures: [Str], people: Str) -> Text {
@@ -41,4 +44,106 @@ test "a visit stays if it needs a paper from an earlier one, or takes one that's
   procedures = ["register at hall for household; {first}", "open at bank for household; {second}"]
   people = "; appointment: bank; holds: PASS; wants: X, Y\nadult Ann"
   expect planned("PASS X Y", procedures.map(line => line[..]), people) == "short_of_papers(1)"
+}
+
+// The visits, and the papers that are put on the counter. A minus marks one that's handed in.
+fn with_papers(papers: Str, procedures: [Str], people: Str) -> Text {
+  case = cases.of(papers, procedures, people)
+  visits = planner.plan(case.work).map.visits
+  uses = rehearsal.all_uses(visits)
+    .map(use => "{if use.is_surrendered { "-" } else { "" }}{case.document(use.document)}")
+  "{case.outline(visits)}: {uses.join(" ")}"
+}
+
+const duplicate: [Str] = [
+  "apply at hall for household; needs: surrender PASS or show COPY; gives: X",
+  "fetch at embassy for household; gives: COPY",
+]
+
+test "an appointment counts for more than keeping a paper, but not for more than a goal" {
+  (fields, expected) = each(
+    ("wants: X, COPY", "fetch, apply: COPY"),
+    ("appointment: hall; wants: X, COPY", "apply, fetch: -PASS"),
+    ("appointment: hall; wants: X, COPY, PASS", "fetch, apply: COPY"),
+  )
+
+  expect with_papers("PASS COPY X", duplicate, "; holds: PASS; {fields}\nadult Ann") == expected
+}
+
+test "the visits that are passed get other substitutes too" {
+  procedures: [Str] = [
+    "register at hall for household; needs: show PASS or surrender SLIP; gives: X",
+    "open at bank for household; needs: surrender PASS; gives: Y",
+  ]
+
+  people = "; holds: PASS, SLIP; wants: X, Y\nadult Ann"
+  expect with_papers("PASS SLIP X Y", procedures, people) == "register, open: PASS -PASS"
+  expect with_papers("PASS SLIP X Y", procedures, "; appointment: bank{people}")
+    == "open, register: -PASS -SLIP"
+}
+
+test "a search that gives up says so, and leaves the roadmap as it was" {
+  case = cases.of(
+    "PASS COPY X",
+    duplicate,
+    "; appointment: hall; holds: PASS; wants: X, COPY, PASS\nadult Ann",
+  )
+
+  map = planner.plan(case.work).map
+  hurried = put_first(map, attempts: 0)
+  expect hurried.setback == :gave_up(1) and hurried.map.visits == map.visits
+  expect put_first(map, routes.thorough).setback == :short_of_papers(1)
+}
+
+fn handed_in(town: Town, visits: [Visit]) -> model.Folder {
+  model.handed_in(rehearsal.all_uses(visits).map(use => Copies {
+    name: town.case.document(use.document),
+    count: use.count,
+    is_marked: use.is_surrendered,
+  }))
+}
+
+test "a visit goes first whenever the model could then reach the same goals" {
+  set_time_limit(120s)
+  var moved = 0, chosen_anew = 0, stayed = 0
+  for seed in 0..4000 {
+    town = model.any_small(u64(seed))
+    usual = planner.plan(town.case.work).map
+    goals = Map.of(usual.goals, goal => (town.case.document(goal), 1))
+    before = usual.visits.map(visit => visit.steps.map(step => town.jobs[Int(step.errand)]))
+    for office in town.case.known.offices.map(it => it.label.id) {
+      plan = planner.plan(town.with_appointment(office).case.work)
+      expect plan.map.goals == usual.goals
+      at = before.find_where(jobs => jobs[0].office == office) else {
+        expect plan.setback == :no_visit and plan.map.visits == usual.visits
+        continue
+      }
+
+      var expected = copy before, unchanged = copy usual.visits
+      expected.insert(0, expected.remove(at))
+      unchanged.insert(0, unchanged.remove(at))
+      is_possible = not town.endings(expected, goals).is_empty()
+      expect (seed, plan.setback)
+        == (seed, if is_possible { none } else { some(Setback.short_of_papers(at)) })
+      if at == 0 or not is_possible {
+        expect plan.map.visits == usual.visits
+        if at > 0 { stayed += 1 }
+        continue
+      }
+
+      expect plan.map.visits.map(visit => visit.steps.map(step => town.jobs[Int(step.errand)]))
+        == expected
+      moved += 1
+      if roadmap.checked(usual.work, usual.goals, unchanged) is none {
+        chosen_anew += 1
+      } else {
+        // Where the old substitutes would still do, no more is handed in.
+        allowed = handed_in(town, usual.visits)
+        expect handed_in(town, plan.map.visits)
+          .all((name, count) => count <= (allowed.get(name) else 0))
+      }
+    }
+  }
+
+  expect moved > 1000 and chosen_anew > 100 and stayed > 100
 }

@@ -63,6 +63,8 @@ fn setback_line(office: Str, setback: Setback) -> Text {
     :no_visit => "no visit to '{office}' is planned"
     :short_of_papers(at) =>
       "'{office}' stays visit {at + 1}, since a paper would be missing if it came first"
+    :gave_up(at) =>
+      "'{office}' stays visit {at + 1}, since the search for a way to put it first was given up"
   }
 }
 

@@ -20,6 +20,7 @@ pub data Town {
   held: Folder,
   awaited: Folder = Folder(),
   goals: List<Text>,
+  appointment: Text? = none,
 }
 
 data Member { name: Text, is_child: Bool }
@@ -237,6 +238,17 @@ pub fn hamlet(seed: u64) -> Town {
   }.draw(edit rng)
 }
 
+// A village, a hamlet or a borough, in which every other household is halfway through.
+pub fn any_small(seed: u64) -> Town {
+  drawn = match seed % 3 {
+    0 => village(seed)
+    1 => hamlet(seed)
+    else => borough(seed)
+  }
+
+  if seed % 2 == 0 { drawn.halfway(seed) } else { drawn }
+}
+
 // The household's file, with each paper and procedure under its owner.
 pub fn Town.file(self) -> Text {
   fields = @held.map((name, count) => ("holds: {count}", name))
@@ -247,7 +259,7 @@ pub fn Town.file(self) -> Text {
     person => "{if person.is_child { "child" } else { "adult" }} {person.name}"
   )
 
-  var listed = ""
+  var listed = if @appointment is some(office) { "; appointment: {office}" } else { "" }
   for heading in [Text("")] + headings {
     listed.add("\n{heading}")
     for (start, name) in fields {
@@ -280,6 +292,12 @@ pub fn Town.halfway(self, seed: u64) -> Town {
 
   later.case = cases.with_file(@case.known, later.file())
   later
+}
+
+pub fn Town.with_appointment(self, office: Str) -> Town {
+  var booked = Town { ..self, appointment: office }
+  booked.case = cases.with_file(@case.known, booked.file())
+  booked
 }
 
 // What the household has once the post has come, before any visit.

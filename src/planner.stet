@@ -31,7 +31,7 @@ pub fn plan(work: Paperwork, patience: Patience = routes.patient) -> Plan {
   chosen = select_goals(work, patience)
   visits = schedule.tidied(work, chosen.goals, best_visits(work, chosen.goals, chosen.route))
   map = roadmap.checked(work, chosen.goals, visits) else panic("the planned visits are unsound")
-  outcome = appointment.put_first(map)
+  outcome = appointment.put_first(map, patience.attempts)
   Plan { map: outcome.map, undecided: chosen.undecided, setback: outcome.setback }
 }
 

@@ -80,13 +80,7 @@ test "whatever the order of the visits, choices are found just if the model has 
   set_time_limit(120s)
   var changed = 0, impossible = 0
   for seed in 0..6000 {
-    var town = match seed % 3 {
-      0 => model.village(u64(seed))
-      1 => model.hamlet(u64(seed))
-      else => model.borough(u64(seed))
-    }
-
-    if seed % 2 == 0 { town = town.halfway(u64(seed)) }
+    town = model.any_small(u64(seed))
     map = planner.plan(town.case.work).map
     var rng = random.new(u64(seed)), visits = copy map.visits
     rng.shuffle(edit visits)

@@ -1,4 +1,5 @@
 // Puts the visit for which the household has an appointment first, if the papers allow it.
+import ./rehearsal
 import ./roadmap { Roadmap, Step, Visit }
 import ./substitutes
 
@@ -30,7 +31,9 @@ pub fn put_first(map: Roadmap, attempts: Int) -> Outcome {
     steps: visit.steps.map(step => Step { errand: step.errand, uses: chosen[step.errand] }),
   })
 
+  // An appointment can't wait for the post, so the copies in the folder go to it if they can.
+  best = rehearsal.find(map.work, visits, 1, _ => true) else visits
   Outcome {
-    map: roadmap.checked(map.work, map.goals, visits) else panic("the moved visits are unsound"),
+    map: roadmap.checked(map.work, map.goals, best) else panic("the moved visits are unsound"),
   }
 }

@@ -82,6 +82,15 @@ test "the visits that are passed get other substitutes too" {
     == "open, register: -PASS -SLIP"
 }
 
+test "the appointment gets the copy in the folder, and a later visit the awaited one" {
+  either = "for household; needs: surrender A or surrender B"
+  procedures = ["first at hall {either}; gives: X", "second at bank {either}; gives: Y"]
+  (fields, expected) =
+    each(("", "first, second: -B -A"), ("appointment: bank", "second, first: -B -A"))
+  people = "; {fields}; holds: B; awaits: A; wants: X, Y\nadult Ann"
+  expect with_papers("A B X Y", procedures.map(line => line[..]), people) == expected
+}
+
 test "a search that gives up says so, and leaves the roadmap as it was" {
   case = cases.of(
     "PASS COPY X",

@@ -110,6 +110,22 @@ test "a paper was issued already only for those to whom a done procedure issues 
     == ["card gone (apply): Ann Bo: card/Ann card/Bo", "no card: Cy: card/Cy"]
 }
 
+test "a done procedure counts even if it isn't open to the household" {
+  apply = "apply at hall for household; only with: a child; gives: CARD"
+  expect explained("CARD", [apply], "; done: apply; wants: CARD\nadult Ann")
+    == ["CARD gone (apply): : CARD"]
+}
+
+test "a paper of which too few copies are left wasn't issued already" {
+  procedures: [Str] = [
+    "take at studio for household; gives: 4 PHOTO",
+    "apply at hall for household; needs: surrender 2 PHOTO; gives: X",
+  ]
+
+  expect explained("PHOTO X", procedures, "; done: take; holds: PHOTO; wants: X\nadult Ann")
+    == ["1 of 2 PHOTO: : X"]
+}
+
 test "a paper was issued already even if its other sources are blocked, but not if one is open" {
   procedures: [Str] = [
     "issue at hall for household; gives: PASS",

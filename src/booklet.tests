@@ -142,6 +142,7 @@ test "a goal that's left out is on the cover, and explained on the last sheet" {
 test "a family that has only the printed page gets what its cover promises" {
   set_time_limit(120s)
   is_halfway = each(false, true)
+  has_appointment = each(false, true)
   var waits = 0, partly_kept = 0, open = 0
   for seed in 0..2400 {
     var town = match seed % 30 {
@@ -151,6 +152,7 @@ test "a family that has only the printed page gets what its cover promises" {
     }
 
     if is_halfway { town = town.halfway(u64(seed)) }
+    if has_appointment { town = town.with_any_appointment(u64(seed)) }
     printed = reader.read_back(town, booklet_of(town.case).page.text())
     expect (seed, model.has_all(reader.follow(town, printed), printed.promised)) == (seed, true)
     expect printed.offices == printed.sheets.map(sheet => sheet.office)

@@ -300,6 +300,11 @@ pub fn Town.with_appointment(self, office: Str) -> Town {
   booked
 }
 
+pub fn Town.with_any_appointment(self, seed: u64) -> Town {
+  var rng = random.new(seed +% 1)
+  @with_appointment(@case.known.offices[rng.below(@case.known.offices.size)].label.id)
+}
+
 // What the household has once the post has come, before any visit.
 pub fn Town.start(self) -> Folder {
   var folder = @held

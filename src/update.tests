@@ -103,6 +103,7 @@ fn after_slow_post(town: Town, map: Roadmap, made: Size) -> Town {
       model.receive(edit later.held, job.results.filter(result => not result.is_marked))
       post.append(job.results.filter(result => result.is_marked))
       later.done.push(job)
+      if later.appointment == job.office { later.appointment = none }
     }
 
     model.receive(edit later.awaited, post)
@@ -115,6 +116,7 @@ fn after_slow_post(town: Town, map: Roadmap, made: Size) -> Town {
 
 test "the updated file says where the family stands, and its booklet promises the same goals" {
   set_time_limit(180s)
+  has_appointment = each(false, true)
   var compared = 0
   for seed in 0..1500 {
     var town = match seed % 30 {
@@ -125,6 +127,7 @@ test "the updated file says where the family stands, and its booklet promises th
     }
 
     if seed % 7 < 4 { town = town.halfway(u64(seed)) }
+    if has_appointment { town = town.with_any_appointment(u64(seed)) }
     first = planner.plan(town.case.work)
     for made in 0..=first.map.visits.size {
       text = updated(town.case, town.file(), first.map, made)
@@ -133,6 +136,7 @@ test "the updated file says where the family stands, and its booklet promises th
       expect (seed, case.family.held, case.family.awaited)
         == (seed, expected.held, expected.awaited)
       expect Set.of(case.family.done) == Set.of(expected.done)
+      expect (seed, case.family.appointment) == (seed, expected.appointment)
 
       second = planner.plan(case.work)
       expect updated(case, text, second.map, 0) == text

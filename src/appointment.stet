@@ -1,4 +1,5 @@
 // Puts the visit for which the household has an appointment first, if the papers allow it.
+import ./catalog { OfficeId }
 import ./rehearsal
 import ./roadmap { Roadmap, Step, Visit }
 import ./substitutes
@@ -7,12 +8,60 @@ import ./substitutes
 // there.
 pub type Setback = no_visit | short_of_papers(at: Size) | gave_up(at: Size)
 
-// After a setback, the roadmap is as it was.
 pub data Outcome { map: Roadmap, setback: Setback? = none }
+
+// The same office and the same errands in the same order, whatever the substitutes.
+spec fn is_alike(a: Visit, b: Visit) -> Bool {
+  a.office == b.office
+    and a.steps.size == b.steps.size
+    and every s, step in a.steps { step.errand == b.steps[s].errand }
+}
+
+spec fn is_first_at(visits: [Visit], office: OfficeId?, at: Int) -> Bool {
+  visits.get(at) is some(visit)
+    and office == visit.office
+    and every earlier in visits[..at] { office != earlier.office }
+}
+
+// The visit at `at` has become the first, and the others have kept their order.
+spec fn is_moved(before: [Visit], at: Int, after: [Visit]) -> Bool {
+  after.size == before.size and every v, visit in before {
+    after.get(if v == at { 0 } else if v < at { v + 1 } else { v }) is some(moved)
+      and is_alike(visit, moved)
+  }
+}
 
 // The search for substitutes is allowed this many failed `attempts`.
 pub fn put_first(map: Roadmap, attempts: Int) -> Outcome {
   claim identical(result.map.work, map.work)
+
+  // An appointment never costs a goal, and never adds a visit or an errand.
+  claim result.map.goals == map.goals and result.map.visits.size == map.visits.size
+  claim every visit in result.map.visits {
+    any planned in map.visits { is_alike(planned, visit) }
+  }
+
+  // The first visit to its office is moved, or else there's a setback, which names that visit.
+  claim every at in 0..map.visits.size {
+    if is_first_at(map.visits, map.work.appointment, at) {
+      match result.setback {
+        none => is_moved(map.visits, at, result.map.visits)
+        some(:short_of_papers(v)) | some(:gave_up(v)) => v == at and at > 0
+        some(:no_visit) => false
+      }
+    }
+  }
+
+  claim if every visit in map.visits { map.work.appointment != visit.office } {
+    result.setback == if map.work.appointment is none { none } else { some(Setback.no_visit) }
+  }
+
+  // Nothing else changes the visits, or their substitutes.
+  claim if result.setback is not none
+      or map.work.appointment is none
+      or is_first_at(map.visits, map.work.appointment, 0) {
+    result.map.visits == map.visits
+  }
 
   office = map.work.appointment else return Outcome { map }
   at = map.visits.find_where(visit => visit.office == office)

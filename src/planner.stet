@@ -28,6 +28,11 @@ data Selection {
 pub fn plan(work: Paperwork, patience: Patience = routes.patient) -> Plan {
   claim identical(result.map.work, work)
 
+  // The roadmap begins at the appointment's office just if there's no setback.
+  claim if work.appointment is some(office) {
+    (result.map.visits.first()?.office == office) == (result.setback is none)
+  }
+
   chosen = select_goals(work, patience)
   visits = schedule.tidied(work, chosen.goals, best_visits(work, chosen.goals, chosen.route))
   map = roadmap.checked(work, chosen.goals, visits) else panic("the planned visits are unsound")

@@ -3,7 +3,7 @@ import ./model { Copies, Town }
 import ./paperwork { Paperwork }
 import ./planner
 import ./rehearsal
-import ./routes
+import ./routes { Patience }
 
 // The visits, or else the setback.
 fn planned(papers: Str, procedures: [Str], people: Str) -> Text {
@@ -155,4 +155,21 @@ test "a visit goes first whenever the model could then reach the same goals" {
   }
 
   expect moved > 1000 and chosen_anew > 100 and stayed > 100
+}
+
+test "the search doesn't give up in large towns" {
+  set_time_limit(180s)
+  var moved = 0
+  for seed in 0..400 {
+    map = planner.plan(model.city(u64(seed)).case.work, Patience { attempts: routes.quick }).map
+    for visit in map.visits {
+      work = Paperwork { ..map.work, appointment: visit.office }
+      booked = roadmap.checked(work, map.goals, map.visits) else panic("the visits are the same")
+      outcome = put_first(booked, routes.thorough)
+      expect (seed, outcome.setback is some(:gave_up(_))) == (seed, false)
+      if outcome.map.visits != map.visits { moved += 1 }
+    }
+  }
+
+  expect moved > 200
 }

@@ -783,6 +783,27 @@ test "a visit that can't be first gets a warning, and the booklet stays as it is
   })
 }
 
+test "for a crowd that shares out vouchers at one counter, the search may give up" with scenarios {
+  with_tool(() => {
+    (copies, reason) = each(
+      (6, "a paper would be missing if it came first"),
+      (8, "the search for a way to put it first was given up"),
+    )
+
+    text = cases.catalog_text("CITY STATE X", [
+      "fetch at hall for household; gives: STATE",
+      "enroll at school for household; needs from each person: surrender CITY or surrender STATE; gives: X",
+    ])
+
+    adults = List.filled_by(2 * copies + 1, n => "\nadult P{n}").join("")
+    people = "; appointment: school; holds: {copies} CITY, {copies} STATE; wants: X{adults}"
+    expect write_for(text, people) == CommandResult {
+      stdout: "Test: 1 of 1 goal in 2 visits\n  1. hall: fetch\n  2. school: enroll\n",
+      stderr: "roadmaps: 'school' stays visit 2, since {reason}\n",
+    }
+  })
+}
+
 test "an unknown office and a second appointment are refused" with scenarios {
   with_tool(() => {
     expect run_for(with_appointment("jobcenter"))

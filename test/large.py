@@ -44,6 +44,23 @@ assert visits <= 28, f"{visits} visits, where 28 are known to be enough"
 with open("booklet.html", encoding="utf-8") as file:
     assert file.read().count("<section>") == visits
 
+# With an appointment, that office's first visit moves to the front, and the others follow it.
+expected = re.findall(r"\d+\. (Amt .*)", run.stdout)
+at = next(v for v, visit in enumerate(expected) if visit.startswith("Amt 1:"))
+assert at > 0
+expected.insert(0, expected.pop(at))
+with open("household.txt", "w", encoding="utf-8") as file:
+    file.write("\n".join([household[0], " appointment: o1"] + household[1:]))
+run = subprocess.run(command, capture_output=True, encoding="utf-8", timeout=180)
+assert (run.returncode, run.stderr) == (0, ""), run
+assert run.stdout.startswith("Groß: 185 of 185 goals in "), run.stdout
+assert re.findall(r"\d+\. (Amt .*)", run.stdout) == expected, run.stdout
+
+command = [os.environ["PROGRAM"], "after", "catalog.txt", "household.txt", "1"]
+run = subprocess.run(command, capture_output=True, encoding="utf-8", timeout=180)
+assert (run.returncode, run.stderr) == (0, ""), run
+assert "appointment" not in run.stdout and "  done: " in run.stdout
+
 # The household comes back after three visits, and half of what it began with is in the post.
 command = [os.environ["PROGRAM"], "after", "catalog.txt", "household.txt", "3"]
 with open("household.txt", "w", encoding="utf-8") as file:

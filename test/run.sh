@@ -77,6 +77,32 @@ diff /dev/null err
 expect_text later.html "<span>Darauf warten Sie noch</span><span lang='ar'"
 expect_text later.html "<span>Schon früher beantragt</span><span lang='ar'"
 
+# The appointments that README.md shows.
+with_appointment() {
+  awk -v office="$1" '1; /^household/ { print "  appointment: " office }' "$example/haddad.txt"
+}
+
+with_appointment uebersetzung > booked.txt
+expect_exit 0 "$PROGRAM" write "$example/catalog" booked.txt --out booked.html
+diff - out <<END
+Familie Haddad: 5 of 5 goals in 9 visits
+  1. Übersetzungsbüro: Geburtsurkunde übersetzen lassen
+  2. Bürgerbüro: Wohnsitz anmelden
+  3. Bank: Konto eröffnen
+  4. Fotostudio: Passfotos machen lassen
+  5. Krankenkasse: Krankenversicherung beantragen
+  6. Ausländerbehörde: Aufenthaltstitel beantragen
+  7. Jobcenter: Grundsicherung beantragen
+  8. Ausländerbehörde: Aufenthaltstitel abholen
+  9. Familienkasse: Kindergeld beantragen
+END
+diff /dev/null err
+
+with_appointment bank > booked.txt
+expect_exit 0 "$PROGRAM" write "$example/catalog" booked.txt --out booked.html
+echo "roadmaps: 'bank' stays visit 2, since a paper would be missing if it came first" | diff - err
+cmp haddad.html booked.html
+
 expect_exit 1 "$PROGRAM" write "$example/catalog" "$example/okafor.txt" --out okafor.html
 expect_text out 'Circular requirements'
 expect_text okafor.html '„Kontobestätigung“ gibt es über „Konto eröffnen“ (Bank)'

@@ -102,6 +102,33 @@ member's. `language: de` makes a booklet in German alone.
 - `done` lists procedures, with commas. They aren't planned again for whoever did them, and they
   give and take nothing. A personal one under `household` means every member of its group. If a goal
   is held up by a paper that came from one, the volunteer is told that it "was issued already".
+- `appointment: town-hall`, once and under `household`, names the office to begin with.
+
+## An appointment
+With `appointment: uebersetzung` in the Haddads' file, their booklet begins at the translator's:
+
+    Familie Haddad: 5 of 5 goals in 9 visits
+      1. Übersetzungsbüro: Geburtsurkunde übersetzen lassen
+      2. Bürgerbüro: Wohnsitz anmelden
+      3. Bank: Konto eröffnen
+      …
+
+The booklet is planned as usual. Then its first visit to that office becomes visit 1, with the same
+steps in the same order, and the other visits keep their order. The substitutes are chosen anew.
+That counts for more than keeping a paper or waiting less for a letter, so read the new lists: a
+paper that would have been kept may now be handed in, and visit 1 may have to wait for the post.
+
+No goal is given up for an appointment, and no visit or errand is added. So some visits can't be
+first: the bank wants the registration from the Haddads' visit 1. The booklet and the exit code then
+stay as they are without the line, as they do if there's no visit to that office. `write` gives one
+of these warnings on standard error:
+
+    roadmaps: no visit to 'vermietung' is planned
+    roadmaps: 'bank' stays visit 2, since a paper would be missing if it came first
+    roadmaps: 'bank' stays visit 2, since the search for a way to put it first was given up
+
+`after` counts the visits as the booklet numbers them, and leaves the line out once a visit to that
+office has been made.
 
 ## A return visit
 The Haddads come back after the first visit of their booklet. `after` prints their file as it stands
@@ -180,8 +207,12 @@ runs that finish: none says that the program won't stop with an internal error.
 - Nobody is sent through a procedure that's listed as done for them.
 - Of the other procedures, a household one becomes one errand, and a personal one becomes one for
   each member of its group. Each errand has its procedure's office, and all of its requirements and
-  results, for the right owners. What's held, awaited and wanted is what the household listed. A
-  booklet can only be made from such errands (src/faithful.stet).
+  results, for the right owners. What's held, awaited and wanted is what the household listed, and
+  so is the appointment. A booklet can only be made from such errands (src/faithful.stet).
+- Moving a visit for an appointment costs no goal, and adds no visit or errand. Either the first
+  visit to that office becomes visit 1 with the same errands, and the others keep their order, or
+  nothing changes and there's a reason to warn of (src/appointment.stet). That a visit is moved
+  whenever it can be is only tested.
 - A visit's bring-along list is enough for all its steps. It has only what's held by then, and no
   copy that its steps could do without (src/roadmap.stet).
 - The list marks as kept as many of its copies as the visit surrenders. As many as aren't marked
@@ -209,8 +240,10 @@ unless all of this holds, but only tested that the planner's proposals pass:
 
 **Only tested,** mostly against a slow model, on random towns with households of up to seven:
 - Reading the files.
-- The file that `after` prints, with its `done` lines, and that its booklet promises the same goals
-  as the one before, unless the search gives up.
+- The file that `after` prints, with its `done` and `appointment` lines, and that its booklet
+  promises the same goals as the one before, unless the search gives up.
+- That the visits before an appointment's move are those of a file without the line, and that the
+  move is made if any substitutes allow it, for up to five people. The warnings are only tested too.
 - The printed page. A reader that knows only its text packs each list, waits for the post only where
   it's told to, and has to end up with what the cover promises. Every other goal has to be named as
   open. Each text on the family's sheets, apart from the family's names and the offices' addresses,
@@ -228,6 +261,9 @@ unless all of this holds, but only tested that the planner's proposals pass:
 - That no errand can simply be struck out. For two people, none could be spared by reordering the
   others either, and in at least 99 of 100 of those towns no route at all has fewer visits.
 
+What's said there of sparing a surrender, a wait, an errand or a visit is about the booklet before
+a visit is moved for an appointment.
+
 **Not guaranteed.** The visits and errands aren't always the fewest possible.
 
 Where several people compete for papers that offices keep, the search may give up on a goal, even
@@ -243,6 +279,10 @@ which settles 13 people who share two papers, and gives up on 15.
 The search for the reason behind a shortage can also give up, and then says that its reasons aren't
 certain. It may name more papers than are really short, or miss a circle that cuts off another copy,
 or a paper that was issued already.
+
+The search for substitutes that let an appointment go first can give up too, and then warns of
+that. It settles 13 people who share two papers in one household procedure, and gives up on 17. It
+gave up for no office in 400 drawn catalogs of 15 to 40 papers.
 
 Made-up catalogs of 300 procedures, with 12 people and 20 goals, took 2 to 13 seconds. The search
 gave up on a goal in 1 of those 48.

@@ -198,31 +198,36 @@ Surrenders are shared out anew within the same limit as above. Where some of the
 up could stay with a substitute, every mix is tried for up to six steps, and only some for more.
 
 ## What's proved, and what's tested
-The proofs start at the catalog and the household as they were read, and stop at the roadmap, the
-lists, the obstacles and the numbers that the page or the updated file is made from. They're about
-runs that finish: none says that the program won't stop with an internal error.
+The proofs are about the plan: its visits, its lists, its open goals and its numbers of copies.
+Reading the files and printing the plan are only tested. No proof says that a run will finish, or
+that it won't stop with an internal error.
+
+The proofs take the substitutes that the booklet chose as given, and don't say that those are the
+best. So a list may have a paper, or say to wait for one, that another substitute would have spared.
+
+An *errand*, or a *step* of a visit, is one procedure for one person or for the household.
 
 **Proved.**
 - No visit has a procedure whose `only with` names a kind of member that the household lacks.
 - Nobody is sent through a procedure that's listed as done for them.
-- Of the other procedures, a household one becomes one errand, and a personal one becomes one for
-  each member of its group. Each errand has its procedure's office, and all of its requirements and
-  results, for the right owners. What's held, awaited and wanted is what the household listed, and
-  so is the appointment. A booklet can only be made from such errands (src/faithful.stet).
+- The planner gets the catalog and the household just as they were read. Every other procedure is
+  one possible errand for the household, or one for each member of its group, with its office,
+  requirements and results, for the right people. What's held, awaited and wanted is what the
+  household listed, and so is the appointment (src/faithful.stet).
 - Moving a visit for an appointment costs no goal, and adds no visit or errand. Either the first
   visit to that office becomes visit 1 with the same errands, and the others keep their order, or
-  nothing changes and there's a reason to warn of (src/appointment.stet). That a visit is moved
-  whenever it can be is only tested.
-- A visit's bring-along list is enough for all its steps. It has only what's held by then, and no
-  copy that its steps could do without (src/roadmap.stet).
-- The list marks as kept as many of its copies as the visit surrenders. As many as aren't marked
-  come home again.
-- Without a warning to wait, a family that has made the earlier visits has the copies, however slow
-  the post is. A warning is given only if the visit needs more copies from the post than the earlier
-  visits did. It names the last earlier visit that has a copy sent, and says "earlier" only if none
-  has and a copy was awaited.
-- The numbers that `after` works out lose no copy and make none up. As many count as come as the
-  visits couldn't have been made without, with the booklet's substitutes, and the rest as awaited.
+  nothing changes and the plan has a warning (src/appointment.stet). That a visit is moved whenever
+  it can be is only tested. The moved visit may still have to wait for the post.
+- A visit's bring-along list is enough for all its steps, and has no spare copy. Everything on it is
+  held by then, once the post has come (src/roadmap.stet).
+- The list marks as kept the copies on it that the visit surrenders. The family comes home with at
+  least as many as aren't marked.
+- If a list doesn't say to wait, a family that has made the earlier visits has the copies, however
+  slow the post is.
+- A list says to wait only for a copy that no earlier visit has waited for. It names the last visit
+  before it that has one sent. If there's none, the copy was under `awaits`, and it says "earlier".
+- The numbers that `after` works out lose no copy and make none up. A copy from the post counts as
+  held only if the visits that were made needed it, and otherwise as awaited.
 - The only file that's written is `--out`, with the booklet's page, once the system has said that it
   isn't an input. Exit code 0 from `write` means that it was saved and reaches every goal, and 1
   that it was saved and doesn't (src/main.stet).
@@ -235,8 +240,8 @@ unless all of this holds, but only tested that the planner's proposals pass:
   household paper does for everyone, it counts once, and nobody uses a personal one beside it.
 - A household procedure appears at most once, and a personal one at most once for each member of
   its group.
-- Each of the household's goals is either promised and held at the end, or is named by an obstacle.
-  That the obstacle is the true reason is only tested.
+- Each of the household's goals is either promised and held at the end, once the post has come, or
+  is left open with a reason. That it's the true reason is only tested.
 
 **Only tested,** mostly against a slow model, on random towns with households of up to seven:
 - Reading the files.
@@ -266,6 +271,9 @@ a visit is moved for an appointment.
 
 **Not guaranteed.** The visits and errands aren't always the fewest possible.
 
+A substitute in the folder is meant to be chosen before one in the post, but that's only tested.
+REVIEWS.md has cases in which it isn't, even for an appointment's visit, so read that visit's list.
+
 Where several people compete for papers that offices keep, the search may give up on a goal, even
 one that has a route. It then says so, and names no paper or circle for that goal. It counts its
 work and reads no clock, so the same files give the same booklet on any computer. It gives up in 3
@@ -285,4 +293,5 @@ that. It settles 13 people who share two papers in one household procedure, and 
 gave up for no office in 400 drawn catalogs of 15 to 40 papers.
 
 Made-up catalogs of 300 procedures, with 12 people and 20 goals, took 2 to 13 seconds. The search
-gave up on a goal in 1 of those 48.
+gave up on a goal in 1 of those 48. Offices kept a tenth of the papers that they asked for. Where
+they kept a quarter, four such catalogs took from 4 seconds to over 3 minutes.

@@ -117,3 +117,137 @@ No rule forbids these, and most are named as gaps. Each was seen, and could hurt
 - **A catalog's folder can't have a link to a file outside it,** such as a shared languages.txt.
   Every command stops with "access is denied", and with advice about package.stet that isn't for a
   volunteer. Files in a subfolder are skipped without a word. README.md mentions neither.
+
+## 2027-01-09, at 9a9cbc6
+Three more bugs: a passport is handed in for nothing, the volunteer is sent after a circle that
+doesn't hold up the goal, and one that does is left out. The code is the same as in the review above,
+so its bugs still stand. There was no panic, lost file or run that took minutes.
+
+### What was tried
+- Small cases by hand, on which paper is handed in and on the volunteer's notes.
+- A made-up but lifelike catalog of 34 procedures, in which offices take originals and send them
+  back, with 2,120 drawn households of up to nine. About half of them also came back through `after`.
+- 20,000 drawn towns with odd entries, such as one paper twice in a requirement, or taken and issued
+  by the same procedure. The goals were the same with the procedures reversed, and after `after`.
+- 26,000 drawn towns, for one adult and for six who are alike. Each reached the same number of goals.
+- Other encodings, bare CR, Arabic commas and digits, odd numbers for N and for copies, a catalog cut
+  short, stray files in its folder, and odd paths for `--out`. This machine has no browser on its
+  PATH, so the page still hasn't been seen laid out.
+
+### Bugs, worst first
+Every office has an `address`, and every entry has a `name`. A paper in capitals is `for: household`,
+and any other is `for: each person`.
+
+**1. The passport is handed in, though the copy that's listed first is in the folder and is left over.**
+
+    procedure apply
+      office: hall
+      for: each person
+      needs: surrender copy or surrender passport
+      gives: permit
+    procedure open
+      office: bank
+      for: each person
+      needs: show card or surrender copy
+      gives: account
+
+    household H
+      language: de
+      holds: copy, passport, card
+      wants: permit, account
+    adult Amal
+
+- Right: the hall takes the copy, and the bank is shown the card. NOTES.md says that the substitute
+  wins "that's listed first, unless surrendering it could spoil the route". It can't here, since the
+  bank takes the card. With just `needs: show card` at the bank, the program does hand in the copy.
+- Seen: visit 1 takes the passport, with "Wird dort einbehalten". Visit 2 is shown the card, and no
+  list has the copy. The exit code is 0, and the terminal says nothing.
+
+The passport goes in the same way in these two cases, with `holds: copy, passport` and `wants: permit`:
+- `open` needs only `show copy`, and `apply` also needs `show account`. So the copy has been shown
+  at visit 1, and is free by visit 2.
+- In place of `open`, a second procedure at another office needs `surrender copy` and gives the
+  permit too. It isn't even in the booklet, which has one visit, to the hall.
+
+**2. A circle is said to hold up a goal that it has nothing to do with.**
+
+    procedure enrol
+      office: school
+      for: each person
+      needs: surrender VOUCHER
+      gives: course
+    procedure grant
+      office: jobcenter
+      for: household
+      needs: show ACCOUNT
+      gives: VOUCHER
+    procedure open
+      office: bank
+      for: household
+      needs: show LEASE
+      gives: ACCOUNT
+    procedure rent
+      office: landlord
+      for: household
+      needs: show ACCOUNT
+      gives: LEASE
+    procedure renew
+      office: embassy
+      for: each person
+      needs: surrender passport
+      gives: passport
+    procedure identify
+      office: hall
+      for: each person
+      gives: card
+    procedure insure
+      office: insurer
+      for: each person
+      needs: show passport or show card
+      gives: insurance
+
+    household H
+      language: de
+      holds: VOUCHER
+      wants: insurance, course
+    adult Amal
+    adult Karim
+
+- Right: Karim's course is open for want of a second voucher, which the circle of `ACCOUNT` and
+  `LEASE` cuts off. That's the only circle to report: NOTES.md says "only if it holds up a goal".
+  Both get their insurance with the card. Holding passports doesn't free the course, and holding a
+  `LEASE` does.
+- Seen: the terminal first gives `"passport" comes from "renew" (embassy), which needs "passport"`,
+  says to ask that office for a substitute, and ends with `Holds up: "course" (Karim)`. The true
+  circle comes after it, and the volunteer's sheet has both. So the volunteer takes it up with an
+  embassy, for nothing.
+
+**3. A circle isn't spelled out if a second paper is short too.** Take the first four procedures of
+bug 2, and let `enrol` need `surrender VOUCHER, surrender FORM`. The same two adults have
+`holds: VOUCHER, FORM` and `wants: course`.
+- Right: both shortages, and the circle of `ACCOUNT` and `LEASE`. Rule 5 asks for it, and NOTES.md
+  includes a circle "that cuts off another copy of a scarce paper". The program does spell it out
+  with `2 FORM`. It also does if the household holds nothing, though breaking the circle wouldn't be
+  enough there either.
+- Seen: only the two shortages, with no word that the reasons aren't certain. The volunteer is told
+  to ask for another voucher, and not that the jobcenter can't give one until the circle is broken.
+
+### For the owner to decide
+No rule forbids these. Each was seen, and could hurt a user.
+- **A remark after a name is printed in the booklet.** `adult Karim Haddad # no passport, see case
+  file` is all taken as his name. It's printed 26 times in the Haddads' booklet, on sheets that are
+  shown at counters, and the terminal doesn't show it. Should a `#` in a heading be refused?
+- **A baby's tax number "was issued already".** If a child is added to a file that has
+  `done: register`, the volunteer is told to ask whether its number is "lost, handed in or still in
+  the post". It was never issued, and the file can't say that the child came later.
+- **"To be sure of keeping a paper, list it first under `wants`" fails under a person.** If Amal's
+  only goal is her passport, a goal under `household` still comes first, and the passport is handed
+  in for it. The exit code is 1, with a note. README.md could say to list it under `household`.
+- **The search gives up more often than README.md's 3 in 1,000.** With the lifelike catalog, the
+  search for a goal or for its reasons gave up for 105 of 2,120 households, and said so. All but ten
+  had six people or more. They shared three copies of the registration, for which most offices would
+  also take a personal copy of a passport.
+- **Six people who are alike may each fare worse than one.** The visits, the copies handed in, the
+  first wait or the appointment differed in 16 of the 26,000 towns, either way. In one, each of six
+  hands in four papers where each of five hands in three, with the same visits and steps. In two,
+  an appointment went first for one adult, and not for six.

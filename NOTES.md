@@ -1,13 +1,7 @@
 # Notes
 
 ## Open questions about the spec
-- **What if the visit with the appointment can't be first?** It may need a paper from an earlier
-  visit, or hand in one that another visit or a goal can't do without. The ticket doesn't say, and
-  rules 1, 4 and 11 outrank it. Taken as: the booklet and the exit code stay as they are without the
-  line, and `write` warns on standard error. The visit isn't split, or moved part of the way.
-- **May "the same steps" be taken with other substitutes?** Taken as yes, since the appointment
-  counts for more than keeping a paper. They're the same procedures for the same people, in the same
-  order. Any visit may then hand in a paper that it would have kept, unless that costs a goal.
+None.
 
 ## Rules that must always hold
 1. No visit asks for a paper that we won't hold yet, or have already surrendered.
@@ -45,6 +39,10 @@
   waited for, and then the one that's listed first, unless surrendering it could spoil the route.
 - The steps within a visit aren't reordered to keep a paper.
 - Fewer visits and keeping a paper both come before not waiting for an awaited copy.
+- If the visit with the appointment can't be first, the booklet and the exit code stay as they are
+  without the line, and `write` warns. The visit isn't split, or moved part of the way.
+- For an appointment, the same steps may be taken with other substitutes. Any visit may then hand in
+  a paper that it would have kept, unless that costs a goal.
 - An appointment comes before keeping a paper and before not waiting. Its visit is moved last of
   all, and no visits are joined or moved after that.
 - The visit that's moved for an appointment does without an awaited copy if other substitutes allow

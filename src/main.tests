@@ -848,3 +848,64 @@ test "after keeps the appointment as written until a visit to its office is made
     expect result.stdout.contains("appointment") == is_kept
   })
 }
+
+// The lines of the file that `after` prints, apart from those that never change.
+fn standing_after(made: Int, catalog_text: Str, people: Str) -> List<Text> {
+  write_file("catalog.txt", catalog_text)
+  write_file("family.txt", cases.household_text(people))
+  result = run_command("after catalog.txt family.txt {made}")
+  expect result.exit_code == 0 and result.stderr == ""
+  result.stdout.lines()
+    .map(line => Text(line.trim()))
+    .filter(line => ["holds", "awaits", "done", "adult"].any(key => line.starts_with(key)))
+}
+
+test "the hall takes the copy if the bank can do without it, and else the passport" with scenarios {
+  with_tool(() => {
+    text = cases.catalog_text("copy passport permit card account", [
+      "apply at hall for each person; needs: surrender copy or surrender passport; gives: permit",
+      "open at bank for each person; needs: show card or surrender copy; gives: account",
+    ])
+
+    people = "; holds: copy, passport; wants: permit, account\nadult Amal; holds: card\nadult Karim"
+    expect standing_after(2, text, people) == [
+      "adult Amal",
+      "holds: passport, permit, card, account",
+      "done: apply, open",
+      "adult Karim",
+      "holds: permit, account",
+      "done: apply, open",
+    ]
+  })
+}
+
+test "a copy is handed in once it's been shown, whatever other procedures would take"
+    with scenarios {
+  with_tool(() => {
+    text = cases.catalog_text("copy passport permit account certificate", [
+      "apply at hall for each person; needs: surrender copy or surrender passport, show account; gives: permit",
+      "open at bank for each person; needs: show copy; gives: account",
+      "exchange at embassy for each person; needs: surrender copy; gives: certificate",
+    ])
+
+    expect standing_after(2, text, "; holds: copy, passport; wants: permit\nadult Amal")
+      == ["adult Amal", "holds: passport, permit, account", "done: apply, open"]
+  })
+}
+
+test "a letter that the visit waits for anyway is handed in before the passport" with scenarios {
+  with_tool(() => {
+    text = cases.catalog_text("REGISTRATION letter ACCOUNT passport CARD", [
+      "register at hall for household; gives: REGISTRATION; posts: letter",
+      "open at bank for household; needs: show REGISTRATION, show letter; gives: ACCOUNT",
+      "order-card at bank for household; needs: show ACCOUNT, surrender letter or surrender passport; gives: CARD",
+    ])
+
+    expect standing_after(2, text, "; holds: passport; wants: CARD\nadult Amal") == [
+      "holds: REGISTRATION, ACCOUNT, CARD",
+      "done: register, open, order-card",
+      "adult Amal",
+      "holds: passport",
+    ]
+  })
+}

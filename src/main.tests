@@ -909,3 +909,41 @@ test "a letter that the visit waits for anyway is handed in before the passport"
     ]
   })
 }
+
+test "a photo in the folder is handed in before a letter that's been sent for" with scenarios {
+  with_tool(() => {
+    text = cases.catalog_text("REGISTRATION letter photo ACCOUNT", [
+      "register at hall for household; gives: REGISTRATION; posts: letter",
+      "open at bank for household; needs: show REGISTRATION, surrender letter or surrender photo; gives: ACCOUNT",
+    ])
+
+    expect standing_after(2, text, "; holds: 4 photo; wants: ACCOUNT\nadult Amal") == [
+      "holds: REGISTRATION, ACCOUNT",
+      "done: register, open",
+      "adult Amal",
+      "holds: 3 photo",
+      "awaits: letter",
+    ]
+  })
+}
+
+test "a card that's held, or has been waited for, spares the wait for a tax number" with scenarios {
+  with_tool(() => {
+    text = cases.catalog_text("REGISTRATION tax-id card NOTICE ACCOUNT", [
+      "register at hall for household; gives: REGISTRATION; posts: tax-id, card",
+      "ask at jobcenter for household; needs: show card; gives: NOTICE",
+      "open at bank for household; needs: show NOTICE, show tax-id or show card; gives: ACCOUNT",
+    ])
+
+    expect standing_after(3, text, "; wants: ACCOUNT\nadult Amal; holds: card\nadult Karim") == [
+      "holds: REGISTRATION, NOTICE, ACCOUNT",
+      "done: register, ask, open",
+      "adult Amal",
+      "holds: card",
+      "awaits: tax-id, card",
+      "adult Karim",
+      "holds: card",
+      "awaits: tax-id",
+    ]
+  })
+}

@@ -1,0 +1,140 @@
+import ./model { Copies, Folder, Job, Town }
+import ./planner
+import ./roadmap { Roadmap }
+
+// A job of the model, with what's put on the counter for each of its requirements.
+data Task { job: Job, uses: List<List<Copies>> }
+
+// The job's needs, with those of one requirement together.
+fn requirements(job: Job) -> List<List<List<Copies>>> {
+  var all = List<List<List<Copies>>>()
+  for n, need in job.needs {
+    if need[0].joint is none or n == 0 or job.needs[n - 1][0].joint != need[0].joint {
+      all.push([])
+    }
+
+    all[all.size - 1].push(need)
+  }
+
+  all
+}
+
+fn tasks_of(town: Town, map: Roadmap) -> List<List<Task>> {
+  map.visits.map(visit => visit.steps.map(step => {
+    job = town.jobs[Int(step.errand)]
+    chosen =
+      step.uses.map(use => (town.case.document(use.document), Int(use.count), use.is_surrendered))
+    var uses = List<List<Copies>>(), n = 0
+    for needs in requirements(job) {
+      way = model.combinations(needs).first_where(
+        way => way.map(it => (it.name, it.count, it.is_marked)) == chosen[n..n + way.size]
+      ) else panic("every requirement is met")
+      uses.push(way)
+      n += needs.size
+    }
+
+    Task { job, uses }
+  }))
+}
+
+// Makes the visits, and lets a copy come by post only when a step is stuck without it. Returns what
+// has come by each visit, or none if a paper is missing or a goal is lost.
+fn waits(town: Town, visits: [List<Task>], goals: [Text]) -> List<Folder>? {
+  var folder = town.held, in_post = town.awaited, come = Folder(), all = List<Folder>()
+  for tasks in visits {
+    for task in tasks {
+      uses = task.uses.join([])
+      for use in uses {
+        while model.presented(folder, uses.filter(it => it.name == use.name)) is none {
+          if (in_post.get(use.name) else 0) == 0 { return none }
+          in_post[use.name] -= 1
+          folder.increment(use.name)
+          come.increment(use.name)
+        }
+      }
+
+      folder = try model.presented(folder, uses)
+      model.receive(edit folder, task.job.results.filter(result => not result.is_marked))
+    }
+
+    for task in tasks {
+      model.receive(edit in_post, task.job.results.filter(it => it.is_marked))
+    }
+
+    all.push(come)
+  }
+
+  if goals.any(goal => not model.has_all(folder, [goal]) and not model.has_all(in_post, [goal])) {
+    return none
+  }
+
+  all
+}
+
+fn has_more(folder: Folder, than: Folder, name: Str) -> Bool {
+  (folder.get(name) else 0) > (than.get(name) else 0)
+}
+
+// The rank of the worst of these uses, as NOTES.md gives it. With them, the copies in `come` have
+// to have come by their visit, and without them those in `anyway`.
+fn rank(uses: [Copies], needs: [List<Copies>], come: Folder, anyway: Folder) -> (Bool, Bool, Int) {
+  uses
+      .map(
+        use => (
+          use.is_marked,
+          has_more(come, anyway, use.name),
+          needs.filter_map(need => need.find(use))[0],
+        )
+      )
+      .max()
+    else panic("a switch changes a use")
+}
+
+// Each harmless way to meet one requirement alone, and whether it ranks higher than the roadmap's.
+fn harmless_switches(town: Town, map: Roadmap) -> List<(Text, Bool)> {
+  goals = map.goals.map(goal => town.case.document(goal))
+  visits = tasks_of(town, map)
+  before = waits(town, visits, goals) else panic("the roadmap is sound")
+  var found = List<(Text, Bool)>()
+  for v, tasks in visits {
+    for t, task in tasks {
+      for r, needs in requirements(task.job) {
+        var changed = copy visits
+        changed[v][t].uses[r] = []
+        anyway = waits(town, changed, goals) else panic("asking for less does no harm")
+        for way in model.combinations(needs).filter(way => way != task.uses[r]) {
+          changed[v][t].uses[r] = way
+          after = waits(town, changed, goals) else continue
+          if any w in 0..after.size {
+            after[w].any((name, _) => has_more(after[w], before[w], name))
+          } {
+            continue
+          }
+
+          taken = way.filter(use => not task.uses[r].has(use))
+          spared = task.uses[r].filter(use => not way.has(use))
+          is_better =
+            rank(taken, needs, after[v], anyway[v]) < rank(spared, needs, before[v], anyway[v])
+          found.push(("{task.job.name}: {taken.map(use => use.name)}", is_better))
+        }
+      }
+    }
+  }
+
+  found
+}
+
+test "no harmless switch of one requirement leads to a better substitute" {
+  set_time_limit(180s)
+  has_appointment = each(false, true)
+  var harmless = 0
+  for seed in 0..6000 {
+    var town = model.any_small(u64(seed))
+    if has_appointment { town = town.with_any_appointment(u64(seed)) }
+    switches = harmless_switches(town, planner.plan(town.case.work).map)
+    expect (seed, switches.filter(((_, is_better)) => is_better)) == (seed, [])
+    harmless += switches.size
+  }
+
+  expect harmless > 2000
+}

@@ -1,7 +1,9 @@
 # Notes
 
 ## Open questions about the spec
-None.
+- **Does a switch add a wait if it only puts one off?** If visit 2 does without a letter that
+  visit 4 needs too, the warning moves to visit 4. Taken as no: a wait is added only if some copy
+  has to come sooner than it had to, or has to come at all.
 
 ## Rules that must always hold
 1. No visit asks for a paper that we won't hold yet, or have already surrendered.
@@ -18,6 +20,9 @@ None.
 10. If we follow part of a booklet and get a new one from the updated file, it promises the same
     goals, unless the search gives up.
 11. An appointment never costs us a goal, and never adds a visit or an errand.
+12. We never hand in a paper, or wait for one, where one harmless switch to a better substitute
+    would spare it.
+13. Such a switch never costs us a goal, or adds a visit or an errand.
 
 ## Other rules
 - A person is "concerned" if they want a paper, or need it on the way to one. A household procedure
@@ -37,6 +42,11 @@ None.
   left. So of many hard goals, the later ones are given up sooner.
 - Among substitutes that are at hand, showing beats surrendering. Next a paper wins that needn't be
   waited for, and then the one that's listed first, unless surrendering it could spoil the route.
+  A copy that this visit or an earlier one has to wait for anyway counts as at hand.
+- A switch of one requirement is harmless if, on this booklet's own steps, no goal is lost, every
+  other step keeps its papers, and no wait is added. Each one to a substitute that ranks higher is
+  made, with an appointment too. It stands even if it undoes another way to share out the papers.
+- Where a household paper does for everyone, it's used if it ranks higher for any one member.
 - The steps within a visit aren't reordered to keep a paper.
 - Fewer visits and keeping a paper both come before not waiting for an awaited copy.
 - If the visit with the appointment can't be first, the booklet and the exit code stay as they are

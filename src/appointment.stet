@@ -1,8 +1,10 @@
 // Puts the visit for which the household has an appointment first, if the papers allow it.
 import ./catalog { OfficeId }
+import ./paperwork { ErrandId, Use }
 import ./rehearsal
 import ./roadmap { Roadmap, Step, Visit }
 import ./substitutes
+import ./switching
 
 // Why a roadmap doesn't begin at the appointment's office. `at` is the position of its first visit
 // there.
@@ -75,14 +77,19 @@ pub fn put_first(map: Roadmap, attempts: Int) -> Outcome {
     :gave_up => return Outcome { map, setback: :gave_up(at) }
   }
 
-  visits = moved.map(visit => Visit {
-    office: visit.office,
-    steps: visit.steps.map(step => Step { errand: step.errand, uses: chosen[step.errand] }),
-  })
+  visits = with_uses(moved, chosen)
 
   // An appointment can't wait for the post, so the copies in the folder go to it if they can.
-  best = rehearsal.find(map.work, visits, 1, _ => true) else visits
+  unaided = rehearsal.find(map.work, visits, 1, _ => true) else visits
+  best = switching.improved(map.work, map.goals, unaided) else unaided
   Outcome {
     map: roadmap.checked(map.work, map.goals, best) else panic("the moved visits are unsound"),
   }
+}
+
+fn with_uses(visits: [Visit], chosen: Map<ErrandId, List<Use>>) -> List<Visit> {
+  visits.map(visit => Visit {
+    office: visit.office,
+    steps: visit.steps.map(step => Step { errand: step.errand, uses: chosen[step.errand] }),
+  })
 }

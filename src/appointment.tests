@@ -145,12 +145,18 @@ test "a visit goes first whenever the model could then reach the same goals" {
       moved += 1
       if roadmap.checked(usual.work, usual.goals, unchanged) is none {
         chosen_anew += 1
-      } else {
-        // Where the old substitutes would still do, no more is handed in.
-        allowed = handed_in(town, usual.visits)
-        expect handed_in(town, plan.map.visits)
-          .all((name, count) => count <= (allowed.get(name) else 0))
+        continue
       }
+
+      // Where the old substitutes would still do, no more is handed in, unless the new order allows
+      // a switch to a better one.
+      :found(uses) = substitutes.find(usual.work, usual.goals, unchanged, routes.thorough)
+        else panic("the old substitutes would do")
+      chosen = with_uses(unchanged, uses)
+      is_switched = switching.improved(usual.work, usual.goals, chosen) is not none
+      allowed = handed_in(town, usual.visits)
+      expect handed_in(town, if is_switched { chosen } else { plan.map.visits })
+        .all((name, count) => count <= (allowed.get(name) else 0))
     }
   }
 

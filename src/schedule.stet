@@ -5,6 +5,7 @@ import ./keeping
 import ./paperwork { Counts, DocumentId, ErrandId, Paperwork, Use }
 import ./post { Post }
 import ./roadmap { Step, Visit }
+import ./switching
 import ./waiting
 
 // How many unfinished schedules are followed at a time. Up to this many, every order of offices is
@@ -171,12 +172,25 @@ fn Draft.can_go_first(self, work: Paperwork, goals: [DocumentId], first: Step) -
   goals.all(goal => held[goal] > 0)
 }
 
+// Rearranges the visits and switches to better substitutes, until neither can be done. They may
+// undo each other where substitutes differ in their numbers of copies, and the switches then stand.
+pub fn tidied(work: Paperwork, goals: [DocumentId], take all: List<Visit>) -> List<Visit> {
+  var seen = Set<List<Visit>>()
+  while not seen.has(all) {
+    seen.add(all)
+    arranged = rearranged(work, goals, all)
+    all = switching.improved(work, goals, arranged) else return arranged
+  }
+
+  all
+}
+
 // Joins visits to the same office, strikes out steps, moves visits to keep papers and puts off the
 // wait for awaited ones, until none of those can be done. This ends, since none of them loses what
 // one that's named before it has gained. `visits` can miss a join where an office takes a paper and
 // issues it again, since it never reorders the steps that are left. A route can have a step to
 // spare if the search for one without it gave up.
-pub fn tidied(work: Paperwork, goals: [DocumentId], take all: List<Visit>) -> List<Visit> {
+fn rearranged(work: Paperwork, goals: [DocumentId], take all: List<Visit>) -> List<Visit> {
   loop {
     fewer = join_two(work, goals, all) else strike_one(work, goals, all)
     better = fewer else keeping.reordered(work, all) else waiting.shortened(work, all)

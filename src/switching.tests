@@ -1,5 +1,7 @@
+import ./cases
 import ./model { Copies, Folder, Job, Town }
 import ./planner
+import ./rehearsal
 import ./roadmap { Roadmap }
 
 // A job of the model, with what's put on the counter for each of its requirements.
@@ -137,4 +139,46 @@ test "no harmless switch of one requirement leads to a better substitute" {
   }
 
   expect harmless > 2000
+}
+
+// The papers that are put on the counters.
+fn papers_used(papers: Str, procedures: [Text], people: Str) -> Text {
+  case = cases.of(papers, procedures.map(line => line[..]), people)
+  visits = planner.plan(case.work).map.visits
+  rehearsal.all_uses(visits).map(use => case.document(use.document)).join(" ")
+}
+
+test "steps that share a letter don't wait for it, unless one of them has to" {
+  (more, expected) = each(("", "X CARD X CARD"), (", show TAX", "X TAX TAX X TAX TAX"))
+  procedures = [
+    Text("register at hall for household; gives: X; posts: TAX, CARD"),
+    "open at bank for each person; needs: show X, show TAX or show CARD{more}; gives: account",
+  ]
+
+  people = "; holds: CARD; wants: account\nadult Ann\nadult Bo"
+  expect papers_used("X TAX CARD account", procedures, people) == expected
+}
+
+test "a letter that's shown and then handed in isn't waited for if both steps can do without" {
+  procedures: List<Text> = [
+    "register at hall for household; gives: X; posts: LETTER",
+    "open at bank for household; needs: show X, show LETTER or show CARD; gives: Y",
+    "order at bank for household; needs: show Y, surrender LETTER or surrender PHOTO; gives: Z",
+  ]
+
+  people = "; holds: CARD, 4 PHOTO; wants: Z\nadult Ann"
+  expect papers_used("X Y Z LETTER CARD PHOTO", procedures, people) == "X CARD Y PHOTO"
+}
+
+test "a wait is put off to the visit that can't do without the letter, but never brought forward" {
+  requirement = each("show LETTER or show CARD", "surrender LETTER or surrender CARD")
+
+  procedures = [
+    Text("register at hall for household; gives: X; posts: 2 LETTER"),
+    "open at bank for household; needs: show X, {requirement}; gives: Y",
+    "insure at insurer for household; needs: show Y, show LETTER; gives: Z",
+  ]
+
+  people = "; holds: 4 CARD; wants: Z\nadult Ann"
+  expect papers_used("X Y Z LETTER CARD", procedures, people) == "X CARD Y LETTER"
 }

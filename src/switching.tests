@@ -141,6 +141,49 @@ test "no harmless switch of one requirement leads to a better substitute" {
   expect harmless > 2000
 }
 
+// The visit's tasks, with papers from the `folder` shown in place of this one wherever they can be.
+fn showing_others(take tasks: List<Task>, name: Str, folder: Folder) -> List<Task> {
+  for edit task in tasks {
+    for r, needs in requirements(task.job) {
+      if not task.uses[r].any(use => use.name == name) { continue }
+      task.uses[r] = model.combinations(needs).first_where(
+        way => way.all(use => not use.is_marked and use.name != name)
+          and model.presented(folder, way) is not none
+      ) else continue
+    }
+  }
+
+  tasks
+}
+
+test "no visit waits for a letter if its steps could all show something from the folder" {
+  set_time_limit(180s)
+  var waited = 0
+  for seed in 0..6000 {
+    town = model.hamlet(u64(seed)).halfway(u64(seed))
+    visits = tasks_of(town, planner.plan(town.case.work).map)
+    before = waits(town, visits, []) else panic("the roadmap is sound")
+    handed_in = model.handed_in(visits.join([]).flat_map(task => task.uses.join([])))
+    for v, come in before {
+      earlier = before.get(v - 1) else Folder()
+      var folder = copy town.held
+      for name, count in earlier { folder.get_or_insert(name, 0) += count }
+      for name, count in handed_in { folder.get_or_insert(name, 0) -= count }
+      folder.retain((_, count) => count > 0)
+      for name, _ in come {
+        if not has_more(come, earlier, name) { continue }
+        var changed = copy visits
+        changed[v] = showing_others(visits[v], name, folder)
+        after = waits(town, changed, []) else panic("those papers are never handed in")
+        expect (seed, has_more(come, after[v], name)) == (seed, false)
+        waited += 1
+      }
+    }
+  }
+
+  expect waited > 1000
+}
+
 // The papers that are put on the counters.
 fn papers_used(papers: Str, procedures: [Text], people: Str) -> Text {
   case = cases.of(papers, procedures.map(line => line[..]), people)

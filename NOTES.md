@@ -46,6 +46,7 @@
 - A switch of one requirement is harmless if, on this booklet's own steps, no goal is lost, every
   other step keeps its papers, and no wait is added. Each one to a substitute that ranks higher is
   made, with an appointment too. It stands even if it undoes another way to share out the papers.
+- Requirements of one visit that share a letter are switched together, if that spares the wait.
 - Where a household paper does for everyone, it's used if it ranks higher for any one member.
 - The steps within a visit aren't reordered to keep a paper.
 - Fewer visits and keeping a paper both come before not waiting for an awaited copy.

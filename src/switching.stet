@@ -9,53 +9,91 @@ import ./roadmap { Step, Visit }
 
 data Booklet { work: read Paperwork, goals: [DocumentId], visits: List<Visit> }
 
+// A requirement that has substitutes. It's the needs from `first` up to `end` of one step.
+data Place { visit: Size, step: Size, first: Size, end: Size }
+
 // Makes each harmless switch to a substitute that ranks higher. Returns none if there isn't one.
 // This ends, since a switch spares a surrender or a wait, or else moves up the list.
 pub fn improved(work: Paperwork, goals: [DocumentId], all: [Visit]) -> List<Visit>? {
   var booklet = Booklet { work, goals, visits: all }
+  places = booklet.places()
   loop {
     before = copy booklet.visits
-    for v in 0..all.size { booklet.switch_at(v) }
+    for v in 0..all.size {
+      booklet.spare_waits(v, places.filter(place => place.visit == v))
+    }
+
+    for place in places { booklet.switch(place) }
     if booklet.visits == before { break }
   }
 
   if booklet.visits == all { none } else { booklet.visits }
 }
 
-// Gives each requirement of a visit, in turn, its best harmless substitute.
-fn Booklet.switch_at(edit self, v: Size) {
-  for s in 0..@visits[v].steps.size {
-    errand = @work.errands[@visits[v].steps[s].errand]
-    for first, need in errand.needs {
-      if need.choices.size == 1 or errand.is_joined(first) { continue }
-      var end = first + 1
-      while errand.is_joined(end) { end += 1 }
-      @visits[v].steps[s].uses = @switched(v, @visits[v].steps[s], first, end)
+fn Booklet.places(self) -> List<Place> {
+  var found = List<Place>()
+  for v, visit in @visits {
+    for s, step in visit.steps {
+      errand = @work.errands[step.errand]
+      for n, need in errand.needs {
+        if errand.is_joined(n) {
+          found[found.size - 1].end += 1
+        } else if need.choices.size > 1 {
+          found.push(Place { visit: v, step: s, first: n, end: n + 1 })
+        }
+      }
     }
+  }
+
+  found
+}
+
+fn Booklet.documents_at(self, place: Place) -> List<DocumentId> {
+  @visits[place.visit].steps[place.step].uses[place.first..place.end].map(use => use.document)
+}
+
+// Requirements that share a letter each take it as waited for anyway. So they're switched away from
+// it together, and that stands if it spares a wait.
+fn Booklet.spare_waits(edit self, v: Size, places: [Place]) {
+  for document in Set.of(places.flat_map(place => @documents_at(place))) {
+    come = @planned_arrivals(document)
+    if come[v] == (come.get(v - 1) else 0) { continue }
+    planned = copy @visits[v]
+    for place in places {
+      if @documents_at(place).has(document) { @switch(place, shunned: document) }
+    }
+
+    if @planned_arrivals(document)[v] == come[v] { @visits[v] = planned }
   }
 }
 
-// The step's uses, with the best harmless choices for the needs of one requirement. In a joint one,
-// the household's paper wins if it's better for any member.
-fn Booklet.switched(self, v: Size, step: Step, first: Size, end: Size) -> List<Use> {
-  rest = Step { ..step, uses: copy step.uses[..first] + step.uses[end..] }
+// Gives a requirement its best harmless substitute. In a joint one, the household's paper wins if
+// it's better for any member. A `shunned` document ranks as one that has to be waited for.
+fn Booklet.switch(edit self, place: Place, shunned: DocumentId? = none) {
+  step = @visits[place.visit].steps[place.step]
+  rest = Step { ..step, uses: copy step.uses[..place.first] + step.uses[place.end..] }
   var uses = copy step.uses
-  for n in first..end {
+  for n in place.first..place.end {
     uses[n] = @work.errands[step.errand].needs[n].choices
-        .filter(use => @is_harmless(use, step, rest))
-        .min_by(use => (use.is_surrendered, @causes_wait(use, v, rest)))
+        .filter(use => @is_harmless(use, rest))
+        .min_by(
+          use => (
+            use.is_surrendered,
+            shunned == use.document or @causes_wait(use, place.visit, rest),
+          )
+        )
       else panic("it's harmless to keep to a choice")
   }
 
-  choosing.pooled(@work, step.errand, uses)
+  @visits[place.visit].steps[place.step].uses = choosing.pooled(@work, step.errand, uses)
 }
 
 fn with_use(step: Step, use: Use) -> Step { Step { ..step, uses: step.uses + [use] } }
 
-// Whether it's harmless if the `planned` step has this use beside the `rest` of its uses.
-fn Booklet.is_harmless(self, use: Use, planned: Step, rest: Step) -> Bool {
+// Whether it's harmless if a step has this use beside the `rest` of its uses.
+fn Booklet.is_harmless(self, use: Use, rest: Step) -> Bool {
   after = @arrivals(use.document, with_use(rest, use)) else return false
-  before = @arrivals(use.document, planned) else panic("the planned visits are sound")
+  before = @planned_arrivals(use.document)
   every v, count in after { count <= before[v] }
 }
 
@@ -64,15 +102,19 @@ fn Booklet.causes_wait(self, use: Use, v: Size, rest: Step) -> Bool {
   @arrivals(use.document, with_use(rest, use))?.get(v) != @arrivals(use.document, rest)?.get(v)
 }
 
+fn Booklet.planned_arrivals(self, document: DocumentId) -> List<Int> {
+  @arrivals(document, none) else panic("the planned visits are sound")
+}
+
 // How many copies of the document have to have come by post for each visit, if one step is
 // `changed`. Returns none if a step or a goal would then be short of a copy.
-fn Booklet.arrivals(self, document: DocumentId, changed: Step) -> List<Int>? {
+fn Booklet.arrivals(self, document: DocumentId, changed: Step?) -> List<Int>? {
   var sent: Int = @work.awaited[document]
   var without_post = @work.held[document] - sent, come = 0, all = List<Int>()
   for visit in @visits {
     var posted = 0
     for planned in visit.steps {
-      step = if planned.errand == changed.errand { changed } else { planned }
+      step = if changed is some(other) and other.errand == planned.errand { other } else { planned }
       var kept = 0
       for use in step.uses {
         if use.document != document { continue }

@@ -947,3 +947,22 @@ test "a card that's held, or has been waited for, spares the wait for a tax numb
     ]
   })
 }
+
+test "however many we are, the appointment takes the copies and not the awaited letters"
+    with scenarios {
+  with_tool(() => {
+    size = each(4, 5, 6, 14)
+    text = cases.catalog_text("copy letter registration photo insurance account", [
+      "register at hall for each person; needs: surrender copy or surrender letter; gives: registration",
+      "insure at insurer for each person; needs: surrender photo; gives: insurance",
+      "open at bank for each person; needs: surrender letter or surrender photo or surrender copy; gives: account",
+    ])
+
+    adults = List.filled_by(size, n => "adult P{n}")
+    people = "; appointment: bank; holds: photo, copy; awaits: letter"
+      + "; wants: registration, insurance, account\n{adults.join("\n")}"
+    expect standing_after(1, text, people)
+      == adults.flat_map(adult => [adult, "holds: photo, account", "awaits: letter", "done: open"])
+    expect write_for(text, people).stderr == ""
+  })
+}

@@ -1,3 +1,4 @@
+import random
 import ./cases
 import ./model { Copies, Town }
 import ./paperwork { Paperwork }
@@ -178,4 +179,71 @@ test "the search doesn't give up in large towns" {
   }
 
   expect moved > 200
+}
+
+// Whether one of each list's papers can be handed in, out of these copies.
+fn can_hand_in(lists: [List<Text>], copies: model.Folder) -> Bool {
+  papers = lists.first() else return true
+  papers.any(
+    name => model.presented(copies, [Copies { name, count: 1, is_marked: true }]) is some(left)
+      and can_hand_in(lists[1..], left)
+  )
+}
+
+// Each office takes one of a few personal papers, so every member can be judged alone.
+test "the appointment waits only if some member can't help it, however many they are" {
+  set_time_limit(180s)
+  var spared = 0, waited = 0
+  for seed in 0..1500 {
+    var rng = random.new(u64(seed))
+    accepted = List.filled_by(3 + rng.below(2), _ => {
+      var papers: List<Text> = ["a", "b", "c", "letter"]
+      rng.shuffle(edit papers)
+      copy papers[..1 + rng.below(3)]
+    })
+
+    // If the others need its result, the appointment's visit is the first anyway.
+    booked = rng.below(accepted.size)
+    after_booked = if rng.below(3) == 0 { ", show x{booked}" } else { "" }
+    procedures = List.filled_by(accepted.size, n => {
+      subject = if rng.below(3) == 0 { "household" } else { "each person" }
+      choices = accepted[n].map(paper => "surrender {paper}").join(" or ")
+      "p{n} at o{n} for {subject}; needs: {choices}{if n == booked { "" } else { after_booked }}; gives: x{n}"
+    })
+
+    results = List.filled_by(accepted.size, n => "x{n}")
+    names = List.filled_by(1 + rng.below(14), n => "P{n}")
+    one_person = "; holds: a, b, c; awaits: letter; wants: {results.join(", ")}"
+    if not can_hand_in(accepted, Map.of(["a", "b", "c", "letter"], paper => (Text(paper), 1))) {
+      continue
+    }
+
+    case = cases.of(
+      "a b c letter {results.join(" ")}",
+      procedures.map(line => line[..]),
+      "; appointment: o{booked}{one_person}{names.map(name => "\nadult {name}").join("")}",
+    )
+
+    plan = planner.plan(case.work)
+    expect plan.setback is none and plan.map.goals == case.work.goals
+    if plan.map.bring_along(0).all(item => item.awaited_from is none) {
+      spared += 1
+      continue
+    }
+
+    var lists = copy accepted
+    lists[booked].retain(paper => paper != "letter")
+    kept = rehearsal.all_uses(plan.map.visits)
+      .filter(use => use.is_surrendered)
+      .map(use => case.document(use.document))
+    is_avoidable = names.all(name => {
+      own = kept.filter_map(it => it.strip_suffix("/{name}"))
+      can_hand_in(lists, Map.of(own, paper => (Text(paper), 1)))
+    })
+
+    expect (seed, is_avoidable) == (seed, false)
+    waited += 1
+  }
+
+  expect spared > 500 and waited > 50
 }

@@ -56,8 +56,8 @@
   a paper that it would have kept, unless that costs a goal.
 - An appointment comes before keeping a paper and before not waiting. Its visit is moved last of
   all, and no visits are joined or moved after that.
-- The visit that's moved for an appointment does without an awaited copy if other substitutes allow
-  it, with no more copies of any paper handed in.
+- The appointment's visit does without an awaited copy if other substitutes allow it, with no more
+  copies of any paper handed in. That's so too if it was the first anyway.
 - A visit needs an awaited copy if it couldn't be made with what's held, handed over, or posted by
   the booklet's earlier visits. Within a visit, the earlier steps get the copies that are at hand.
 - The visit that waits doesn't switch to a substitute that it would have to wait for too.

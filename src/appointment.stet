@@ -1,7 +1,6 @@
 // Puts the visit for which the household has an appointment first, if the papers allow it.
 import ./catalog { OfficeId }
-import ./paperwork { ErrandId, Use }
-import ./rehearsal
+import ./paperwork { ErrandId, Paperwork, Use }
 import ./roadmap { Roadmap, Step, Visit }
 import ./substitutes
 import ./switching
@@ -10,7 +9,9 @@ import ./switching
 // there.
 pub type Setback = no_visit | short_of_papers(at: Size) | gave_up(at: Size)
 
-pub data Outcome { map: Roadmap, setback: Setback? = none }
+// If `may_wait_in_vain`, the appointment's visit is first but waits for the post, and the search
+// for substitutes that would spare that was given up.
+pub data Outcome { map: Roadmap, setback: Setback? = none, may_wait_in_vain: Bool = false }
 
 // The same office and the same errands in the same order, whatever the substitutes.
 spec fn is_alike(a: Visit, b: Visit) -> Bool {
@@ -33,7 +34,7 @@ spec fn is_moved(before: [Visit], at: Int, after: [Visit]) -> Bool {
   }
 }
 
-// The search for substitutes is allowed this many failed `attempts`.
+// Each search for substitutes is allowed this many failed `attempts`.
 pub fn put_first(map: Roadmap, attempts: Int) -> Outcome {
   claim identical(result.map.work, map.work)
 
@@ -61,14 +62,21 @@ pub fn put_first(map: Roadmap, attempts: Int) -> Outcome {
   // Nothing else changes the visits, or their substitutes.
   claim if result.setback is not none
       or map.work.appointment is none
-      or is_first_at(map.visits, map.work.appointment, 0) {
+      or (is_first_at(map.visits, map.work.appointment, 0)
+        and not begins_with_wait(map.work, map.visits)) {
     result.map.visits == map.visits
   }
 
   office = map.work.appointment else return Outcome { map }
   at = map.visits.find_where(visit => visit.office == office)
     else return Outcome { map, setback: :no_visit }
-  if at == 0 { return Outcome { map } }
+  if at == 0 {
+    return if begins_with_wait(map.work, map.visits) {
+      settled(map, map.visits, attempts)
+    } else {
+      Outcome { map }
+    }
+  }
 
   moved = [map.visits[at]] + map.visits[..at] + map.visits[at + 1..]
   chosen = match substitutes.find(map.work, map.goals, moved, attempts) {
@@ -77,13 +85,36 @@ pub fn put_first(map: Roadmap, attempts: Int) -> Outcome {
     :gave_up => return Outcome { map, setback: :gave_up(at) }
   }
 
-  visits = with_uses(moved, chosen)
+  settled(map, with_uses(moved, chosen), attempts)
+}
 
-  // An appointment can't wait for the post, so the copies in the folder go to it if they can.
-  unaided = rehearsal.find(map.work, visits, 1, _ => true) else visits
-  best = switching.improved(map.work, map.goals, unaided) else unaided
+fn begins_with_wait(work: Paperwork, visits: [Visit]) -> Bool {
+  visits[0].steps.any(
+    step => step.uses.any(use => roadmap.count_come(work, visits[..1], use.document) > 0)
+  )
+}
+
+// An appointment can't wait for the post, so the copies in the folder go to it if they can. A
+// switch to a better substitute changes which copies are handed in, and so may open another way to
+// that.
+fn settled(map: Roadmap, take visits: List<Visit>, attempts: Int) -> Outcome {
+  var has_given_up = false
+  loop {
+    has_given_up = false
+    if begins_with_wait(map.work, visits) {
+      match substitutes.find_unaided(map.work, visits, attempts) {
+        :found(chosen) => visits = with_uses(visits, chosen)
+        :impossible => {}
+        :gave_up => has_given_up = true
+      }
+    }
+
+    visits = switching.improved(map.work, map.goals, visits) else break
+  }
+
   Outcome {
-    map: roadmap.checked(map.work, map.goals, best) else panic("the moved visits are unsound"),
+    map: roadmap.checked(map.work, map.goals, visits) else panic("the moved visits are unsound"),
+    may_wait_in_vain: has_given_up,
   }
 }
 

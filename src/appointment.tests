@@ -173,7 +173,8 @@ test "the search doesn't give up in large towns" {
       work = Paperwork { ..map.work, appointment: visit.office }
       booked = roadmap.checked(work, map.goals, map.visits) else panic("the visits are the same")
       outcome = put_first(booked, routes.thorough)
-      expect (seed, outcome.setback is some(:gave_up(_))) == (seed, false)
+      expect (seed, outcome.setback is some(:gave_up(_)) or outcome.may_wait_in_vain)
+        == (seed, false)
       if outcome.map.visits != map.visits { moved += 1 }
     }
   }
@@ -225,7 +226,7 @@ test "the appointment waits only if some member can't help it, however many they
     )
 
     plan = planner.plan(case.work)
-    expect plan.setback is none and plan.map.goals == case.work.goals
+    expect plan.setback is none and not plan.may_wait_in_vain and plan.map.goals == case.work.goals
     if plan.map.bring_along(0).all(item => item.awaited_from is none) {
       spared += 1
       continue
@@ -246,4 +247,26 @@ test "the appointment waits only if some member can't help it, however many they
   }
 
   expect spared > 500 and waited > 50
+}
+
+test "the appointment waits only if the model has no other way with the same papers" {
+  set_time_limit(120s)
+  var waited = 0
+  for seed in 0..6000 {
+    town = model.any_small(u64(2 * seed)).with_any_appointment(u64(seed))
+    plan = planner.plan(town.case.work)
+    if plan.setback is not none or plan.map.bring_along(0).all(item => item.awaited_from is none) {
+      continue
+    }
+
+    visits = plan.map.visits.map(visit => visit.steps.map(step => town.jobs[Int(step.errand)]))
+    var kept = town.start()
+    model.receive(edit kept, visits.join([]).flat_map(job => job.results))
+    for name, count in handed_in(town, plan.map.visits) { kept[name] -= count }
+    expect not town.endings(visits, kept).is_empty() and not plan.may_wait_in_vain
+    expect (seed, town.endings(visits, kept, arrival: 1).size) == (seed, 0)
+    waited += 1
+  }
+
+  expect waited > 500
 }

@@ -122,8 +122,14 @@ fn write(catalog_path: Path, household_path: Path, out: Path) -> u8 {
   }
 
   print_summary(Narrator { known, family, is_german: false }, map, in_the_way)
-  if family.appointment is some(office) and plan.setback is some(setback) {
-    io.print_error("roadmaps: {setback_line(known.offices[office].label.id, setback)}")
+  if family.appointment is some(id) {
+    office = known.offices[id].label.id
+    if plan.setback is some(setback) { io.print_error("roadmaps: {setback_line(office, setback)}") }
+    if plan.may_wait_in_vain {
+      io.print_error(
+        "roadmaps: '{office}' waits for the post, since the search for other substitutes was given up"
+      )
+    }
   }
 
   for wording in written.untranslated {

@@ -966,3 +966,28 @@ test "however many we are, the appointment takes the copies and not the awaited 
     expect write_for(text, people).stderr == ""
   })
 }
+
+test "if the search for a way to spare the appointment's wait is given up, write says so"
+    with scenarios {
+  with_tool(() => {
+    warning =
+      "roadmaps: 'bank' waits for the post, since the search for other substitutes was given up\n"
+    (size, stderr) = each((12, ""), (13, warning))
+    needs = "for household; needs from each person:"
+    text = cases.catalog_text("COPY LETTER PHOTO X Y Z", [
+      "register at hall {needs} surrender COPY or surrender LETTER; gives: X",
+      "insure at insurer {needs} surrender PHOTO; gives: Y",
+      "open at bank {needs} surrender LETTER or surrender PHOTO or surrender COPY; gives: Z",
+    ])
+
+    adults = List.filled_by(size, n => "\nadult P{n}").join("")
+    people = "; appointment: bank; holds: {size} PHOTO, {size} COPY; awaits: {size} LETTER; wants: X, Y, Z{adults}"
+    expect write_for(text, people) == CommandResult {
+      stdout: "Test: 3 of 3 goals in 3 visits\n  1. bank: open\n  2. hall: register\n  3. insurer: insure\n",
+      stderr,
+    }
+
+    sheets = reader.pieces(read_file("booklet.html") else panic("the booklet was saved"))
+    expect sheets[1].has("Schon früher beantragt") == (stderr == warning)
+  })
+}

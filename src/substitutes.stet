@@ -1,5 +1,4 @@
-// Chooses substitutes for visits whose order is fixed. Unlike a rehearsal, it may hand in any paper
-// that the goals can do without.
+// Chooses substitutes for visits whose order is fixed.
 //
 // Each need gets its best choice that doesn't spoil the rest. A failed attempt names the documents
 // that were short, and only a choice that surrenders one of those is worth changing. The search may
@@ -7,6 +6,7 @@
 import ./choosing
 import ./paperwork { Counts, DocumentId, ErrandId, Paperwork, Use }
 import ./post { Post }
+import ./rehearsal
 import ./roadmap { Step, Visit }
 
 // What's found is the uses for each errand.
@@ -14,22 +14,43 @@ pub type Outcome = found(Map<ErrandId, List<Use>>) | impossible | gave_up
 
 data GaveUp {}
 
-// Where the family stands after `taken` steps. `held` includes what's in the post.
-data Position { taken: Size = 0, held: Counts, at_hand: Counts, post: Post }
+// Where the family stands after `taken` steps. `held` includes what's in the post. If there's a
+// limit on the copies that are handed in, `allowed` is what's left of it.
+data Position { taken: Size = 0, held: Counts, at_hand: Counts, post: Post, allowed: Counts? }
 
 type Search {
   work: read Paperwork,
   goals: List<DocumentId>,
   planned: List<Step>,
   ends_visit: Set<ErrandId>,
+  unaided: Size,  // This many of the first steps have to do without the awaited copies.
   attempts: Int,
   chosen: Map<ErrandId, List<Use>> = Map(),
   // By the number of steps taken: copies that have turned out not to be enough for the rest.
   dead_ends: List<List<Map<DocumentId, Size>>>,
 }
 
-// Gives up after more than this many failed `attempts`.
+// It may hand in any paper that the goals can do without. It gives up after more than this many
+// failed `attempts`.
 pub fn find(work: Paperwork, goals: [DocumentId], visits: [Visit], attempts: Int) -> Outcome {
+  find_within(work, goals, visits, attempts, allowed: none, unaided: 0)
+}
+
+// Looks for substitutes with which the first visit needs no awaited copy. No more copies of any
+// document are handed in, so whatever was held at the end still is.
+pub fn find_unaided(work: Paperwork, visits: [Visit], attempts: Int) -> Outcome {
+  allowed = rehearsal.surrendered(work, rehearsal.all_uses(visits))
+  find_within(work, [], visits, attempts, allowed, unaided: visits[0].steps.size)
+}
+
+fn find_within(
+  work: Paperwork,
+  goals: [DocumentId],
+  visits: [Visit],
+  attempts: Int,
+  take allowed: Counts?,
+  unaided: Size,
+) -> Outcome {
   planned = visits.flat_map(visit => visit.steps)
   var search = Search {
     work,
@@ -37,10 +58,11 @@ pub fn find(work: Paperwork, goals: [DocumentId], visits: [Visit], attempts: Int
     dead_ends: List.filled(planned.size, []),
     planned,
     ends_visit: Set.of(visits.filter_map(visit => visit.steps.last()?.errand)),
+    unaided,
     attempts,
   }
 
-  start = Position { held: work.held, at_hand: work.held, post: Post(work) }
+  start = Position { held: work.held, at_hand: work.held, post: Post(work), allowed }
   short = search.shortage_from(start) catch GaveUp(_) { return :gave_up }
   if short is none { :found(search.chosen) } else { :impossible }
 }
@@ -72,7 +94,10 @@ fn Search.shortage_after(edit self, at: Position, uses: [Use]) -> Set<DocumentId
   var short = Set<DocumentId>()
   for use in @choices(at, uses) {
     more = choosing.pooled(@work, id, uses + [use])
-    if not paperwork.can_afford(more.filter(other => other.document == use.document), at.at_hand) {
+    if not @can_take(at, Step {
+      errand: id,
+      uses: more.filter(other => other.document == use.document),
+    }) {
       short.add(use.document)
       continue
     }
@@ -85,6 +110,16 @@ fn Search.shortage_after(edit self, at: Position, uses: [Use]) -> Set<DocumentId
   }
 
   short
+}
+
+fn Search.can_take(self, at: Position, step: Step) -> Bool {
+  if at.taken < @unaided and at.post.holds_up(step, at.at_hand) { return false }
+  if at.allowed is some(allowed)
+      and not paperwork.can_afford(step.uses.filter(use => use.is_surrendered), allowed) {
+    return false
+  }
+
+  paperwork.can_afford(step.uses, at.at_hand)
 }
 
 // The choices for the need that comes after these uses, with the best first.
@@ -100,6 +135,12 @@ fn Search.after(self, take at: Position, step: Step) -> Position {
   at.post.record(@work, step, at.at_hand)
   @work.apply(edit at.at_hand, step.errand, step.uses, with_post: false)
   @work.apply(edit at.held, step.errand, step.uses, with_post: true)
+  for use in step.uses {
+    if use.is_surrendered and edit at.allowed is some(allowed) {
+      allowed[use.document] -= use.count
+    }
+  }
+
   if @ends_visit.has(step.errand) { at.at_hand = at.held }
   at.taken += 1
   at

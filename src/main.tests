@@ -991,3 +991,54 @@ test "if the search for a way to spare the appointment's wait is given up, write
     expect sheets[1].has("Schon früher beantragt") == (stderr == warning)
   })
 }
+
+const voucher_circle: [Str] = [
+  "grant at jobcenter for household; needs: show ACCOUNT; gives: VOUCHER",
+  "open at bank for household; needs: show LEASE; gives: ACCOUNT",
+  "rent at landlord for household; needs: show ACCOUNT; gives: LEASE",
+]
+
+fn shortage_note(paper: Str) -> Text {
+  """
+
+    "{paper}" is still needed after it's surrendered
+      It's kept by "enrol" (school).
+      Please ask for another one, or whether a photocopy will do.
+      Holds up: "course" (Karim)
+
+    """
+}
+
+const voucher_circle_note = """
+
+  Circular requirements
+    "ACCOUNT" comes from "open" (bank), which needs "LEASE". No substitute is recorded.
+    "LEASE" comes from "rent" (landlord), which needs "ACCOUNT". No substitute is recorded.
+    Please ask these offices whether one of them will accept a substitute.
+    Holds up: "course" (Karim)
+
+  """
+
+test "a circle that only touches another goal doesn't hold up the course" with scenarios {
+  with_tool(() => {
+    enrol = "enrol at school for each person; needs: surrender VOUCHER; gives: course"
+    others: [Str] = [
+      "renew at embassy for each person; needs: surrender passport; gives: passport",
+      "identify at hall for each person; gives: card",
+      "insure at insurer for each person; needs: show passport or show card; gives: insurance",
+    ]
+
+    papers = "VOUCHER course ACCOUNT LEASE passport card insurance"
+    text = cases.catalog_text(papers, [enrol] + voucher_circle + others)
+    expect write_for(text, "; holds: VOUCHER; wants: insurance, course\nadult Amal\nadult Karim")
+      == CommandResult {
+        exit_code: 1,
+        stdout: "Test: 3 of 4 goals in 3 visits\n  1. school: enrol\n  2. hall: identify\n  3. insurer: insure\n"
+          + shortage_note("VOUCHER")
+          + voucher_circle_note,
+      }
+
+    page = read_file("booklet.html") else panic("the booklet was saved")
+    expect page.contains("„LEASE“ gibt es über „rent“") and not page.contains("embassy")
+  })
+}

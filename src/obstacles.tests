@@ -376,3 +376,69 @@ test "up to eleven adults are told of the shortage if each voucher has its own p
     expect_one_short(procedures, [places / 2, places - places / 2], places)
   }
 }
+
+// What a circle cuts off, where a course takes vouchers that are short.
+table Stake         | holds_up_course: Bool {
+  another_voucher   | true
+  a_substitute      | true
+  another_course    | true
+  another_goal      | false
+  a_look_at_voucher | false
+  an_exchange       | false
+  the_same_course   | false
+}
+
+// Draws a town in which the last adult's course is open, and circle n cuts off the paper Kn or kn.
+// Returns the obstacles, and the circles that hold up the course.
+fn voucher_town(seed: Int) -> (List<Text>, Set<Int>) {
+  var rng = random.new(u64(seed))
+  size = 2 + rng.below(3)
+  var needs: List<Text> = ["surrender V0"]
+  var papers = "V0 course card", wants = "course", helpful = Set<Int>()
+  var procedures: List<Text> = ["identify at hall for each person; gives: card"]
+  for n in 0..1 + rng.below(4) {
+    (key, lock, subject) = if rng.below(2) == 0 {
+      ("K{n}", "L{n}", "household")
+    } else {
+      ("k{n}", "l{n}", "each person")
+    }
+
+    papers.add(" {key} {lock} x{n}")
+    procedures.push("open{n} at bank for {subject}; needs: show {lock}; gives: {key}")
+    procedures.push("rent{n} at estate for {subject}; needs: show {key}; gives: {lock}")
+
+    stake = Stake.all[rng.below(Stake.all.size)]
+    if stake.holds_up_course { helpful.add(n) }
+    if stake is :another_goal | :a_look_at_voucher { wants = "x{n}, {wants}" }
+    fields = match stake {
+      :another_voucher => "household; needs: show {key}; gives: V0"
+      :a_substitute => {
+        needs[0].add(" or show {key}")
+        continue
+      }
+      :another_course => "each person; needs: show {key}; gives: course"
+      :another_goal => "each person; needs: show {key} or show card; gives: x{n}"
+      :a_look_at_voucher => "each person; needs: show {key} or show V0; gives: x{n}"
+      :an_exchange => "household; needs: show {key}, surrender V0; gives: V0"
+      :the_same_course => "each person; needs: show {key}, surrender V0; gives: course"
+    }
+
+    procedures.push("use{n} at office for {fields}")
+  }
+
+  procedures.push("enrol at school for each person; needs: {needs.join(", ")}; gives: course")
+  rng.shuffle(edit procedures)
+  adults = List.filled_by(size, n => "\nadult P{n}").join("")
+  people = "; holds: {size - 1} V0; wants: {wants}{adults}"
+  (explained(papers, procedures.map(line => line[..]), people), helpful)
+}
+
+test "behind a shortage, just the circles that cut off a way round it are spelled out" {
+  set_time_limit(120s)
+  for seed in 0..1500 {
+    (told, helpful) = voucher_town(seed)
+    named =
+      Set.of(List.filled_by(4, n => n).filter(n => told.any(line => line.contains("from rent{n}"))))
+    expect (seed, named, told.any(line => line.starts_with("unsure"))) == (seed, helpful, false)
+  }
+}

@@ -69,6 +69,7 @@ pub fn explain(plan: Plan, patience: Patience = routes.patient) -> List<Obstacle
   work = map.work
   reach = routes.reach(work, work.held, work.all_errands())
   circles = trail_behind(work, reach, work.all_documents()).circles(work, reach)
+  breaches = circles.map(circle => Breach.of(work, reach, circle))
   var all = List<Obstacle>(), left = patience
   unmet = unmet_goals(map)
   for g, goal in unmet {
@@ -82,7 +83,7 @@ pub fn explain(plan: Plan, patience: Patience = routes.patient) -> List<Obstacle
     } else {
       goals = copy map.goals + [goal]
       find_shortages(work, goals, reach.possible, edit left)
-        + circles_in_the_way(work, reach, goals, circles, edit left)
+        + circles_in_the_way(work, goals, breaches, edit left)
         + gone_in_the_way(work, reach, goals, edit left)
     }
 
@@ -228,37 +229,53 @@ fn links_within(work: Paperwork, reach: Reach, documents: [DocumentId]) -> Set<L
   links
 }
 
-// The unmet needs that make up a circle.
-fn Finding.needs(self, work: Paperwork, reach: Reach) -> List<(ErrandId, Need)> {
-  @documents.flat_map(document => needs_within(work, reach, document, @documents))
+// A circle, and the needs that offices don't insist on if it's broken.
+data Breach { circle: Finding, waived: List<(ErrandId, Need)> }
+
+// Waives just the unmet needs that make up the circle.
+fn Breach.of(work: Paperwork, reach: Reach, circle: Finding) -> Breach {
+  documents = circle.documents
+  Breach { circle, waived: documents.flat_map(id => needs_within(work, reach, id, documents)) }
 }
 
-// The same paperwork, if offices didn't insist on these needs.
-fn with_waived(take work: Paperwork, waived: [(ErrandId, Need)]) -> Paperwork {
-  for (id, need) in waived { work.errands[id].needs.retain(other => other != need) }
+fn with_breaches(take work: Paperwork, breaches: [Breach]) -> Paperwork {
+  for breach in breaches {
+    for (id, need) in breach.waived { work.errands[id].needs.retain(other => other != need) }
+  }
+
   work
 }
 
-// Where papers are short, a circle may cut off another copy or a substitute. Finds the circles that
-// a route would go through if offices gave way, and then looks for a route through the others.
+// Where papers are short, a circle may cut off another copy or a substitute. Finds some circles
+// that would free the goals if offices gave way, with none to spare, and then looks among the
+// others.
 fn circles_in_the_way(
   work: Paperwork,
-  reach: Reach,
   goals: [DocumentId],
-  circles: [Finding],
+  breaches: [Breach],
   edit patience: Patience,
 ) -> List<Finding> {
-  var found = List<Finding>(), others = copy circles
+  var found = List<Finding>(), others = copy breaches
   while not others.is_empty() {
-    lenient = with_waived(copy work, others.flat_map(circle => circle.needs(work, reach)))
+    lenient = with_breaches(copy work, others)
     outcome = patience.find(lenient, goals, work.all_errands())
     if outcome is :gave_up { found.push(unsure()) }
     :found(route) = outcome else break
     errands = routes.trimmed(lenient, goals, route).map(step => step.errand)
-    crossed = others.filter(circle => circle.needs(work, reach).any(((id, _)) => errands.has(id)))
-    if crossed.is_empty() { panic("the goals have no route unless an office gives way") }
-    others.retain(circle => not crossed.has(circle))
-    found.append(crossed)
+    var needed = others.filter(breach => breach.waived.any(((id, _)) => errands.has(id)))
+    if needed.is_empty() { panic("the goals have no route unless an office gives way") }
+    for breach in copy needed {
+      fewer = needed.filter(other => other != breach)
+      if fewer.is_empty() { break }
+      match patience.find(with_breaches(copy work, fewer), goals, work.all_errands()) {
+        :found(_) => needed = fewer
+        :impossible => {}
+        :gave_up => found.push(unsure())
+      }
+    }
+
+    others.retain(breach => not needed.has(breach))
+    found.append(needed.map(breach => breach.circle))
   }
 
   found

@@ -1042,3 +1042,20 @@ test "a circle that only touches another goal doesn't hold up the course" with s
     expect page.contains("„LEASE“ gibt es über „rent“") and not page.contains("embassy")
   })
 }
+
+test "a circle that cuts off a voucher is spelled out, though the form is short too"
+    with scenarios {
+  with_tool(() => {
+    enrol =
+      "enrol at school for each person; needs: surrender VOUCHER, surrender FORM; gives: course"
+    text = cases.catalog_text("VOUCHER FORM course ACCOUNT LEASE", [enrol] + voucher_circle)
+    expect write_for(text, "; holds: VOUCHER, FORM; wants: course\nadult Amal\nadult Karim")
+      == CommandResult {
+        exit_code: 1,
+        stdout: "Test: 1 of 2 goals in 1 visit\n  1. school: enrol\n"
+          + shortage_note("VOUCHER")
+          + shortage_note("FORM")
+          + voucher_circle_note,
+      }
+  })
+}

@@ -389,12 +389,16 @@ table Stake         | holds_up_course: Bool {
 }
 
 // Draws a town in which the last adult's course is open, and circle n cuts off the paper Kn or kn.
+// Breaking one needn't be enough: other kinds of voucher may be short too, a course may take more
+// than the one that's cut off, and that one may need a paper that nobody issues.
 // Returns the obstacles, and the circles that hold up the course.
 fn voucher_town(seed: Int) -> (List<Text>, Set<Int>) {
   var rng = random.new(u64(seed))
   size = 2 + rng.below(3)
-  var needs: List<Text> = ["surrender V0"]
-  var papers = "V0 course card", wants = "course", helpful = Set<Int>()
+  prices = List.filled_by(1 + rng.below(3), _ => 1 + rng.below(3))
+  payments = List.filled_by(prices.size, v => "surrender {prices[v]} V{v}")
+  var needs = copy payments
+  var papers = "V0 V1 V2 MISSING course card", wants = "course", helpful = Set<Int>()
   var procedures: List<Text> = ["identify at hall for each person; gives: card"]
   for n in 0..1 + rng.below(4) {
     (key, lock, subject) = if rng.below(2) == 0 {
@@ -407,20 +411,25 @@ fn voucher_town(seed: Int) -> (List<Text>, Set<Int>) {
     procedures.push("open{n} at bank for {subject}; needs: show {lock}; gives: {key}")
     procedures.push("rent{n} at estate for {subject}; needs: show {key}; gives: {lock}")
 
+    v = rng.below(prices.size)
+    also = ["", ", show MISSING"][rng.below(2)]
     stake = Stake.all[rng.below(Stake.all.size)]
     if stake.holds_up_course { helpful.add(n) }
     if stake is :another_goal | :a_look_at_voucher { wants = "x{n}, {wants}" }
     fields = match stake {
-      :another_voucher => "household; needs: show {key}; gives: V0"
+      :another_voucher => "household; needs: show {key}{also}; gives: V{v}"
       :a_substitute => {
-        needs[0].add(" or show {key}")
+        needs[v].add(" or show {key}")
         continue
       }
-      :another_course => "each person; needs: show {key}; gives: course"
+      :another_course => {
+        others = payments.filter(payment => payment != payments[v])
+        "each person; needs: {(others + ["show {key}"]).join(", ")}; gives: course"
+      }
       :another_goal => "each person; needs: show {key} or show card; gives: x{n}"
-      :a_look_at_voucher => "each person; needs: show {key} or show V0; gives: x{n}"
-      :an_exchange => "household; needs: show {key}, surrender V0; gives: V0"
-      :the_same_course => "each person; needs: show {key}, surrender V0; gives: course"
+      :a_look_at_voucher => "each person; needs: show {key} or show V{v}; gives: x{n}"
+      :an_exchange => "household; needs: show {key}{also}, surrender V{v}; gives: V{v}"
+      :the_same_course => "each person; needs: show {key}, {payments.join(", ")}; gives: course"
     }
 
     procedures.push("use{n} at office for {fields}")
@@ -428,8 +437,9 @@ fn voucher_town(seed: Int) -> (List<Text>, Set<Int>) {
 
   procedures.push("enrol at school for each person; needs: {needs.join(", ")}; gives: course")
   rng.shuffle(edit procedures)
+  holds = List.filled_by(prices.size, v => "{(size - 1) * prices[v]} V{v}").join(", ")
   adults = List.filled_by(size, n => "\nadult P{n}").join("")
-  people = "; holds: {size - 1} V0; wants: {wants}{adults}"
+  people = "; holds: {holds}; wants: {wants}{adults}"
   (explained(papers, procedures.map(line => line[..]), people), helpful)
 }
 

@@ -69,7 +69,6 @@ pub fn explain(plan: Plan, patience: Patience = routes.patient) -> List<Obstacle
   work = map.work
   reach = routes.reach(work, work.held, work.all_errands())
   circles = trail_behind(work, reach, work.all_documents()).circles(work, reach)
-  breaches = circles.map(circle => Breach.of(work, reach, circle))
   var all = List<Obstacle>(), left = patience
   unmet = unmet_goals(map)
   for g, goal in unmet {
@@ -82,9 +81,9 @@ pub fn explain(plan: Plan, patience: Patience = routes.patient) -> List<Obstacle
       find_blocks(work, reach, goal)
     } else {
       goals = copy map.goals + [goal]
-      find_shortages(work, goals, reach.possible, edit left)
-        + circles_in_the_way(work, goals, breaches, edit left)
-        + gone_in_the_way(work, reach, goals, edit left)
+      shortages = find_shortages(work, goals, reach.possible, edit left)
+      behind = circles_behind(work, reach, goals, circles, shortages, edit left)
+      shortages + behind + gone_in_the_way(work, reach, goals, edit left)
     }
 
     if findings.is_empty() { panic("a goal that can't be reached has a cause") }
@@ -238,6 +237,25 @@ fn Breach.of(work: Paperwork, reach: Reach, circle: Finding) -> Breach {
   Breach { circle, waived: documents.flat_map(id => needs_within(work, reach, id, documents)) }
 }
 
+// The breach, with whatever else blocks a source of these papers that waits for the circle. A
+// source still takes those of the papers that can be had, since an exchange brings no other copy.
+fn Breach.widened(take self, work: Paperwork, reach: Reach, papers: Set<DocumentId>) -> Breach {
+  for id in reach.blocked {
+    errand = work.errands[id]
+    if not errand.grants.any(grant => papers.has(grant.document)) { continue }
+    unmet = errand.needs.filter(need => not need.is_met_by(reach.supply))
+    trail = trail_behind(work, reach, unmet.flat_map(need => need.choices.map(use => use.document)))
+    if not @circle.documents.any(document => trail.documents.has(document)) { continue }
+    for need in errand.needs {
+      if unmet.has(need) or not need.choices.any(use => papers.has(use.document)) {
+        @waived.push((id, need))
+      }
+    }
+  }
+
+  self
+}
+
 fn with_breaches(take work: Paperwork, breaches: [Breach]) -> Paperwork {
   for breach in breaches {
     for (id, need) in breach.waived { work.errands[id].needs.retain(other => other != need) }
@@ -246,9 +264,72 @@ fn with_breaches(take work: Paperwork, breaches: [Breach]) -> Paperwork {
   work
 }
 
-// Where papers are short, a circle may cut off another copy or a substitute. Finds some circles
-// that would free the goals if offices gave way, with none to spare, and then looks among the
-// others.
+// Where papers are short, a circle may cut off another copy or a substitute. Breaking it needn't be
+// enough, so each scarce paper is also looked at as if one more copy of it were all that's missing.
+fn circles_behind(
+  work: Paperwork,
+  reach: Reach,
+  goals: [DocumentId],
+  circles: [Finding],
+  shortages: [Finding],
+  edit patience: Patience,
+) -> List<Finding> {
+  breaches = circles.map(circle => Breach.of(work, reach, circle))
+  var found = circles_in_the_way(work, goals, breaches, edit patience)
+  scarce = shortages.flat_map(shortage => shortage.documents)
+  for document in scarce {
+    others = circles.filter(circle => not found.has(circle))
+    if others.is_empty() or shortages.has(unsure()) { break }
+    eased = with_returned(copy work, scarce.filter(other => other != document))
+    brink = one_copy_short(eased, goals, document, edit patience) else return found + [unsure()]
+    papers = with_substitutes(work, document)
+    widened = others.map(circle => Breach.of(brink, reach, circle).widened(brink, reach, papers))
+    found.append(circles_in_the_way(brink, goals, widened, edit patience))
+  }
+
+  found
+}
+
+// The document, and those that some need accepts in its place.
+fn with_substitutes(work: Paperwork, document: DocumentId) -> Set<DocumentId> {
+  var found = Set<DocumentId>()
+  for errand in work.errands {
+    for need in errand.needs {
+      if need.choices.any(use => use.document == document) {
+        found.extend(need.choices.map(use => use.document))
+      }
+    }
+  }
+
+  found
+}
+
+// The goals have no route, for want of this document alone. Adds as many copies of it as still
+// leave them without one. Returns none if the search gives up.
+fn one_copy_short(
+  take work: Paperwork,
+  goals: [DocumentId],
+  document: DocumentId,
+  edit patience: Patience,
+) -> Paperwork? {
+  var more = 1
+  while more > 0 {
+    work.held[document] += more
+    match patience.find(work, goals, work.all_errands()) {
+      :found(_) => {
+        work.held[document] -= more
+        more /= 2
+      }
+      :impossible => more *= 2
+      :gave_up => return none
+    }
+  }
+
+  work
+}
+
+// The goals have no route. Finds some circles that would free them if offices gave way, with none
+// to spare, and then looks among the others.
 fn circles_in_the_way(
   work: Paperwork,
   goals: [DocumentId],

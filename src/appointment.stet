@@ -1,7 +1,7 @@
 // Puts the visit for which the household has an appointment first, if the papers allow it.
 import ./catalog { OfficeId }
 import ./paperwork { ErrandId, Paperwork, Use }
-import ./roadmap { Roadmap, Step, Visit }
+import ./roadmap { Roadmap, Step, Visit, are_alike, is_alike }
 import ./substitutes
 import ./switching
 
@@ -12,13 +12,6 @@ pub type Setback = no_visit | short_of_papers(at: Size) | gave_up(at: Size)
 // If `may_wait_in_vain`, the appointment's visit is first but waits for the post, and the search
 // for substitutes that would spare that was given up.
 pub data Outcome { map: Roadmap, setback: Setback? = none, may_wait_in_vain: Bool = false }
-
-// The same office and the same errands in the same order, whatever the substitutes.
-spec fn is_alike(a: Visit, b: Visit) -> Bool {
-  a.office == b.office
-    and a.steps.size == b.steps.size
-    and every s, step in a.steps { step.errand == b.steps[s].errand }
-}
 
 spec fn is_first_at(visits: [Visit], office: OfficeId?, at: Int) -> Bool {
   visits.get(at) is some(visit)
@@ -70,13 +63,8 @@ pub fn put_first(map: Roadmap, attempts: Int) -> Outcome {
   office = map.work.appointment else return Outcome { map }
   at = map.visits.find_where(visit => visit.office == office)
     else return Outcome { map, setback: :no_visit }
-  if at == 0 {
-    return if begins_with_wait(map.work, map.visits) {
-      settled(map, map.visits, attempts)
-    } else {
-      Outcome { map }
-    }
-  }
+  if at == 0 and not begins_with_wait(map.work, map.visits) { return Outcome { map } }
+  if at == 0 { return settled(map, map.visits, attempts) }
 
   moved = [map.visits[at]] + map.visits[..at] + map.visits[at + 1..]
   chosen = match substitutes.find(map.work, map.goals, moved, attempts) {
@@ -94,12 +82,16 @@ fn begins_with_wait(work: Paperwork, visits: [Visit]) -> Bool {
   )
 }
 
-// An appointment can't wait for the post, so the copies in the folder go to it if they can. A
-// switch to a better substitute changes which copies are handed in, and so may open another way to
-// that.
-fn settled(map: Roadmap, take visits: List<Visit>, attempts: Int) -> Outcome {
-  var has_given_up = false
+// An appointment can't wait for the post, so the copies in the folder go to it if they can. That's
+// tried again after any switch to better substitutes, since other copies are then handed in.
+fn settled(map: Roadmap, planned: [Visit], attempts: Int) -> Outcome {
+  claim identical(result.map.work, map.work) and result.map.goals == map.goals
+  claim are_alike(planned, result.map.visits) and result.setback is none
+
+  var visits = copy planned, has_given_up = false
   loop {
+    invariant are_alike(planned, visits)
+
     has_given_up = false
     if begins_with_wait(map.work, visits) {
       match substitutes.find_unaided(map.work, visits, attempts) {
@@ -119,6 +111,8 @@ fn settled(map: Roadmap, take visits: List<Visit>, attempts: Int) -> Outcome {
 }
 
 fn with_uses(visits: [Visit], chosen: Map<ErrandId, List<Use>>) -> List<Visit> {
+  claim are_alike(visits, result)
+
   visits.map(visit => Visit {
     office: visit.office,
     steps: visit.steps.map(step => Step { errand: step.errand, uses: chosen[step.errand] }),

@@ -13,6 +13,17 @@ pub data Step { errand: ErrandId, uses: List<Use> }
 // can be used from the next visit on.
 pub data Visit { office: OfficeId, steps: List<Step> }
 
+// The same office and the same errands in the same order, whatever the substitutes.
+pub spec fn is_alike(a: Visit, b: Visit) -> Bool {
+  a.office == b.office
+    and a.steps.size == b.steps.size
+    and every s, step in a.steps { step.errand == b.steps[s].errand }
+}
+
+pub spec fn are_alike(a: [Visit], b: [Visit]) -> Bool {
+  a.size == b.size and every v, visit in a { is_alike(visit, b[v]) }
+}
+
 pub type Roadmap {
   pub readonly work: Paperwork,
   pub readonly goals: List<DocumentId>,

@@ -5,7 +5,7 @@
 // come by post any sooner.
 import ./choosing
 import ./paperwork { DocumentId, Paperwork, Use }
-import ./roadmap { Step, Visit }
+import ./roadmap { Step, Visit, are_alike }
 
 data Booklet { work: read Paperwork, goals: [DocumentId], visits: List<Visit> }
 
@@ -15,6 +15,9 @@ data Place { visit: Size, step: Size, first: Size, end: Size }
 // Makes each harmless switch to a substitute that ranks higher. Returns none if there isn't one.
 // This ends, since a switch spares a surrender or a wait, or else moves up the list.
 pub fn improved(work: Paperwork, goals: [DocumentId], all: [Visit]) -> List<Visit>? {
+  // A switch never adds a visit or an errand.
+  claim if result is some(visits) { are_alike(all, visits) }
+
   var booklet = Booklet { work, goals, visits: all }
   places = booklet.places()
   loop {
@@ -55,6 +58,8 @@ fn Booklet.documents_at(self, place: Place) -> List<DocumentId> {
 // Requirements that share a letter each take it as waited for anyway. So they're switched away from
 // it together, and that stands if it spares a wait.
 fn Booklet.spare_waits(edit self, v: Size, places: [Place]) {
+  claim are_alike(old @visits, @visits)
+
   for document in Set.of(places.flat_map(place => @documents_at(place))) {
     come = @planned_arrivals(document)
     if come[v] == (come.get(v - 1) else 0) { continue }
@@ -70,19 +75,17 @@ fn Booklet.spare_waits(edit self, v: Size, places: [Place]) {
 // Gives a requirement its best harmless substitute. In a joint one, the household's paper wins if
 // it's better for any member. A `shunned` document ranks as one that has to be waited for.
 fn Booklet.switch(edit self, place: Place, shunned: DocumentId? = none) {
+  claim are_alike(old @visits, @visits)
+
   step = @visits[place.visit].steps[place.step]
   rest = Step { ..step, uses: copy step.uses[..place.first] + step.uses[place.end..] }
   var uses = copy step.uses
   for n in place.first..place.end {
-    uses[n] = @work.errands[step.errand].needs[n].choices
-        .filter(use => @is_harmless(use, rest))
-        .min_by(
-          use => (
-            use.is_surrendered,
-            shunned == use.document or @causes_wait(use, place.visit, rest),
-          )
-        )
-      else panic("it's harmless to keep to a choice")
+    choices = @work.errands[step.errand].needs[n].choices.filter(use => @is_harmless(use, rest))
+    best = choices.min_by(
+      use => (use.is_surrendered, shunned == use.document or @causes_wait(use, place.visit, rest))
+    )
+    uses[n] = best else panic("it's harmless to keep to a choice")
   }
 
   @visits[place.visit].steps[place.step].uses = choosing.pooled(@work, step.errand, uses)

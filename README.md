@@ -127,6 +127,11 @@ of these warnings on standard error:
     roadmaps: 'bank' stays visit 2, since a paper would be missing if it came first
     roadmaps: 'bank' stays visit 2, since the search for a way to put it first was given up
 
+Visit 1 does without an awaited letter if other substitutes allow that, with no more copies of any
+paper handed in. If the search for those is given up, at the limit that's given below, `write` says:
+
+    roadmaps: 'bank' waits for the post, since the search for other substitutes was given up
+
 `after` counts the visits as the booklet numbers them, and leaves the line out once a visit to that
 office has been made.
 
@@ -176,6 +181,17 @@ Its cover lists Karim's and Omar's tax numbers as awaited, and visit 8 says to w
 time, run `after` on the new file, and count the new booklet's visits, from 0 to 8. It plans that
 booklet again, so run it before you edit the file or the catalog.
 
+## Choosing among substitutes
+Showing a paper is better than surrendering one. Next a paper wins that needn't be waited for, and
+then the one that's listed first. A copy that this visit or an earlier one has to wait for anyway
+counts as at hand.
+
+If one requirement alone can be switched to a better substitute, it is, provided that no goal is
+lost, every other step keeps its papers, and no letter has to come any sooner. That's done last,
+and again after a visit is moved for an appointment. Requirements of one visit that share a letter
+are switched together, if that spares the wait. A switch may let two visits be joined, or one be
+moved as the next two sections say. In the rare case that they undo each other, the switch stands.
+
 ## Keeping papers
 If moving one whole visit earlier or later lets the family show a paper in place of surrendering
 one, with the same goals and no more copies of any paper handed in, the visit is moved. That's
@@ -203,7 +219,7 @@ Reading the files and printing the plan are only tested. No proof says that a ru
 that it won't stop with an internal error.
 
 The proofs take the substitutes that the booklet chose as given, and don't say that those are the
-best. So a list may have a paper, or say to wait for one, that another substitute would have spared.
+best. That no harmless switch would spare a paper or a wait is only tested.
 
 An *errand*, or a *step* of a visit, is one procedure for one person or for the household.
 
@@ -218,6 +234,8 @@ An *errand*, or a *step* of a visit, is one procedure for one person or for the 
   visit to that office becomes visit 1 with the same errands, and the others keep their order, or
   nothing changes and the plan has a warning (src/appointment.stet). That a visit is moved whenever
   it can be is only tested. The moved visit may still have to wait for the post.
+- Switching to better substitutes leaves the same visits with the same errands, in the same order
+  (src/switching.stet). That it costs no goal is checked on every run.
 - A visit's bring-along list is enough for all its steps, and has no spare copy. Everything on it is
   held by then, once the post has come (src/roadmap.stet).
 - The list marks as kept the copies on it that the visit surrenders. The family comes home with at
@@ -249,6 +267,10 @@ unless all of this holds, but only tested that the planner's proposals pass:
   promises the same goals as the one before, unless the search gives up.
 - That the visits before an appointment's move are those of a file without the line, and that the
   move is made if any substitutes allow it, for up to five people. The warnings are only tested too.
+- That the appointment's visit waits only if no other way to hand in the same papers would spare it,
+  for up to five people, and for up to 14 where offices take only personal papers.
+- That no harmless switch of one requirement leads to a better substitute, with or without an
+  appointment, for up to seven people.
 - The printed page. A reader that knows only its text packs each list, waits for the post only where
   it's told to, and has to end up with what the cover promises. Every other goal has to be named as
   open. Each text on the family's sheets, apart from the family's names and the offices' addresses,
@@ -258,21 +280,25 @@ unless all of this holds, but only tested that the planner's proposals pass:
   route that was found by chance, or miss one that seven people could each take alike.
 - That each circle that holds up a goal is spelled out, and that the numbers of copies in the notes
   are right, for up to five people and 12 errands.
+- That behind a shortage, a circle is named just if it cuts off another copy, a substitute or another
+  procedure that would help, for up to four adults who share up to three kinds of voucher.
 - That no move of one visit would spare a surrender, for up to three people and eight procedures.
+  In 1 of 6,000 such towns, a switch undoes the gain.
 - That no move of one visit, and no putting off of steps, would get more done before an awaited copy
-  is needed, and that those changes cost no visit or paper, for towns of that size too.
+  is needed, and that those changes cost no visit or paper, for towns of that size too. In 1 of
+  9,000, a switch undoes the gain.
 - That a paper behind an open goal "was issued already" if it can't be had and a done procedure
   issues it, for up to five people and 12 errands. Behind a shortage, that's tested for two people.
 - That no errand can simply be struck out. For two people, none could be spared by reordering the
   others either, and in at least 99 of 100 of those towns no route at all has fewer visits.
 
-What's said there of sparing a surrender, a wait, an errand or a visit is about the booklet before
-a visit is moved for an appointment.
+What's said there of moving visits, putting off steps and sparing an errand or a visit is about the
+booklet before a visit is moved for an appointment.
 
 **Not guaranteed.** The visits and errands aren't always the fewest possible.
 
-A substitute in the folder is meant to be chosen before one in the post, but that's only tested.
-REVIEWS.md has cases in which it isn't, even for an appointment's visit, so read that visit's list.
+A paper may still be handed in or waited for where it would take switches at two requirements to
+spare it.
 
 Where several people compete for papers that offices keep, the search may give up on a goal, even
 one that has a route. It then says so, and names no paper or circle for that goal. It counts its
@@ -291,6 +317,11 @@ or a paper that was issued already.
 The search for substitutes that let an appointment go first can give up too, and then warns of
 that. It settles 13 people who share two papers in one household procedure, and gives up on 17. It
 gave up for no office in 400 drawn catalogs of 15 to 40 papers.
+
+That search, and the one for substitutes that spare the appointment's wait, each give up after 5,000
+failed attempts. The second never did in the tests with personal papers, for up to 14 people. Where
+one household procedure takes one of three household papers from each member, it settles 12 people,
+and gives up on 13.
 
 Made-up catalogs of 300 procedures, with 12 people and 20 goals, took 2 to 13 seconds. The search
 gave up on a goal in 1 of those 48. Offices kept a tenth of the papers that they asked for. Where

@@ -131,7 +131,7 @@ test "no harmless switch of one requirement leads to a better substitute" {
   has_appointment = each(false, true)
   var harmless = 0
   for seed in 0..6000 {
-    var town = model.any_small(u64(seed))
+    var town = if seed % 50 == 1 { model.city(u64(seed)) } else { model.any_small(u64(seed)) }
     if has_appointment { town = town.with_any_appointment(u64(seed)) }
     switches = harmless_switches(town, planner.plan(town.case.work).map)
     expect (seed, switches.filter(((_, is_better)) => is_better)) == (seed, [])

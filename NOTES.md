@@ -72,8 +72,9 @@
 - A text that isn't translated is printed in German alone, with a warning in the terminal.
 - The sheet for volunteers is in German, and the terminal is in English.
 - A circle is reported once, however many people are caught in it, and only if it holds up a goal. That
-  includes one that cuts off another copy of a scarce paper, or a substitute for it. Such a circle is
-  spelled out even if breaking it wouldn't be enough by itself. It comes after the goal's shortages.
+  includes one that cuts off another copy of a scarce paper, or a substitute for it. Such a circle
+  is spelled out even if breaking it wouldn't be enough by itself: another paper may be short too,
+  it may cut off too few copies, or the same source may need a paper that can't be had.
 - `done` may name a procedure that isn't open to the household. It counts as done, so a paper from
   it "was issued already".
 - A paper "was issued already" only if no copy of it can be had. If some are left, but too few, it

@@ -280,8 +280,8 @@ unless all of this holds, but only tested that the planner's proposals pass:
   route that was found by chance, or miss one that seven people could each take alike.
 - That each circle that holds up a goal is spelled out, and that the numbers of copies in the notes
   are right, for up to five people and 12 errands.
-- That behind a shortage, a circle is named just if it cuts off another copy, a substitute or another
-  procedure that would help, for up to four adults who share up to three kinds of voucher.
+- That behind a shortage, a circle is named just if it cuts off another copy, a substitute or
+  another procedure that would help, for up to four adults who share up to three kinds of voucher.
 - That no move of one visit would spare a surrender, for up to three people and eight procedures.
   In 1 of 6,000 such towns, a switch undoes the gain.
 - That no move of one visit, and no putting off of steps, would get more done before an awaited copy

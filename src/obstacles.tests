@@ -452,3 +452,18 @@ test "behind a shortage, just the circles that cut off a way round it are spelle
     expect (seed, named, told.any(line => line.starts_with("unsure"))) == (seed, helpful, false)
   }
 }
+
+test "a circle that cuts off one copy is spelled out, however many more are needed" {
+  most = 4294967295
+  procedures = [
+    "enrol at a for each person; needs: surrender {most} FORM; gives: card",
+    "print at b for household; needs: show PASS; gives: FORM",
+    "renew at c for household; needs: surrender PASS; gives: PASS",
+  ]
+
+  people = "; holds: {most} FORM; wants: card\nadult Ann\nadult Bo"
+  expect explained("FORM PASS card", procedures.map(line => line[..]), people) == [
+    "FORM kept (enrol) shown () wanted false: : card/Bo",
+    "PASS from renew needs PASS: : card/Bo",
+  ]
+}

@@ -94,10 +94,8 @@ fn Search.shortage_after(edit self, at: Position, uses: [Use]) -> Set<DocumentId
   var short = Set<DocumentId>()
   for use in @choices(at, uses) {
     more = choosing.pooled(@work, id, uses + [use])
-    if not @can_take(at, Step {
-      errand: id,
-      uses: more.filter(other => other.document == use.document),
-    }) {
+    same = more.filter(other => other.document == use.document)
+    if not @can_take(at, Step { errand: id, uses: same }) {
       short.add(use.document)
       continue
     }

@@ -1,10 +1,5 @@
 # Notes
 
-## Open questions about the spec
-- **Does a switch add a wait if it only puts one off?** If visit 2 does without a letter that
-  visit 4 needs too, the warning moves to visit 4. Taken as no: a wait is added only if some copy
-  has to come sooner than it had to, or has to come at all.
-
 ## Rules that must always hold
 1. No visit asks for a paper that we won't hold yet, or have already surrendered.
 2. If we pack what the bring-along list says, nothing is missing at the counter.
@@ -46,6 +41,8 @@
 - A switch of one requirement is harmless if, on this booklet's own steps, no goal is lost, every
   other step keeps its papers, and no wait is added. Each one to a substitute that ranks higher is
   made, with an appointment too. It stands even if it undoes another way to share out the papers.
+- A wait that's only put off to a later visit isn't added. A wait is added only if some copy has to
+  come sooner than it had to, or has to come at all.
 - Requirements of one visit that share a letter are switched together, if that spares the wait.
 - Where a household paper does for everyone, it's used if it ranks higher for any one member.
 - The steps within a visit aren't reordered to keep a paper.

@@ -3,7 +3,7 @@ import ./cases
 import ./model { Copies, Town }
 import ./paperwork { Paperwork }
 import ./planner
-import ./rehearsal
+import ./progress
 import ./routes { Patience }
 
 // The visits, or else the setback.
@@ -51,7 +51,7 @@ test "a visit stays if it needs a paper from an earlier one, or takes one that's
 fn with_papers(papers: Str, procedures: [Str], people: Str) -> Text {
   case = cases.of(papers, procedures, people)
   visits = planner.plan(case.work).map.visits
-  uses = rehearsal.all_uses(visits)
+  uses = progress.all_uses(visits)
     .map(use => "{if use.is_surrendered { "-" } else { "" }}{case.document(use.document)}")
   "{case.outline(visits)}: {uses.join(" ")}"
 }
@@ -106,7 +106,7 @@ test "a search that gives up says so, and leaves the roadmap as it was" {
 }
 
 fn handed_in(town: Town, visits: [Visit]) -> model.Folder {
-  model.handed_in(rehearsal.all_uses(visits).map(use => Copies {
+  model.handed_in(progress.all_uses(visits).map(use => Copies {
     name: town.case.document(use.document),
     count: use.count,
     is_marked: use.is_surrendered,
@@ -234,7 +234,7 @@ test "the appointment waits only if some member can't help it, however many they
 
     var lists = copy accepted
     lists[booked].retain(paper => paper != "letter")
-    kept = rehearsal.all_uses(plan.map.visits)
+    kept = progress.all_uses(plan.map.visits)
       .filter(use => use.is_surrendered)
       .map(use => case.document(use.document))
     is_avoidable = names.all(name => {

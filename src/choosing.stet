@@ -1,12 +1,12 @@
 // Turns the choices that could meet each of an errand's needs into the uses of a whole step.
-import ./paperwork { Counts, ErrandId, Paperwork, Use }
-import ./post { Post }
+import ./paperwork { ErrandId, Paperwork, Use }
+import ./progress { Progress }
 
 // The lower, the better. Showing a paper is better than surrendering one, and the planned surrender
 // is the one that's known to be safe. After that, a paper is better if nobody has to wait for it.
-pub fn rank(use: Use, planned: Use, post: Post, at_hand: Counts) -> (Bool, Bool, Bool) {
+pub fn rank(use: Use, planned: Use, at: Progress) -> (Bool, Bool, Bool) {
   is_risky = use.is_surrendered and use.shown() != planned.shown()
-  (use.is_surrendered, is_risky, post.may_delay(use, at_hand))
+  (use.is_surrendered, is_risky, at.may_delay(use))
 }
 
 // `uses` has a choice for each need. Where one member has chosen a household paper for a joint

@@ -1,6 +1,7 @@
 // Moves whole visits, so that the family shows a paper in place of surrendering one.
 import ./paperwork { DocumentId, Paperwork }
-import ./rehearsal { all_uses, surrendered }
+import ./progress { all_uses, surrendered }
+import ./rehearsal
 import ./roadmap { Visit }
 
 // Makes each move that keeps a paper. Returns none if there isn't one.

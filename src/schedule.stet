@@ -2,8 +2,8 @@
 import ./catalog { OfficeId }
 import ./choosing
 import ./keeping
-import ./paperwork { Counts, DocumentId, ErrandId, Paperwork, Use }
-import ./post { Post }
+import ./paperwork { DocumentId, ErrandId, Paperwork, Use }
+import ./progress { Progress }
 import ./roadmap { Step, Visit }
 import ./switching
 import ./waiting
@@ -14,16 +14,11 @@ const beam_width = 32
 
 // The visits so far. The steps that are `left` always lead to the goals, in the order they're in.
 // Drafts are copied often, so they share their steps.
-data Draft {
-  visits: List<Frozen<Visit>> = [],
-  held: Counts,  // This includes what's in the post.
-  post: Post,
-  left: List<Frozen<Step>>,
-}
+data Draft { visits: List<Frozen<Visit>> = [], progress: Progress, left: List<Frozen<Step>> }
 
 pub fn visits(work: Paperwork, goals: [DocumentId], route: [Step]) -> List<Visit> {
   var drafts: List<Draft> = [
-    Draft { held: work.held, post: Post(work), left: route.map(step => Frozen.of(step)) },
+    Draft { progress: Progress(work), left: route.map(step => Frozen.of(step)) },
   ]
   loop {
     if drafts[0].left.is_empty() {
@@ -66,18 +61,17 @@ fn Draft.continuations(self, work: Paperwork, goals: [DocumentId]) -> List<Draft
 
 // Goes to the office, and does all that can be done there. Returns none if nothing can.
 fn Draft.after_visit(self, work: Paperwork, goals: [DocumentId], office: OfficeId) -> Draft? {
-  var next = self, at_hand = @held, steps = List<Step>()
+  var next = self, steps = List<Step>()
   loop {
     candidates = next.steps_at(work, office, steps)
-    step = next.possible_step(work, goals, candidates, at_hand) else break
+    step = next.possible_step(work, goals, candidates) else break
     next.left.retain(other => other.errand != step.errand)
-    next.post.record(work, step, at_hand)
-    work.apply(edit at_hand, step.errand, step.uses, with_post: false)
-    work.apply(edit next.held, step.errand, step.uses, with_post: true)
+    next.progress.take_step(work, step)
     steps.push(step)
   }
 
   if steps.is_empty() { return none }
+  next.progress.end_visit()
   next.visits.push(Frozen.of(Visit { office, steps }))
   next
 }
@@ -97,12 +91,11 @@ fn Draft.possible_step(
   work: Paperwork,
   goals: [DocumentId],
   candidates: [Frozen<Step>],
-  at_hand: Counts,
 ) -> Step? {
   for planned in candidates {
-    step = @adapted(work, planned, at_hand) else continue
+    step = @adapted(work, planned) else continue
     if step.uses.all(use => not use.is_surrendered) or @can_go_first(work, goals, step) {
-      return @with_fewer_waits(work, goals, step, at_hand)
+      return @with_fewer_waits(work, goals, step)
     }
   }
 
@@ -110,30 +103,24 @@ fn Draft.possible_step(
 }
 
 // The step with the best choices that are at hand, if it's possible now.
-fn Draft.adapted(self, work: Paperwork, planned: Step, at_hand: Counts) -> Step? {
+fn Draft.adapted(self, work: Paperwork, planned: Step) -> Step? {
   var uses = List<Use>()
   for n, need in work.errands[planned.errand].needs {
-    choices = need.choices.filter(use => use.is_in(at_hand))
-    uses.push(try choices.min_by(use => choosing.rank(use, planned.uses[n], @post, at_hand)))
+    choices = need.choices.filter(use => @progress.can_use(use))
+    uses.push(try choices.min_by(use => choosing.rank(use, planned.uses[n], @progress)))
   }
 
-  uses = choosing.pooled(work, planned.errand, uses)
-  if paperwork.can_afford(uses, at_hand) { Step { errand: planned.errand, uses } } else { none }
+  step = Step { errand: planned.errand, uses: choosing.pooled(work, planned.errand, uses) }
+  if @progress.can_take(step) { step } else { none }
 }
 
 // A route takes no notice of the post, so it may surrender an awaited copy where one in the folder
 // would do. Swaps each such copy, unless that spoils the other steps.
-fn Draft.with_fewer_waits(
-  self,
-  work: Paperwork,
-  goals: [DocumentId],
-  take step: Step,
-  at_hand: Counts,
-) -> Step {
+fn Draft.with_fewer_waits(self, work: Paperwork, goals: [DocumentId], take step: Step) -> Step {
   needs = work.errands[step.errand].needs
   for n, need in needs {
     for c in 0..need.choices.size {
-      if not step.uses[n].is_surrendered or not @post.is_awaited(step.uses[n], at_hand) { break }
+      if not step.uses[n].is_surrendered or not @progress.is_awaited(step.uses[n]) { break }
 
       // A household paper can only be replaced in a joint requirement if everyone does without it.
       is_for_all = need.joint is not none and work.is_shared(step.uses[n])
@@ -144,9 +131,8 @@ fn Draft.with_fewer_waits(
         }
       }
 
-      swapped = @adapted(work, planned, at_hand) else continue
-      if @count_waits(swapped, at_hand) < @count_waits(step, at_hand)
-          and @can_go_first(work, goals, swapped) {
+      swapped = @adapted(work, planned) else continue
+      if @count_waits(swapped) < @count_waits(step) and @can_go_first(work, goals, swapped) {
         step = swapped
       }
     }
@@ -155,13 +141,11 @@ fn Draft.with_fewer_waits(
   step
 }
 
-fn Draft.count_waits(self, step: Step, at_hand: Counts) -> Int {
-  step.uses.count(use => @post.may_delay(use, at_hand))
-}
+fn Draft.count_waits(self, step: Step) -> Int { step.uses.count(use => @progress.may_delay(use)) }
 
 // Whether the other steps that are left still lead to the goals after this one.
 fn Draft.can_go_first(self, work: Paperwork, goals: [DocumentId], first: Step) -> Bool {
-  var held = copy @held
+  var held = @progress.after_post()
   work.apply(edit held, first.errand, first.uses, with_post: true)
   for step in @left {
     if step.errand == first.errand { continue }

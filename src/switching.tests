@@ -1,7 +1,7 @@
 import ./cases
 import ./model { Copies, Folder, Job, Town }
 import ./planner
-import ./rehearsal
+import ./progress
 import ./roadmap { Roadmap }
 
 // A job of the model, with what's put on the counter for each of its requirements.
@@ -188,7 +188,7 @@ test "no visit waits for a letter if its steps could all show something from the
 fn papers_used(papers: Str, procedures: [Text], people: Str) -> Text {
   case = cases.of(papers, procedures.map(line => line[..]), people)
   visits = planner.plan(case.work).map.visits
-  rehearsal.all_uses(visits).map(use => case.document(use.document)).join(" ")
+  progress.all_uses(visits).map(use => case.document(use.document)).join(" ")
 }
 
 test "steps that share a letter don't wait for it, unless one of them has to" {

@@ -1,6 +1,7 @@
 // Rearranges visits, so that more of them can be made before the first that needs an awaited copy.
 import ./choosing
-import ./paperwork { Counts, Paperwork, Use }
+import ./paperwork { Paperwork, Use }
+import ./progress { Progress, all_uses, surrendered }
 import ./rehearsal
 import ./roadmap { Step, Visit }
 
@@ -18,28 +19,11 @@ pub fn shortened(work: Paperwork, all: [Visit]) -> List<Visit>? {
   if best == all { none } else { best }
 }
 
-// What's held after these visits, if the awaited copies haven't come. None of them may need one.
-fn without_awaited(work: Paperwork, visits: [Visit]) -> Counts {
-  var held = Counts { items: work.all_documents().map(id => work.held[id] - work.awaited[id]) }
-  for visit in visits {
-    for step in visit.steps {
-      work.apply(edit held, step.errand, step.uses, with_post: true)
-    }
-  }
-
-  held
-}
-
 // The position of the first visit that needs an awaited copy.
 fn first_wait(work: Paperwork, all: [Visit]) -> Size? {
-  var held = without_awaited(work, [])
+  var at = Progress(work, unaided: all.size)
   for v, visit in all {
-    var at_hand = copy held
-    for step in visit.steps {
-      if not paperwork.can_afford(step.uses, at_hand) { return v }
-      work.apply(edit at_hand, step.errand, step.uses, with_post: false)
-      work.apply(edit held, step.errand, step.uses, with_post: true)
-    }
+    if not at.make_visit(work, visit) { return v }
   }
 
   none
@@ -92,21 +76,21 @@ fn held_up_steps(
   wait: Size,
   may_use: fn(Use) -> Bool,
 ) -> List<Step> {
-  var found = List<Step>(), at_hand = without_awaited(work, all[..wait])
+  var found = List<Step>(), at = Progress(work, unaided: wait + 1)
+  for visit in all[..wait] {
+    if not at.make_visit(work, visit) { panic("the visits before the first wait can be made") }
+  }
+
   for step in all[wait].steps {
     var uses = copy step.uses
     for n, need in work.errands[step.errand].needs {
-      possible = need.choices.filter(use => use.is_in(at_hand) and may_use(use))
+      possible = need.choices.filter(use => at.can_use(use) and may_use(use))
       best = possible.min_by(use => use.is_surrendered) else continue
-      if not best.is_surrendered or not uses[n].is_in(at_hand) { uses[n] = best }
+      if not best.is_surrendered or not at.can_use(uses[n]) { uses[n] = best }
     }
 
-    uses = choosing.pooled(work, step.errand, uses)
-    if paperwork.can_afford(uses, at_hand) {
-      work.apply(edit at_hand, step.errand, uses, with_post: false)
-    } else {
-      found.push(step)
-    }
+    adapted = Step { errand: step.errand, uses: choosing.pooled(work, step.errand, uses) }
+    if at.can_take(adapted) { at.take_step(work, adapted) } else { found.push(step) }
   }
 
   found
@@ -115,7 +99,7 @@ fn held_up_steps(
 // The sets of steps that are worth putting off. It's best if a step stays with a substitute, but it
 // may then take a paper that's needed by one that's put off.
 fn selections(work: Paperwork, all: [Visit], wait: Size) -> List<List<Step>> {
-  allowed = rehearsal.surrendered(work, rehearsal.all_uses(all))
+  allowed = surrendered(work, all_uses(all))
   as_planned = held_up_steps(work, all, wait, _ => false)
   var mixed: List<List<Step>> = [as_planned]
   for step in as_planned.first_items(steps_to_mix) {

@@ -43,7 +43,7 @@ test "the copy in the folder is surrendered first, and the awaited one later" {
     "; holds: B; awaits: A; wants: Y\nadult Ann",
   )
 
-  uses = rehearsal.all_uses(planner.plan(case.work).map.visits)
+  uses = progress.all_uses(planner.plan(case.work).map.visits)
   expect uses.map(use => case.document(use.document)) == ["B", "A", "X"]
 }
 
@@ -224,7 +224,8 @@ test "a shorter wait adds no visit or errand, and costs no copy of any paper" {
     work = town.case.work
 
     // These visits are planned as if the post had come.
-    unaware = planner.plan(Paperwork { ..work, awaited: Counts.filled(work.documents, 0) }).map
+    unaware =
+      planner.plan(Paperwork { ..work, awaited: paperwork.Counts.filled(work.documents, 0) }).map
     visits = shortened(work, unaware.visits) else continue
     map = roadmap.checked(work, unaware.goals, visits) else panic("the visits keep the goals")
     expect visits.size <= unaware.visits.size

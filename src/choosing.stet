@@ -1,4 +1,11 @@
-// Turns the choices that could meet each of an errand's needs into the uses of a whole step.
+// What the searches for substitutes share: how to rank the choices that could meet a need, and how
+// to turn a choice for each need into the uses of a whole step. Nothing here searches.
+//
+// A step gets its first substitutes from routes.stet and schedule.stet, as it's put in its place.
+// Three modules may change them later, and each leaves the order of the steps as it finds it:
+// - rehearsal.stet tries a few ways, to see whether a new order of the visits would gain anything.
+// - substitutes.stet searches until it knows whether an appointment's order can work.
+// - switching.stet takes substitutes that work, and improves them one requirement at a time.
 import ./paperwork { ErrandId, Paperwork, Use }
 import ./progress { Progress }
 

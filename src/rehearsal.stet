@@ -1,4 +1,9 @@
-// Chooses the substitutes anew for visits that have been rearranged.
+// Tries out other substitutes for visits that have been rearranged, to see whether that gains
+// anything. keeping.stet and waiting.stet ask this of every move, and most moves gain nothing. So
+// the search is short, and it's no harm if it misses a way: the visits just stay where they were.
+//
+// substitutes.stet can't do this job. It skips ways by asking which paper was short, but here a way
+// may be turned down with no paper short, because the caller doesn't want the result as a whole.
 import ./choosing { Ways }
 import ./paperwork { Paperwork, Use }
 import ./progress { Progress }

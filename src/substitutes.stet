@@ -1,8 +1,12 @@
-// Chooses substitutes for visits whose order is fixed.
+// Chooses substitutes for visits whose order an appointment has fixed.
 //
 // Each need gets its best choice that doesn't spoil the rest. A failed attempt names the documents
 // that were short, and only a choice that surrenders one of those is worth changing. The search may
 // give up, but if it says that no choices work, then none do.
+//
+// rehearsal.stet can't do this job. The volunteer is told why an appointment's visit isn't first,
+// so "impossible" has to be certain, and each member's choices mustn't multiply those of the
+// others.
 import ./choosing
 import ./paperwork { DocumentId, ErrandId, Paperwork, Use }
 import ./progress { Progress }

@@ -3,6 +3,11 @@
 //
 // A switch is harmless if no goal is lost, every other use still has its copies, and no copy has to
 // come by post any sooner.
+//
+// Unlike rehearsal.stet and substitutes.stet, this never takes a choice back, and can't give up.
+// Nor does it use a Progress. A switch touches few documents, so it follows each of those alone,
+// and it counts the copies that have to come for the booklet's own letters as well as the awaited
+// ones.
 import ./choosing
 import ./paperwork { DocumentId, Paperwork, Use }
 import ./roadmap { Step, Visit, are_alike }

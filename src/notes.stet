@@ -1,8 +1,9 @@
 // Puts an obstacle into words for a volunteer: German in the booklet, and English in the terminal.
 // Papers and procedures keep their German names in both, since those are what an office knows.
 import ./catalog { Catalog, PaperId, ProcedureId }
+import ./causes { Cause, Choice, Demand, Link, Shortage }
 import ./household { Document, Household }
-import ./obstacles { Cause, Choice, Demand, Link, Obstacle, Shortage }
+import ./obstacles { Obstacle }
 import ./paperwork { Paperwork }
 
 pub data Note { heading: Text, lines: List<Text> }

@@ -1,5 +1,7 @@
 import random
 import ./cases { Case }
+import ./catalog { PaperId }
+import ./causes { Link }
 import ./model { Copies, Job }
 import ./planner
 

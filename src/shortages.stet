@@ -1,0 +1,285 @@
+// Explains goals that could be reached if offices never kept a paper, but have no route as things
+// are. It eases the paperwork in some way, and searches again to see whether that would help.
+import ./blocks { issued_already, needs_within }
+import ./causes { Finding, Shortage }
+import ./paperwork { DocumentId, ErrandId, Need, Paperwork }
+import ./roadmap { Step }
+import ./routes { Patience, Reach }
+
+// Finds the papers that are short, and then those of the `circles` and of the papers that are gone
+// that cut off a way round them.
+pub fn find(
+  work: Paperwork,
+  reach: Reach,
+  goals: [DocumentId],
+  circles: [Finding],
+  edit patience: Patience,
+) -> List<Finding> {
+  shortages = find_shortages(work, goals, reach.possible, edit patience)
+  behind = circles_behind(work, reach, goals, circles, shortages, edit patience)
+  shortages + behind + gone_in_the_way(work, reach, goals, edit patience)
+}
+
+fn unsure() -> Finding { Finding { cause: :unsure, documents: [] } }
+
+// The same paperwork, if offices only looked at these documents and never kept them.
+fn with_returned(take work: Paperwork, returned: [DocumentId]) -> Paperwork {
+  for edit errand in work.errands {
+    for edit need in errand.needs {
+      for edit use in need.choices {
+        if returned.has(use.document) { use.is_surrendered = false }
+      }
+    }
+  }
+
+  work
+}
+
+// The goals could be reached if no paper were ever kept. Finds a set of documents that would have
+// to be handed back, with none to spare unless the findings say that they're unsure.
+fn find_shortages(
+  work: Paperwork,
+  goals: [DocumentId],
+  errands: [ErrandId],
+  edit patience: Patience,
+) -> List<Finding> {
+  everything = work.all_documents()
+  :found(first) = routes.find(with_returned(work, everything), goals, errands, 0) else {
+    panic("if nothing is kept, goals within reach take no failed attempts")
+  }
+
+  var route = first, returned = List<DocumentId>()
+  for step in first {
+    for need in work.errands[step.errand].needs {
+      for use in need.choices {
+        if use.is_surrendered { returned.push_unique(use.document) }
+      }
+    }
+  }
+
+  var has_given_up = false
+  for document in copy returned {
+    fewer = returned.filter(other => other != document)
+    match patience.find(with_returned(copy work, fewer), goals, errands) {
+      :found(other) => {
+        returned = fewer
+        route = other
+      }
+      :impossible => {}
+      :gave_up => has_given_up = true
+    }
+  }
+
+  steps = routes.trimmed(with_returned(work, returned), goals, route)
+  var findings = returned.filter_map(id => {
+    found = shortage(work, goals, steps, id)
+
+    // If the search gave up above, `returned` may have a document that this route never surrenders.
+    if found.kept_by.is_empty() { return none }
+    Finding { cause: :surrendered(found), documents: [id] }
+  })
+
+  if has_given_up { findings.push(unsure()) }
+  findings
+}
+
+// Who competes for a document, on a route where it was never kept.
+fn shortage(work: Paperwork, goals: [DocumentId], steps: [Step], document: DocumentId) -> Shortage {
+  var found = Shortage {
+    paper: work.documents[document].paper,
+    kept_by: Set(),
+    shown_to: Set(),
+    is_goal: goals.has(document),
+  }
+
+  for step in steps {
+    errand = work.errands[step.errand]
+    for n, use in step.uses {
+      if use.document != document { continue }
+      if errand.needs[n].choices.has(use) {
+        found.shown_to.add(errand.procedure)
+      } else {
+        found.kept_by.add(errand.procedure)
+      }
+    }
+  }
+
+  found
+}
+
+// A circle, and the needs that offices don't insist on if it's broken.
+data Breach { circle: Finding, waived: List<(ErrandId, Need)> }
+
+// Waives just the unmet needs that make up the circle.
+fn Breach.of(work: Paperwork, reach: Reach, circle: Finding) -> Breach {
+  documents = circle.documents
+  Breach { circle, waived: documents.flat_map(id => needs_within(work, reach, id, documents)) }
+}
+
+// The breach, with whatever else blocks a source of these papers that waits for the circle. A
+// source still takes those of the papers that can be had, since an exchange brings no other copy.
+fn Breach.widened(take self, work: Paperwork, reach: Reach, papers: Set<DocumentId>) -> Breach {
+  for id in reach.blocked {
+    errand = work.errands[id]
+    if not errand.grants.any(grant => papers.has(grant.document)) { continue }
+    unmet = errand.needs.filter(need => not need.is_met_by(reach.supply))
+    missing = unmet.flat_map(need => need.choices.map(use => use.document))
+    behind = blocks.documents_behind(work, reach, missing)
+    if not @circle.documents.any(document => behind.has(document)) { continue }
+    for need in errand.needs {
+      if unmet.has(need) or not need.choices.any(use => papers.has(use.document)) {
+        @waived.push((id, need))
+      }
+    }
+  }
+
+  self
+}
+
+fn with_breaches(take work: Paperwork, breaches: [Breach]) -> Paperwork {
+  for breach in breaches {
+    for (id, need) in breach.waived { work.errands[id].needs.retain(other => other != need) }
+  }
+
+  work
+}
+
+// Where papers are short, a circle may cut off another copy or a substitute. Breaking it needn't be
+// enough, so each scarce paper is also looked at as if one more copy of it were all that's missing.
+fn circles_behind(
+  work: Paperwork,
+  reach: Reach,
+  goals: [DocumentId],
+  circles: [Finding],
+  shortages: [Finding],
+  edit patience: Patience,
+) -> List<Finding> {
+  breaches = circles.map(circle => Breach.of(work, reach, circle))
+  var found = circles_in_the_way(work, goals, breaches, edit patience)
+  scarce = shortages.flat_map(shortage => shortage.documents)
+  for document in scarce {
+    others = circles.filter(circle => not found.has(circle))
+    if others.is_empty() or shortages.has(unsure()) { break }
+    eased = with_returned(copy work, scarce.filter(other => other != document))
+    brink = one_copy_short(eased, goals, document, edit patience) else return found + [unsure()]
+    papers = with_substitutes(work, document)
+    widened = others.map(circle => Breach.of(brink, reach, circle).widened(brink, reach, papers))
+    found.append(circles_in_the_way(brink, goals, widened, edit patience))
+  }
+
+  found
+}
+
+// The document, and those that some need accepts in its place.
+fn with_substitutes(work: Paperwork, document: DocumentId) -> Set<DocumentId> {
+  var found = Set<DocumentId>()
+  for errand in work.errands {
+    for need in errand.needs {
+      if need.choices.any(use => use.document == document) {
+        found.extend(need.choices.map(use => use.document))
+      }
+    }
+  }
+
+  found
+}
+
+// The goals have no route, for want of this document alone. Adds as many copies of it as still
+// leave them without one. Returns none if the search gives up.
+fn one_copy_short(
+  take work: Paperwork,
+  goals: [DocumentId],
+  document: DocumentId,
+  edit patience: Patience,
+) -> Paperwork? {
+  var more = 1
+  while more > 0 {
+    work.held[document] += more
+    match patience.find(work, goals, work.all_errands()) {
+      :found(_) => {
+        work.held[document] -= more
+        more /= 2
+      }
+      :impossible => more *= 2
+      :gave_up => return none
+    }
+  }
+
+  work
+}
+
+// The goals have no route. Finds some circles that would free them if offices gave way, with none
+// to spare, and then looks among the others.
+fn circles_in_the_way(
+  work: Paperwork,
+  goals: [DocumentId],
+  breaches: [Breach],
+  edit patience: Patience,
+) -> List<Finding> {
+  var found = List<Finding>(), others = copy breaches
+  while not others.is_empty() {
+    lenient = with_breaches(copy work, others)
+    outcome = patience.find(lenient, goals, work.all_errands())
+    if outcome is :gave_up { found.push(unsure()) }
+    :found(route) = outcome else break
+    errands = routes.trimmed(lenient, goals, route).map(step => step.errand)
+    var needed = others.filter(breach => breach.waived.any(((id, _)) => errands.has(id)))
+    if needed.is_empty() { panic("the goals have no route unless an office gives way") }
+    for breach in copy needed {
+      fewer = needed.filter(other => other != breach)
+      if fewer.is_empty() { break }
+      match patience.find(with_breaches(copy work, fewer), goals, work.all_errands()) {
+        :found(_) => needed = fewer
+        :impossible => {}
+        :gave_up => found.push(unsure())
+      }
+    }
+
+    others.retain(breach => not needed.has(breach))
+    found.append(needed.map(breach => breach.circle))
+  }
+
+  found
+}
+
+// The same paperwork, if the household still had what the done errands issued of these documents.
+fn with_restored(work: Paperwork, restored: [DocumentId]) -> Paperwork {
+  var held = copy work.held
+  for grant in work.done.flat_map(errand => errand.grants) {
+    if restored.has(grant.document) { held[grant.document] += grant.count }
+  }
+
+  Paperwork { ..work, held }
+}
+
+// Where papers are short, one that's gone may be a substitute, or the way to another copy. Finds
+// some that would free the goals, with none to spare, and then looks among the others.
+fn gone_in_the_way(
+  work: Paperwork,
+  reach: Reach,
+  goals: [DocumentId],
+  edit patience: Patience,
+) -> List<Finding> {
+  var found = List<Finding>()
+  var others = work.all_documents().filter(id => issued_already(work, reach, id) is not none)
+  while not others.is_empty() {
+    outcome = patience.find(with_restored(work, others), goals, work.all_errands())
+    if outcome is :gave_up { found.push(unsure()) }
+    :found(route) = outcome else break
+    var needed = others.filter(id => route.any(step => step.uses.any(use => use.document == id)))
+    for document in copy needed {
+      fewer = needed.filter(other => other != document)
+      match patience.find(with_restored(work, fewer), goals, work.all_errands()) {
+        :found(_) => needed = fewer
+        :impossible => {}
+        :gave_up => found.push(unsure())
+      }
+    }
+
+    if needed.is_empty() { panic("the goals have no route unless a paper turns up") }
+    others.retain(id => not needed.has(id))
+    found.append(needed.filter_map(id => issued_already(work, reach, id)))
+  }
+
+  found
+}

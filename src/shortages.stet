@@ -4,7 +4,7 @@ import ./blocks { issued_already, needs_within }
 import ./causes { Finding, Shortage }
 import ./paperwork { DocumentId, ErrandId, Need, Paperwork }
 import ./roadmap { Step }
-import ./routes { Patience, Reach }
+import ./routes { Outcome, Patience, Reach }
 
 // Finds the papers that are short, and then those of the `circles` and of the papers that are gone
 // that cut off a way round them.
@@ -21,6 +21,32 @@ pub fn find(
 }
 
 fn unsure() -> Finding { Finding { cause: :unsure, documents: [] } }
+
+// Ways to ease the paperwork, and a route that they allow. None of them can be spared, unless the
+// search for a route without it `has_given_up`.
+data Narrowed<T> { needed: List<T>, route: List<Step>, has_given_up: Bool = false }
+
+// The `candidates` together allow this route. Drops each in turn if `search` finds one without it.
+fn narrowed<T: Equal + Copy>(
+  candidates: [T],
+  route: [Step],
+  search: fn([T]) -> Outcome,
+) -> Narrowed<T> {
+  var least = Narrowed { needed: copy candidates, route }
+  for candidate in candidates {
+    fewer = least.needed.filter(other => other != candidate)
+    match search(fewer) {
+      :found(other) => {
+        least.needed = fewer
+        least.route = other
+      }
+      :impossible => {}
+      :gave_up => least.has_given_up = true
+    }
+  }
+
+  least
+}
 
 // The same paperwork, if offices only looked at these documents and never kept them.
 fn with_returned(take work: Paperwork, returned: [DocumentId]) -> Paperwork {
@@ -48,38 +74,27 @@ fn find_shortages(
     panic("if nothing is kept, goals within reach take no failed attempts")
   }
 
-  var route = first, returned = List<DocumentId>()
+  var kept = List<DocumentId>()
   for step in first {
     for need in work.errands[step.errand].needs {
       for use in need.choices {
-        if use.is_surrendered { returned.push_unique(use.document) }
+        if use.is_surrendered { kept.push_unique(use.document) }
       }
     }
   }
 
-  var has_given_up = false
-  for document in copy returned {
-    fewer = returned.filter(other => other != document)
-    match patience.find(with_returned(copy work, fewer), goals, errands) {
-      :found(other) => {
-        returned = fewer
-        route = other
-      }
-      :impossible => {}
-      :gave_up => has_given_up = true
-    }
-  }
-
-  steps = routes.trimmed(with_returned(work, returned), goals, route)
-  var findings = returned.filter_map(id => {
+  least =
+    narrowed(kept, first, fewer => patience.find(with_returned(copy work, fewer), goals, errands))
+  steps = routes.trimmed(with_returned(work, least.needed), goals, least.route)
+  var findings = least.needed.filter_map(id => {
     found = shortage(work, goals, steps, id)
 
-    // If the search gave up above, `returned` may have a document that this route never surrenders.
+    // If the search gave up above, a document may be left that this route never surrenders.
     if found.kept_by.is_empty() { return none }
     Finding { cause: :surrendered(found), documents: [id] }
   })
 
-  if has_given_up { findings.push(unsure()) }
+  if least.has_given_up { findings.push(unsure()) }
   findings
 }
 
@@ -162,7 +177,7 @@ fn circles_behind(
     if others.is_empty() or shortages.has(unsure()) { break }
     eased = with_returned(copy work, scarce.filter(other => other != document))
     brink = one_copy_short(eased, goals, document, edit patience) else return found + [unsure()]
-    papers = with_substitutes(work, document)
+    papers = document_and_substitutes(work, document)
     widened = others.map(circle => Breach.of(brink, reach, circle).widened(brink, reach, papers))
     found.append(circles_in_the_way(brink, goals, widened, edit patience))
   }
@@ -171,7 +186,7 @@ fn circles_behind(
 }
 
 // The document, and those that some need accepts in its place.
-fn with_substitutes(work: Paperwork, document: DocumentId) -> Set<DocumentId> {
+fn document_and_substitutes(work: Paperwork, document: DocumentId) -> Set<DocumentId> {
   var found = Set<DocumentId>()
   for errand in work.errands {
     for need in errand.needs {
@@ -186,6 +201,10 @@ fn with_substitutes(work: Paperwork, document: DocumentId) -> Set<DocumentId> {
 
 // The goals have no route, for want of this document alone. Adds as many copies of it as still
 // leave them without one. Returns none if the search gives up.
+//
+// A requirement may ask for billions of copies, which is too many to add one at a time with a
+// search for each. So the number that's added doubles while there's still no route, and halves
+// whenever it's too many. The loop ends when even one more copy would be enough.
 fn one_copy_short(
   take work: Paperwork,
   goals: [DocumentId],
@@ -223,20 +242,17 @@ fn circles_in_the_way(
     if outcome is :gave_up { found.push(unsure()) }
     :found(route) = outcome else break
     errands = routes.trimmed(lenient, goals, route).map(step => step.errand)
-    var needed = others.filter(breach => breach.waived.any(((id, _)) => errands.has(id)))
-    if needed.is_empty() { panic("the goals have no route unless an office gives way") }
-    for breach in copy needed {
-      fewer = needed.filter(other => other != breach)
-      if fewer.is_empty() { break }
-      match patience.find(with_breaches(copy work, fewer), goals, work.all_errands()) {
-        :found(_) => needed = fewer
-        :impossible => {}
-        :gave_up => found.push(unsure())
-      }
-    }
+    used = others.filter(breach => breach.waived.any(((id, _)) => errands.has(id)))
+    if used.is_empty() { panic("the goals have no route unless an office gives way") }
+    least = narrowed(used, route, fewer => {
+      // With every circle left as it is, the goals are already known to have no route.
+      if fewer.is_empty() { return :impossible }
+      patience.find(with_breaches(copy work, fewer), goals, work.all_errands())
+    })
 
-    others.retain(breach => not needed.has(breach))
-    found.append(needed.map(breach => breach.circle))
+    if least.has_given_up { found.push(unsure()) }
+    others.retain(breach => not least.needed.has(breach))
+    found.append(least.needed.map(breach => breach.circle))
   }
 
   found
@@ -266,19 +282,16 @@ fn gone_in_the_way(
     outcome = patience.find(with_restored(work, others), goals, work.all_errands())
     if outcome is :gave_up { found.push(unsure()) }
     :found(route) = outcome else break
-    var needed = others.filter(id => route.any(step => step.uses.any(use => use.document == id)))
-    for document in copy needed {
-      fewer = needed.filter(other => other != document)
-      match patience.find(with_restored(work, fewer), goals, work.all_errands()) {
-        :found(_) => needed = fewer
-        :impossible => {}
-        :gave_up => found.push(unsure())
-      }
-    }
-
-    if needed.is_empty() { panic("the goals have no route unless a paper turns up") }
-    others.retain(id => not needed.has(id))
-    found.append(needed.filter_map(id => issued_already(work, reach, id)))
+    used = others.filter(id => route.any(step => step.uses.any(use => use.document == id)))
+    least = narrowed(
+      used,
+      route,
+      fewer => patience.find(with_restored(work, fewer), goals, work.all_errands()),
+    )
+    if least.needed.is_empty() { panic("the goals have no route unless a paper turns up") }
+    if least.has_given_up { found.push(unsure()) }
+    others.retain(id => not least.needed.has(id))
+    found.append(least.needed.filter_map(id => issued_already(work, reach, id)))
   }
 
   found

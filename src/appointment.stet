@@ -5,13 +5,16 @@ import ./roadmap { Roadmap, Step, Visit, are_alike, is_alike }
 import ./substitutes
 import ./switching
 
-// Why a roadmap doesn't begin at the appointment's office. `at` is the position of its first visit
-// there.
-pub type Setback = no_visit | short_of_papers(at: Size) | gave_up(at: Size)
+// What the volunteer is warned of. `at` is the position of the first visit to the office.
+pub type Setback =
+  | no_visit
+  | short_of_papers(at: Size)
+  | gave_up(at: Size)  // The search for a way to put the visit first was given up.
+  // The visit is first but waits for the post, and the search for a way to spare that was given up.
+  | may_wait_in_vain
 
-// If `may_wait_in_vain`, the appointment's visit is first but waits for the post, and the search
-// for substitutes that would spare that was given up.
-pub data Outcome { map: Roadmap, setback: Setback? = none, may_wait_in_vain: Bool = false }
+// Whether the appointment's visit is the first in spite of this setback.
+pub spec fn goes_first(setback: Setback?) -> Bool { setback is none | some(:may_wait_in_vain) }
 
 spec fn is_first_at(visits: [Visit], office: OfficeId?, at: Int) -> Bool {
   visits.get(at) is some(visit)
@@ -28,52 +31,51 @@ spec fn is_moved(before: [Visit], at: Int, after: [Visit]) -> Bool {
 }
 
 // Each search for substitutes is allowed this many failed `attempts`.
-pub fn put_first(map: Roadmap, attempts: Int) -> Outcome {
-  claim identical(result.map.work, map.work)
+pub fn put_first(edit map: Roadmap, attempts: Int) -> Setback? {
+  claim identical(map.work, old map.work)
 
   // An appointment never costs a goal, and never adds a visit or an errand.
-  claim result.map.goals == map.goals and result.map.visits.size == map.visits.size
-  claim every visit in result.map.visits {
-    any planned in map.visits { is_alike(planned, visit) }
+  claim map.goals == old map.goals and map.visits.size == old map.visits.size
+  claim every visit in map.visits {
+    any planned in old map.visits { is_alike(planned, visit) }
   }
 
-  // The first visit to its office is moved, or else there's a setback, which names that visit.
-  claim every at in 0..map.visits.size {
-    if is_first_at(map.visits, map.work.appointment, at) {
-      match result.setback {
-        none => is_moved(map.visits, at, result.map.visits)
+  // The first visit to its office is moved, or else the setback names that visit.
+  claim every at in 0..old map.visits.size {
+    if is_first_at(old map.visits, old map.work.appointment, at) {
+      match result {
+        none | some(:may_wait_in_vain) => is_moved(old map.visits, at, map.visits)
         some(:short_of_papers(v)) | some(:gave_up(v)) => v == at and at > 0
         some(:no_visit) => false
       }
     }
   }
 
-  claim if every visit in map.visits { map.work.appointment != visit.office } {
-    result.setback == if map.work.appointment is none { none } else { some(Setback.no_visit) }
+  claim if every visit in old map.visits { old map.work.appointment != visit.office } {
+    result == if old map.work.appointment is none { none } else { some(Setback.no_visit) }
   }
 
   // Nothing else changes the visits, or their substitutes.
-  claim if result.setback is not none
-      or map.work.appointment is none
-      or (is_first_at(map.visits, map.work.appointment, 0)
-        and not begins_with_wait(map.work, map.visits)) {
-    result.map.visits == map.visits
+  claim if not goes_first(result)
+      or old map.work.appointment is none
+      or (is_first_at(old map.visits, old map.work.appointment, 0)
+        and not begins_with_wait(old map.work, old map.visits)) {
+    map.visits == old map.visits
   }
 
-  office = map.work.appointment else return Outcome { map }
-  at = map.visits.find_where(visit => visit.office == office)
-    else return Outcome { map, setback: :no_visit }
-  if at == 0 and not begins_with_wait(map.work, map.visits) { return Outcome { map } }
-  if at == 0 { return settled(map, map.visits, attempts) }
+  office = map.work.appointment else return none
+  at = map.visits.find_where(visit => visit.office == office) else return :no_visit
+  if at == 0 and not begins_with_wait(map.work, map.visits) { return none }
+  if at == 0 { return settle(edit map, copy map.visits, attempts) }
 
   moved = [map.visits[at]] + map.visits[..at] + map.visits[at + 1..]
   chosen = match substitutes.find(map.work, map.goals, moved, attempts) {
     :found(uses) => uses
-    :impossible => return Outcome { map, setback: :short_of_papers(at) }
-    :gave_up => return Outcome { map, setback: :gave_up(at) }
+    :impossible => return :short_of_papers(at)
+    :gave_up => return :gave_up(at)
   }
 
-  settled(map, with_uses(moved, chosen), attempts)
+  settle(edit map, with_uses(moved, chosen), attempts)
 }
 
 fn begins_with_wait(work: Paperwork, visits: [Visit]) -> Bool {
@@ -82,11 +84,13 @@ fn begins_with_wait(work: Paperwork, visits: [Visit]) -> Bool {
   )
 }
 
+// Gives the roadmap these `planned` visits, which begin at the appointment.
+//
 // An appointment can't wait for the post, so the copies in the folder go to it if they can. That's
 // tried again after any switch to better substitutes, since other copies are then handed in.
-fn settled(map: Roadmap, planned: [Visit], attempts: Int) -> Outcome {
-  claim identical(result.map.work, map.work) and result.map.goals == map.goals
-  claim are_alike(planned, result.map.visits) and result.setback is none
+fn settle(edit map: Roadmap, planned: [Visit], attempts: Int) -> Setback? {
+  claim identical(map.work, old map.work) and map.goals == old map.goals
+  claim are_alike(planned, map.visits) and goes_first(result)
 
   var visits = copy planned, has_given_up = false
   loop {
@@ -104,10 +108,9 @@ fn settled(map: Roadmap, planned: [Visit], attempts: Int) -> Outcome {
     visits = switching.improved(map.work, map.goals, visits) else break
   }
 
-  Outcome {
-    map: roadmap.checked(map.work, map.goals, visits) else panic("the moved visits are unsound"),
-    may_wait_in_vain: has_given_up,
-  }
+  sound = roadmap.checked(map.work, map.goals, visits) else panic("the moved visits are unsound")
+  map = sound
+  if has_given_up { :may_wait_in_vain } else { none }
 }
 
 fn with_uses(visits: [Visit], chosen: Map<ErrandId, List<Use>>) -> List<Visit> {

@@ -99,10 +99,10 @@ test "a search that gives up says so, and leaves the roadmap as it was" {
     "; appointment: hall; holds: PASS; wants: X, COPY, PASS\nadult Ann",
   )
 
-  map = planner.plan(case.work).map
-  hurried = put_first(map, attempts: 0)
-  expect hurried.setback == :gave_up(1) and hurried.map.visits == map.visits
-  expect put_first(map, routes.thorough).setback == :short_of_papers(1)
+  var map = planner.plan(case.work).map
+  before = copy map.visits
+  expect put_first(edit map, attempts: 0) == :gave_up(1) and map.visits == before
+  expect put_first(edit map, routes.thorough) == :short_of_papers(1)
 }
 
 fn handed_in(town: Town, visits: [Visit]) -> model.Folder {
@@ -171,11 +171,11 @@ test "the search doesn't give up in large towns" {
     map = planner.plan(model.city(u64(seed)).case.work, Patience { attempts: routes.quick }).map
     for visit in map.visits {
       work = Paperwork { ..map.work, appointment: visit.office }
-      booked = roadmap.checked(work, map.goals, map.visits) else panic("the visits are the same")
-      outcome = put_first(booked, routes.thorough)
-      expect (seed, outcome.setback is some(:gave_up(_)) or outcome.may_wait_in_vain)
-        == (seed, false)
-      if outcome.map.visits != map.visits { moved += 1 }
+      var booked =
+        roadmap.checked(work, map.goals, map.visits) else panic("the visits are the same")
+      setback = put_first(edit booked, routes.thorough)
+      expect (seed, setback is some(:gave_up(_) | :may_wait_in_vain)) == (seed, false)
+      if booked.visits != map.visits { moved += 1 }
     }
   }
 
@@ -226,7 +226,7 @@ test "the appointment waits only if some member can't help it, however many they
     )
 
     plan = planner.plan(case.work)
-    expect plan.setback is none and not plan.may_wait_in_vain and plan.map.goals == case.work.goals
+    expect plan.setback is none and plan.map.goals == case.work.goals
     if plan.map.bring_along(0).all(item => item.awaited_from is none) {
       spared += 1
       continue
@@ -255,6 +255,7 @@ test "the appointment waits only if the model has no other way with the same pap
   for seed in 0..6000 {
     town = model.any_small(u64(2 * seed)).with_any_appointment(u64(seed))
     plan = planner.plan(town.case.work)
+    expect plan.setback != :may_wait_in_vain
     if plan.setback is not none or plan.map.bring_along(0).all(item => item.awaited_from is none) {
       continue
     }
@@ -263,7 +264,7 @@ test "the appointment waits only if the model has no other way with the same pap
     var kept = town.start()
     model.receive(edit kept, visits.join([]).flat_map(job => job.results))
     for name, count in handed_in(town, plan.map.visits) { kept[name] -= count }
-    expect not town.endings(visits, kept).is_empty() and not plan.may_wait_in_vain
+    expect not town.endings(visits, kept).is_empty()
     expect (seed, town.endings(visits, kept, arrival: 1).size) == (seed, 0)
     waited += 1
   }

@@ -65,6 +65,8 @@ fn setback_line(office: Str, setback: Setback) -> Text {
       "'{office}' stays visit {at + 1}, since a paper would be missing if it came first"
     :gave_up(at) =>
       "'{office}' stays visit {at + 1}, since the search for a way to put it first was given up"
+    :may_wait_in_vain =>
+      "'{office}' waits for the post, since the search for other substitutes was given up"
   }
 }
 
@@ -122,14 +124,8 @@ fn write(catalog_path: Path, household_path: Path, out: Path) -> u8 {
   }
 
   print_summary(Narrator { known, family, is_german: false }, map, in_the_way)
-  if family.appointment is some(id) {
-    office = known.offices[id].label.id
-    if plan.setback is some(setback) { io.print_error("roadmaps: {setback_line(office, setback)}") }
-    if plan.may_wait_in_vain {
-      io.print_error(
-        "roadmaps: '{office}' waits for the post, since the search for other substitutes was given up"
-      )
-    }
+  if family.appointment is some(id) and plan.setback is some(setback) {
+    io.print_error("roadmaps: {setback_line(known.offices[id].label.id, setback)}")
   }
 
   for wording in written.untranslated {

@@ -15,14 +15,8 @@ data Proposal { avoided: List<ProcedureId>, visits: List<Visit> }
 
 // The roadmap's goals are those of the household that can be reached. Of the others, `undecided`
 // has those for which the search gave up, so that there may be a route after all. `setback` says
-// why an appointment's visit isn't first. If `may_wait_in_vain`, it's first, and the search for a
-// way to spare its wait for the post gave up.
-pub data Plan {
-  map: Roadmap,
-  undecided: List<DocumentId>,
-  setback: Setback?,
-  may_wait_in_vain: Bool,
-}
+// what went wrong with an appointment.
+pub data Plan { map: Roadmap, undecided: List<DocumentId>, setback: Setback? }
 
 // Goals, and a route that reaches all of them.
 data Selection {
@@ -34,21 +28,16 @@ data Selection {
 pub fn plan(work: Paperwork, patience: Patience = routes.patient) -> Plan {
   claim identical(result.map.work, work)
 
-  // The roadmap begins at the appointment's office just if there's no setback.
+  // The roadmap begins at the appointment's office just if no setback says otherwise.
   claim if work.appointment is some(office) {
-    (result.map.visits.first()?.office == office) == (result.setback is none)
+    (result.map.visits.first()?.office == office) == appointment.goes_first(result.setback)
   }
 
   chosen = select_goals(work, patience)
   visits = schedule.tidied(work, chosen.goals, best_visits(work, chosen.goals, chosen.route))
-  map = roadmap.checked(work, chosen.goals, visits) else panic("the planned visits are unsound")
-  outcome = appointment.put_first(map, patience.attempts)
-  Plan {
-    map: outcome.map,
-    undecided: chosen.undecided,
-    setback: outcome.setback,
-    may_wait_in_vain: outcome.may_wait_in_vain,
-  }
+  var map = roadmap.checked(work, chosen.goals, visits) else panic("the planned visits are unsound")
+  setback = appointment.put_first(edit map, patience.attempts)
+  Plan { map, undecided: chosen.undecided, setback }
 }
 
 // Keeps each goal that can be reached together with those that were kept before it.

@@ -3,7 +3,7 @@ import ./model
 
 fn overdraws(papers: Str, procedures: [Str], people: Str) -> Bool {
   work = cases.of(papers, procedures, people).work
-  is_overdrawn(work, work.goals, work.held, work.all_errands())
+  is_overdrawn(work, work.goals, work.held_or_awaited, work.all_errands())
 }
 
 test "copies are counted for every errand that a goal can't do without" {
@@ -52,7 +52,7 @@ test "goals that overdraw the budget have no route" {
   for seed in 0..2000 {
     town = model.village(u64(seed))
     work = town.case.work
-    if not is_overdrawn(work, work.goals, work.held, work.all_errands()) { continue }
+    if not is_overdrawn(work, work.goals, work.held_or_awaited, work.all_errands()) { continue }
     expect (seed, town.can_reach(town.goals, town.jobs)) == (seed, false)
     overdrawn += 1
   }

@@ -207,12 +207,13 @@ pub spec fn has_no_errand_twice(errands: [Errand]) -> Bool {
 
 // Each document is listed once, with the copies that the household's file gives it.
 pub spec fn has_holdings(family: Household, work: Paperwork) -> Bool {
-  work.held.items.size == work.documents.size
+  work.held_or_awaited.items.size == work.documents.size
     and work.awaited.items.size == work.documents.size
     and every d, document in work.documents {
       not work.documents[..d].has(document)
         and work.awaited.items[d] == (family.awaited.get(document) else 0)
-        and work.held.items[d] - work.awaited.items[d] == (family.held.get(document) else 0)
+        and work.held_or_awaited.items[d] - work.awaited.items[d]
+          == (family.held.get(document) else 0)
     }
 }
 

@@ -40,7 +40,7 @@ pub fn explain(plan: Plan, patience: Patience = routes.patient) -> List<Obstacle
 
   map = plan.map
   work = map.work
-  reach = routes.reach(work, work.held, work.all_errands())
+  reach = routes.reach(work, work.held_or_awaited, work.all_errands())
   circles = blocks.all_circles(work, reach)
   var all = List<Obstacle>(), left = patience
   unmet = unmet_goals(map)

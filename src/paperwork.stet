@@ -32,7 +32,7 @@ pub data Errand {
 pub data Paperwork {
   documents: List<Document> = [],
   // How many copies of each document there are before the first visit, once the post has come.
-  held: Counts = Counts.new(),
+  held_or_awaited: Counts = Counts.new(),
   awaited: Counts = Counts.new(),  // How many of those are still in the post.
   errands: List<Errand> = [],      // Those that are done aren't among them.
   done: List<Errand> = [],         // These only explain where a paper went.
@@ -122,7 +122,7 @@ pub fn of(known: Catalog, family: Household) -> Paperwork {
   builder = Builder { known, family, register }
   Paperwork {
     documents: register.documents,
-    held: Counts {
+    held_or_awaited: Counts {
       items: register.documents.map(
         document => Size(family.held.get(document) else 0) + (family.awaited.get(document) else 0)
       ),

@@ -40,7 +40,7 @@ test "a line may name whose papers it means" {
 
 test "what's held is counted for its owner alone" {
   case = cases.of("pass", [], "; wants: pass\nadult Ann; holds: 2 pass\nchild Bo")
-  expect case.work.goals.map(goal => (case.document(goal), case.work.held[goal]))
+  expect case.work.goals.map(goal => (case.document(goal), case.work.held_or_awaited[goal]))
     == [("pass/Ann", 2), ("pass/Bo", 0)]
 }
 

@@ -42,7 +42,7 @@ pub fn plan(work: Paperwork, patience: Patience = routes.patient) -> Plan {
 
 // Keeps each goal that can be reached together with those that were kept before it.
 fn select_goals(work: Paperwork, patience: Patience) -> Selection {
-  reach = routes.reach(work, work.held, work.all_errands())
+  reach = routes.reach(work, work.held_or_awaited, work.all_errands())
   hopeful = work.goals.filter(goal => reach.supply[goal] > 0)
 
   // This is only a shortcut, so it leaves the reserve to the searches that decide a goal.

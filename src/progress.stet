@@ -20,7 +20,7 @@ pub fn Progress.new(work: Paperwork, unaided: Size = 0) -> Progress {
     if work.awaited[id] > 0 { awaited[id] = work.awaited[id] }
   }
 
-  Progress { at_hand: work.held, awaited, unaided }
+  Progress { at_hand: work.held_or_awaited, awaited, unaided }
 }
 
 // The same, if no more copies of any document may be handed in than in the `planned` visits. With

@@ -75,7 +75,7 @@ spec fn posted(work: Paperwork, steps: [Step], document: DocumentId) -> Int {
 
 // How many copies are held once these visits are over, and their post has come.
 spec fn held_after(work: Paperwork, visits: [Visit], document: DocumentId) -> Int {
-  (work.held.get(document) else 0) + visits.sum(
+  (work.held_or_awaited.get(document) else 0) + visits.sum(
     visit => gained_at_counter(work, visit.steps, document) + posted(work, visit.steps, document)
   )
 }
@@ -208,7 +208,7 @@ fn count_held_after(work: Paperwork, visits: [Visit], document: DocumentId) -> I
       + count_posted(work, visit.steps, document)
   }
 
-  work.held[document] + total
+  work.held_or_awaited[document] + total
 }
 
 // How many copies have to be brought to the visit for a use in the step at `s`.
@@ -322,7 +322,7 @@ pub fn Roadmap.packing_list(self, v: Size) -> Map<DocumentId, Int> {
 
 // How many copies there are after these visits if no letter has come yet. It can be negative.
 spec fn held_without_post(work: Paperwork, visits: [Visit], document: DocumentId) -> Int {
-  (work.held.get(document) else 0)
+  (work.held_or_awaited.get(document) else 0)
     - (work.awaited.get(document) else 0)
     + visits.sum(visit => gained_at_counter(work, visit.steps, document))
 }
@@ -367,7 +367,7 @@ spec fn is_wait_right(
 fn count_held_without_post(work: Paperwork, visits: [Visit], document: DocumentId) -> Int {
   claim result == held_without_post(work, visits, document)
 
-  work.held[document]
+  work.held_or_awaited[document]
     - work.awaited[document]
     + visits.sum(visit => count_gained_at_counter(work, visit.steps, document))
 }

@@ -134,7 +134,7 @@ test "post is waited for only if there's no other copy" {
 
   var case = sample()
   number = case.work.errands[case.find_errand("enroll/Ann")].needs[0].choices[0].document
-  case.work.held[number] = 1
+  case.work.held_or_awaited[number] = 1
   expect packing_lists(case, "fill/Ann, enroll/Ann")[1] == "1 number/Ann"
 }
 

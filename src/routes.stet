@@ -33,7 +33,8 @@ pub const patient = Patience { attempts: thorough, reserve: 400_000_000 }
 
 data GaveUp {}
 
-// `open` has the errands that haven't been run, and may still help.
+// A route takes no notice of the post, so a copy counts as `held` once it's been sent. `open` has
+// the errands that haven't been run, and may still help.
 data Position { held: Counts, open: List<ErrandId> }
 
 type Search {
@@ -63,7 +64,7 @@ pub fn Patience.find(
   share = @reserve / 2
   var search = Search { work, goals: by_person, left: Patience { ..self, reserve: share } }
   outcome: Outcome = {
-    is_found = search.finish_from(Position { held: work.held, open: allowed })
+    is_found = search.finish_from(Position { held: work.held_or_awaited, open: allowed })
     if is_found { :found(search.steps) } else { :impossible }
   } catch GaveUp(_) {
     :gave_up
@@ -123,7 +124,7 @@ fn Search.plenty(self, open: [ErrandId]) -> Counts {
 }
 
 // Whether a use is possible now, and can't stand in the way of anything later.
-fn is_harmless(use: Use, held: Counts, plenty: Counts) -> Bool {
+fn spoils_nothing(use: Use, held: Counts, plenty: Counts) -> Bool {
   held[use.document] >= if use.is_surrendered { plenty[use.document] } else { use.count }
 }
 
@@ -157,7 +158,7 @@ fn Search.run(edit self, edit held: Counts, take step: Step) {
   @steps.push(step)
 }
 
-// Runs the errands that are harmless, and closes the useless ones, until there are none of either.
+// Runs the errands that spoil nothing, and closes the useless ones, until there are none of either.
 fn Search.settle(edit self, edit at: Position) {
   loop {
     before = at.open.size
@@ -165,8 +166,9 @@ fn Search.settle(edit self, edit at: Position) {
     plenty = @plenty(at.open)
     for id in replace(edit at.open, []) {
       needs = @work.errands[id].needs
-      uses =
-        needs.filter_map(need => need.choices.first_where(use => is_harmless(use, at.held, plenty)))
+      uses = needs.filter_map(
+        need => need.choices.first_where(use => spoils_nothing(use, at.held, plenty))
+      )
       if uses.size == needs.size {
         @run(edit at.held, Step { errand: id, uses: pooled(@work, id, uses) })
       } else {
@@ -312,16 +314,12 @@ fn Search.contenders(self, at: Position, missing: DocumentId) -> List<ErrandId> 
   found
 }
 
-// The ways to meet an errand's needs with what's held. A harmless choice makes the others
-// pointless.
+// The ways to meet an errand's needs with what's held. A choice that spoils nothing makes the
+// others pointless.
 fn ways_to_run(work: Paperwork, id: ErrandId, held: Counts, plenty: Counts) -> Ways {
   choices = work.errands[id].needs.map(need => {
-    harmless = need.choices.filter(use => is_harmless(use, held, plenty))
-    if harmless.is_empty() {
-      need.choices.filter(use => use.is_in(held))
-    } else {
-      copy harmless[..1]
-    }
+    safe = need.choices.filter(use => spoils_nothing(use, held, plenty))
+    if safe.is_empty() { need.choices.filter(use => use.is_in(held)) } else { copy safe[..1] }
   })
 
   Ways(work, id, choices)

@@ -213,10 +213,10 @@ fn one_copy_short(
 ) -> Paperwork? {
   var more = 1
   while more > 0 {
-    work.held[document] += more
+    work.held_or_awaited[document] += more
     match patience.find(work, goals, work.all_errands()) {
       :found(_) => {
-        work.held[document] -= more
+        work.held_or_awaited[document] -= more
         more /= 2
       }
       :impossible => more *= 2
@@ -260,12 +260,12 @@ fn circles_in_the_way(
 
 // The same paperwork, if the household still had what the done errands issued of these documents.
 fn with_restored(work: Paperwork, restored: [DocumentId]) -> Paperwork {
-  var held = copy work.held
+  var copies = copy work.held_or_awaited
   for grant in work.done.flat_map(errand => errand.grants) {
-    if restored.has(grant.document) { held[grant.document] += grant.count }
+    if restored.has(grant.document) { copies[grant.document] += grant.count }
   }
 
-  Paperwork { ..work, held }
+  Paperwork { ..work, held_or_awaited: copies }
 }
 
 // Where papers are short, one that's gone may be a substitute, or the way to another copy. Finds

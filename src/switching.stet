@@ -4,15 +4,15 @@
 // A switch is harmless if no goal is lost, every other use still has its copies, and no copy has to
 // come by post any sooner.
 //
-// Unlike rehearsal.stet and substitutes.stet, this never takes a choice back, and can't give up.
-// Nor does it use a Progress. A switch touches few documents, so it follows each of those alone,
-// and it counts the copies that have to come for the booklet's own letters as well as the awaited
-// ones.
+// Unlike rehearsal.stet and substitutes.stet, this doesn't search, so it can't give up. It keeps no
+// Progress either: a switch touches few documents, so it follows each of those alone, and counts
+// how many of its copies have to have come by post, whether they're awaited or newly sent.
 import ./choosing
 import ./paperwork { DocumentId, Paperwork, Use }
 import ./roadmap { Step, Visit, are_alike }
 
-data Booklet { work: read Paperwork, goals: [DocumentId], visits: List<Visit> }
+// The visits as they stand, with the switches that have been made so far.
+data Itinerary { work: read Paperwork, goals: [DocumentId], visits: List<Visit> }
 
 // A requirement that has substitutes. It's the needs from `first` up to `end` of one step.
 data Place { visit: Size, step: Size, first: Size, end: Size }
@@ -23,22 +23,22 @@ pub fn improved(work: Paperwork, goals: [DocumentId], all: [Visit]) -> List<Visi
   // A switch never adds a visit or an errand.
   claim if result is some(visits) { are_alike(all, visits) }
 
-  var booklet = Booklet { work, goals, visits: all }
-  places = booklet.places()
+  var itinerary = Itinerary { work, goals, visits: all }
+  places = itinerary.places()
   loop {
-    before = copy booklet.visits
+    before = copy itinerary.visits
     for v in 0..all.size {
-      booklet.spare_waits(v, places.filter(place => place.visit == v))
+      itinerary.spare_waits(v, places.filter(place => place.visit == v))
     }
 
-    for place in places { booklet.switch(place) }
-    if booklet.visits == before { break }
+    for place in places { itinerary.switch(place) }
+    if itinerary.visits == before { break }
   }
 
-  if booklet.visits == all { none } else { booklet.visits }
+  if itinerary.visits == all { none } else { itinerary.visits }
 }
 
-fn Booklet.places(self) -> List<Place> {
+fn Itinerary.places(self) -> List<Place> {
   var found = List<Place>()
   for v, visit in @visits {
     for s, step in visit.steps {
@@ -56,13 +56,13 @@ fn Booklet.places(self) -> List<Place> {
   found
 }
 
-fn Booklet.documents_at(self, place: Place) -> List<DocumentId> {
+fn Itinerary.documents_at(self, place: Place) -> List<DocumentId> {
   @visits[place.visit].steps[place.step].uses[place.first..place.end].map(use => use.document)
 }
 
 // Requirements that share a letter each take it as waited for anyway. So they're switched away from
 // it together, and that stands if it spares a wait.
-fn Booklet.spare_waits(edit self, v: Size, places: [Place]) {
+fn Itinerary.spare_waits(edit self, v: Size, places: [Place]) {
   claim are_alike(old @visits, @visits)
 
   for document in Set.of(places.flat_map(place => @documents_at(place))) {
@@ -79,7 +79,7 @@ fn Booklet.spare_waits(edit self, v: Size, places: [Place]) {
 
 // Gives a requirement its best harmless substitute. In a joint one, the household's paper wins if
 // it's better for any member. A `shunned` document ranks as one that has to be waited for.
-fn Booklet.switch(edit self, place: Place, shunned: DocumentId? = none) {
+fn Itinerary.switch(edit self, place: Place, shunned: DocumentId? = none) {
   claim are_alike(old @visits, @visits)
 
   step = @visits[place.visit].steps[place.step]
@@ -99,26 +99,26 @@ fn Booklet.switch(edit self, place: Place, shunned: DocumentId? = none) {
 fn with_use(step: Step, use: Use) -> Step { Step { ..step, uses: step.uses + [use] } }
 
 // Whether it's harmless if a step has this use beside the `rest` of its uses.
-fn Booklet.is_harmless(self, use: Use, rest: Step) -> Bool {
+fn Itinerary.is_harmless(self, use: Use, rest: Step) -> Bool {
   after = @arrivals(use.document, with_use(rest, use)) else return false
   before = @planned_arrivals(use.document)
   every v, count in after { count <= before[v] }
 }
 
 // Whether a harmless use takes a copy that the visits up to `v` don't have to wait for anyway.
-fn Booklet.causes_wait(self, use: Use, v: Size, rest: Step) -> Bool {
+fn Itinerary.causes_wait(self, use: Use, v: Size, rest: Step) -> Bool {
   @arrivals(use.document, with_use(rest, use))?.get(v) != @arrivals(use.document, rest)?.get(v)
 }
 
-fn Booklet.planned_arrivals(self, document: DocumentId) -> List<Int> {
+fn Itinerary.planned_arrivals(self, document: DocumentId) -> List<Int> {
   @arrivals(document, none) else panic("the planned visits are sound")
 }
 
 // How many copies of the document have to have come by post for each visit, if one step is
 // `changed`. Returns none if a step or a goal would then be short of a copy.
-fn Booklet.arrivals(self, document: DocumentId, changed: Step?) -> List<Int>? {
+fn Itinerary.arrivals(self, document: DocumentId, changed: Step?) -> List<Int>? {
   var sent: Int = @work.awaited[document]
-  var without_post = @work.held[document] - sent, come = 0, all = List<Int>()
+  var without_post = @work.held_or_awaited[document] - sent, come = 0, all = List<Int>()
   for visit in @visits {
     var posted = 0
     for planned in visit.steps {

@@ -1,6 +1,7 @@
 // Chooses the goals that can be reached together, and the route to them with the fewest visits.
 import ./appointment { Setback }
 import ./catalog { ProcedureId }
+import ./improvements
 import ./paperwork { DocumentId, ErrandId, Paperwork }
 import ./roadmap { Roadmap, Step, Visit }
 import ./routes { Patience }
@@ -34,7 +35,8 @@ pub fn plan(work: Paperwork, patience: Patience = routes.patient) -> Plan {
   }
 
   chosen = select_goals(work, patience)
-  visits = schedule.tidied(work, chosen.goals, best_visits(work, chosen.goals, chosen.route))
+  scheduled = best_visits(work, chosen.goals, chosen.route)
+  visits = improvements.apply_all(work, chosen.goals, scheduled)
   var map = roadmap.checked(work, chosen.goals, visits) else panic("the planned visits are unsound")
   setback = appointment.put_first(edit map, patience.attempts)
   Plan { map, undecided: chosen.undecided, setback }

@@ -129,18 +129,3 @@ test "everyone goes through a procedure together, in the household's order" {
   expect scheduled("x y photo", procedures, "; wants: y\nadult Ann\nadult Bo; holds: photo")
     == "studio/Ann, first/Ann first/Bo second/Ann second/Bo"
 }
-
-test "tidying strikes out a step that leads to nothing, and a visit that's left empty" {
-  procedures: [Str] = [
-    "first at hall for household; gives: X",
-    "copy at shop for household; needs: show X; gives: SPARE",
-    "second at hall for household; needs: show X; gives: Y",
-  ]
-
-  case = cases.of("X Y SPARE", procedures, "; wants: Y, SPARE\nadult Ann")
-  work = case.work
-  all = route_of(work)
-    .map(step => Visit { office: work.errands[step.errand].office, steps: [step] })
-  expect case.outline(all) == "first, copy, second"
-  expect case.outline(tidied(work, work.goals[..1], all)) == "first second"
-}

@@ -3,17 +3,9 @@ import ./cases
 import ./model { Copies, Town }
 import ./paperwork { Paperwork }
 import ./planner
+import ./plans { as_copies, as_jobs, planned, with_papers }
 import ./progress
 import ./routes { Patience }
-
-// The visits, or else the setback.
-fn planned(papers: Str, procedures: [Str], people: Str) -> Text {
-  case = cases.of(papers, procedures, people)
-  plan = planner.plan(case.work)
-  setback = plan.setback else return case.outline(plan.map.visits)
-  expect plan.map.visits == planner.plan(Paperwork { ..case.work, appointment: none }).map.visits
-  "{setback}"
-}
 
 test "the office's first visit goes first, and the others keep their order" {
   procedures: [Str] = [
@@ -45,15 +37,6 @@ test "a visit stays if it needs a paper from an earlier one, or takes one that's
   procedures = ["register at hall for household; {first}", "open at bank for household; {second}"]
   people = "; appointment: bank; holds: PASS; wants: X, Y\nadult Ann"
   expect planned("PASS X Y", procedures.map(line => line[..]), people) == "short_of_papers(1)"
-}
-
-// The visits, and the papers that are put on the counter. A minus marks one that's handed in.
-fn with_papers(papers: Str, procedures: [Str], people: Str) -> Text {
-  case = cases.of(papers, procedures, people)
-  visits = planner.plan(case.work).map.visits
-  uses = progress.all_uses(visits)
-    .map(use => "{if use.is_surrendered { "-" } else { "" }}{case.document(use.document)}")
-  "{case.outline(visits)}: {uses.join(" ")}"
 }
 
 const duplicate: [Str] = [
@@ -106,11 +89,7 @@ test "a search that gives up says so, and leaves the roadmap as it was" {
 }
 
 fn handed_in(town: Town, visits: [Visit]) -> model.Folder {
-  model.handed_in(progress.all_uses(visits).map(use => Copies {
-    name: town.case.document(use.document),
-    count: use.count,
-    is_marked: use.is_surrendered,
-  }))
+  model.handed_in(as_copies(town.case, progress.all_uses(visits)))
 }
 
 test "a visit goes first whenever the model could then reach the same goals" {
@@ -120,7 +99,7 @@ test "a visit goes first whenever the model could then reach the same goals" {
     town = model.any_small(u64(seed))
     usual = planner.plan(town.case.work).map
     goals = Map.of(usual.goals, goal => (town.case.document(goal), 1))
-    before = usual.visits.map(visit => visit.steps.map(step => town.jobs[Int(step.errand)]))
+    before = as_jobs(town, usual.visits)
     for office in town.case.known.offices.map(it => it.label.id) {
       plan = planner.plan(town.with_appointment(office).case.work)
       expect plan.map.goals == usual.goals
@@ -141,8 +120,7 @@ test "a visit goes first whenever the model could then reach the same goals" {
         continue
       }
 
-      expect plan.map.visits.map(visit => visit.steps.map(step => town.jobs[Int(step.errand)]))
-        == expected
+      expect as_jobs(town, plan.map.visits) == expected
       moved += 1
       if roadmap.checked(usual.work, usual.goals, unchanged) is none {
         chosen_anew += 1
@@ -222,7 +200,7 @@ test "the appointment waits only if some member can't help it, however many they
     case = cases.of(
       "a b c letter {results.join(" ")}",
       procedures.map(line => line[..]),
-      "; appointment: o{booked}{one_person}{names.map(name => "\nadult {name}").join("")}",
+      "; appointment: o{booked}{one_person}{cases.adults(names.size)}",
     )
 
     plan = planner.plan(case.work)
@@ -260,7 +238,7 @@ test "the appointment waits only if the model has no other way with the same pap
       continue
     }
 
-    visits = plan.map.visits.map(visit => visit.steps.map(step => town.jobs[Int(step.errand)]))
+    visits = as_jobs(town, plan.map.visits)
     var kept = town.start()
     model.receive(edit kept, visits.join([]).flat_map(job => job.results))
     for name, count in handed_in(town, plan.map.visits) { kept[name] -= count }

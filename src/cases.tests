@@ -33,6 +33,9 @@ pub fn household_text(people: Str) -> Text {
   "household Test\n language: de\n{people.replace(";", "\n")}"
 }
 
+// The headings of the adults P0, P1 and so on, for the end of `people`.
+pub fn adults(count: Size) -> Text { List.filled_by(count, n => "\nadult P{n}").join("") }
+
 pub fn of(papers: Str, procedures: [Str], people: Str) -> Case {
   known = catalog_file.parse([Source { file: "catalog", text: catalog_text(papers, procedures) }])
   with_file(known, household_text(people))

@@ -1,5 +1,5 @@
 import ./cases
-import ./roadmap { Step }
+import ./plans { as_listed }
 
 test "a visit is moved even if the other surrenders then have to be shared out anew" {
   case = cases.of(
@@ -12,13 +12,7 @@ test "a visit is moved even if the other surrenders then have to be shared out a
     "; holds: PASS, FORM; wants: Y\nadult Ann",
   )
 
-  work = case.work
-  as_listed = work.all_errands().map(errand => Visit {
-    office: work.errands[errand].office,
-    steps: [Step { errand, uses: work.errands[errand].needs.map(need => need.choices[0]) }],
-  })
-
-  moved = reordered(work, as_listed) else panic("the slip can be kept")
+  moved = reordered(case.work, as_listed(case.work)) else panic("the slip can be kept")
   expect case.outline(moved) == "fetch, apply, file"
   expect all_uses(moved).filter(use => use.is_surrendered).map(use => case.document(use.document))
     == ["PASS", "FORM"]

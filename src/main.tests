@@ -259,8 +259,7 @@ test "nine adults with eight vouchers are told of the shortage, as seven with si
     ])
 
     size = 2 * copies + 1
-    adults = List.filled_by(size, n => "\nadult P{n + 1}").join("")
-    people = "; holds: {copies} CITY, {copies} STATE; wants: course{adults}"
+    people = "; holds: {copies} CITY, {copies} STATE; wants: course{cases.adults(size)}"
     expect write_for(text, people) == CommandResult {
       exit_code: 1,
       stdout: """
@@ -270,7 +269,7 @@ test "nine adults with eight vouchers are told of the shortage, as seven with si
         "STATE" is still needed after it's surrendered
           It's kept by "enroll" (school).
           Please ask for another one, or whether a photocopy will do.
-          Holds up: "course" (P{size})
+          Holds up: "course" (P{size - 1})
 
         """,
     }
@@ -795,8 +794,7 @@ test "for a crowd that shares out vouchers at one counter, the search may give u
       "enroll at school for household; needs from each person: surrender CITY or surrender STATE; gives: X",
     ])
 
-    adults = List.filled_by(2 * copies + 1, n => "\nadult P{n}").join("")
-    people = "; appointment: school; holds: {copies} CITY, {copies} STATE; wants: X{adults}"
+    people = "; appointment: school; holds: {copies} CITY, {copies} STATE; wants: X{cases.adults(2 * copies + 1)}"
     expect write_for(text, people) == CommandResult {
       stdout: "Test: 1 of 1 goal in 2 visits\n  1. hall: fetch\n  2. school: enroll\n",
       stderr: "roadmaps: 'school' stays visit 2, since {reason}\n",
@@ -958,11 +956,12 @@ test "however many we are, the appointment takes the copies and not the awaited 
       "open at bank for each person; needs: surrender letter or surrender photo or surrender copy; gives: account",
     ])
 
-    adults = List.filled_by(size, n => "adult P{n}")
+    adults = cases.adults(size)
     people = "; appointment: bank; holds: photo, copy; awaits: letter"
-      + "; wants: registration, insurance, account\n{adults.join("\n")}"
-    expect standing_after(1, text, people)
-      == adults.flat_map(adult => [adult, "holds: photo, account", "awaits: letter", "done: open"])
+      + "; wants: registration, insurance, account{adults}"
+    expect standing_after(1, text, people) == adults.trim()
+      .lines()
+      .flat_map(adult => [Text(adult), "holds: photo, account", "awaits: letter", "done: open"])
     expect write_for(text, people).stderr == ""
   })
 }
@@ -980,8 +979,7 @@ test "if the search for a way to spare the appointment's wait is given up, write
       "open at bank {needs} surrender LETTER or surrender PHOTO or surrender COPY; gives: Z",
     ])
 
-    adults = List.filled_by(size, n => "\nadult P{n}").join("")
-    people = "; appointment: bank; holds: {size} PHOTO, {size} COPY; awaits: {size} LETTER; wants: X, Y, Z{adults}"
+    people = "; appointment: bank; holds: {size} PHOTO, {size} COPY; awaits: {size} LETTER; wants: X, Y, Z{cases.adults(size)}"
     expect write_for(text, people) == CommandResult {
       stdout: "Test: 3 of 3 goals in 3 visits\n  1. bank: open\n  2. hall: register\n  3. insurer: insure\n",
       stderr,

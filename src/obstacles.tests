@@ -342,8 +342,7 @@ test "a hurried search gives a goal the same reasons as a thorough one, or says 
 fn expect_one_short(procedures: [Text], vouchers: [Int], places: Int) {
   kinds = List.filled_by(vouchers.size, n => "V{n}")
   holds = List.filled_by(vouchers.size, n => "{vouchers[n]} V{n}").join(", ")
-  adults = List.filled_by(places + 1, n => "\nadult P{n}").join("")
-  people = "; holds: {holds}; wants: course{adults}"
+  people = "; holds: {holds}; wants: course{cases.adults(places + 1)}"
   told = explained("{kinds.join(" ")} course", procedures.map(line => line[..]), people)
   expect (
     holds,
@@ -440,8 +439,7 @@ fn voucher_town(seed: Int) -> (List<Text>, Set<Int>) {
   procedures.push("enrol at school for each person; needs: {needs.join(", ")}; gives: course")
   rng.shuffle(edit procedures)
   holds = List.filled_by(prices.size, v => "{(size - 1) * prices[v]} V{v}").join(", ")
-  adults = List.filled_by(size, n => "\nadult P{n}").join("")
-  people = "; holds: {holds}; wants: {wants}{adults}"
+  people = "; holds: {holds}; wants: {wants}{cases.adults(size)}"
   (explained(papers, procedures.map(line => line[..]), people), helpful)
 }
 

@@ -1,5 +1,6 @@
 import ./cases
 import ./model { Copies, Job }
+import ./plans { as_copies }
 
 // The errands that one procedure makes for Ann and her child Bo.
 fn errands(procedure: Str) -> List<Text> {
@@ -60,11 +61,7 @@ test "the errands of a random household are the model's jobs" {
       Job {
         name: case.errand(id),
         office: case.known.offices[errand.office].label.id,
-        needs: errand.needs.map(need => need.choices.map(use => Copies {
-          name: case.document(use.document),
-          count: use.count,
-          is_marked: use.is_surrendered,
-        })),
+        needs: errand.needs.map(need => as_copies(case, need.choices)),
         results: errand.grants.map(grant => Copies {
           name: case.document(grant.document),
           count: grant.count,

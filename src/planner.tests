@@ -1,10 +1,5 @@
-import ./cases
 import ./model { Copies, Folder, Town }
-
-fn planned(papers: Str, procedures: [Str], people: Str) -> Text {
-  case = cases.of(papers, procedures, people)
-  case.outline(plan(case.work).map.visits)
-}
+import ./plans { as_copies, as_jobs, planned }
 
 test "a route that shares an office beats one that's listed first" {
   procedures: [Str] = [
@@ -85,11 +80,7 @@ fn follow(town: Town, map: Roadmap) -> Folder {
       expect not done.has(name) and job.office == town.case.known.offices[visit.office].label.id
       done.add(name)
 
-      uses = step.uses.map(use => Copies {
-        name: town.case.document(use.document),
-        count: use.count,
-        is_marked: use.is_surrendered,
-      })
+      uses = as_copies(town.case, step.uses)
 
       expect model.combinations(job.needs).any(way => on_counter(way) == on_counter(uses))
       folder = model.presented(folder, uses) else panic("something is missing for {name}")
@@ -223,7 +214,7 @@ test "no visit could be moved to spare a surrender, whatever the family then cho
     if is_halfway { town = town.halfway(u64(seed)) }
     map = plan(town.case.work).map
     kept = follow(town, map)
-    visits = map.visits.map(visit => visit.steps.map(step => town.jobs[Int(step.errand)]))
+    visits = as_jobs(town, map.visits)
     steps = map.visits.flat_map(visit => visit.steps)
     surrenders = steps.sum(step => step.uses.count(use => use.is_surrendered))
     for from in 0..visits.size {

@@ -141,8 +141,7 @@ test "one person's dead end isn't tried against every choice of the others" {
     "all at b for household; needs: show x; gives: X",
   ]
 
-  adults = List.filled_by(24, n => "\nadult A{n}").join("")
-  people = "; holds: red, blue; wants: X, y{adults}\nchild Bo; wants: z"
+  people = "; holds: red, blue; wants: X, y{cases.adults(24)}\nchild Bo; wants: z"
   expect route("red blue x y z X", procedures, people) == "no route"
 }
 
@@ -152,8 +151,9 @@ test "a household errand with a choice for each of many members is run without l
     "own at b for each person; needs: show X, surrender red or surrender blue; gives: y",
   ]
 
-  adults = List.filled_by(40, n => "\nadult A{n}").join("")
-  expect route("red blue X y", procedures, "; holds: red, blue; wants: y{adults}").words().count()
+  expect route("red blue X y", procedures, "; holds: red, blue; wants: y{cases.adults(40)}")
+      .words()
+      .count()
     == 41
 }
 
@@ -164,8 +164,7 @@ test "seven people who each have a copy to hand in keep their originals for late
     "second at b for household; needs: show X, show pass, show deed, {either}; gives: Y",
   ]
 
-  adults = List.filled_by(7, n => "\nadult A{n}").join("")
-  people = "; holds: pass, pass-copy, deed, deed-copy; wants: Y{adults}"
+  people = "; holds: pass, pass-copy, deed, deed-copy; wants: Y{cases.adults(7)}"
   expect route("pass pass-copy deed deed-copy X Y", procedures, people) == "first second"
 }
 
@@ -196,8 +195,7 @@ test "seven people who each hold the same papers have a route if one of them alo
   for seed in 0..4000 {
     lines = relay(u64(seed))
     outcomes = [1, 7].map(size => {
-      adults = List.filled_by(size, n => "\nadult A{n}").join("")
-      people = "; holds: a, b, c, d; wants: got3{adults}"
+      people = "; holds: a, b, c, d; wants: got3{cases.adults(size)}"
       work = cases.of("a b c d got0 got1 got2 got3", lines.map(line => line[..]), people).work
       find(work, work.goals, work.all_errands(), thorough) is :found(_)
     })

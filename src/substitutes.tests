@@ -2,15 +2,8 @@ import random
 import ./cases { Case }
 import ./model
 import ./planner
+import ./plans { as_jobs, as_listed }
 import ./routes
-
-// Each errand as a visit of its own, with the choices that are listed first.
-fn as_listed(work: Paperwork) -> List<Visit> {
-  work.all_errands().map(errand => Visit {
-    office: work.errands[errand].office,
-    steps: [Step { errand, uses: work.errands[errand].needs.map(need => need.choices[0]) }],
-  })
-}
 
 // What's handed in, or else why there's no answer.
 fn handed_in(case: Case, attempts: Int = routes.thorough) -> Text {
@@ -45,8 +38,6 @@ test "a paper is handed in only if no later step or goal needs it" {
   expect handed_in(case) == expected
 }
 
-fn adults(count: Size) -> Text { List.filled_by(count, n => "\nadult P{n}").join("") }
-
 test "one member's mistake isn't tried with every choice of the others" {
   subject = each("household", "each person")
   case = cases.of(
@@ -55,7 +46,7 @@ test "one member's mistake isn't tried with every choice of the others" {
       "apply at hall for {subject}; needs: surrender pass or surrender deed; gives: X",
       "open at bank for household; needs: show pass; gives: Y",
     ],
-    "; holds: pass, deed; wants: Y{adults(40)}",
+    "; holds: pass, deed; wants: Y{cases.adults(40)}",
   )
 
   expect handed_in(case, attempts: 40) == List.filled_by(40, n => "deed/P{n}").join(" ")
@@ -70,7 +61,7 @@ test "twenty adults don't try every way to share out vouchers" {
       "enroll at school for each person; needs: surrender CITY or surrender STATE; gives: X",
       "open at bank for household; needs: show 10 CITY; gives: X",
     ],
-    "; holds: 10 CITY, {state} STATE; wants: X{adults(20)}",
+    "; holds: 10 CITY, {state} STATE; wants: X{cases.adults(20)}",
   )
 
   expect handed_in(case) == expected
@@ -86,7 +77,7 @@ test "whatever the order of the visits, choices are found just if the model has 
     rng.shuffle(edit visits)
     for edit visit in visits { rng.shuffle(edit visit.steps) }
 
-    jobs = visits.map(visit => visit.steps.map(step => town.jobs[Int(step.errand)]))
+    jobs = as_jobs(town, visits)
     goals = Map.of(map.goals, goal => (town.case.document(goal), 1))
     outcome = find(map.work, map.goals, visits, routes.thorough)
     expect (seed, outcome is :impossible) == (seed, town.endings(jobs, goals).is_empty())

@@ -1,7 +1,6 @@
-import ./cases
 import ./model { Copies, Folder, Job, Town }
 import ./planner
-import ./progress
+import ./plans { as_copies, as_job, with_papers }
 import ./roadmap { Roadmap }
 
 // A job of the model, with what's put on the counter for each of its requirements.
@@ -23,13 +22,12 @@ fn requirements(job: Job) -> List<List<List<Copies>>> {
 
 fn tasks_of(town: Town, map: Roadmap) -> List<List<Task>> {
   map.visits.map(visit => visit.steps.map(step => {
-    job = town.jobs[Int(step.errand)]
-    chosen =
-      step.uses.map(use => (town.case.document(use.document), Int(use.count), use.is_surrendered))
+    job = as_job(town, step)
+    chosen = as_copies(town.case, step.uses)
     var uses = List<List<Copies>>(), n = 0
     for needs in requirements(job) {
       way = model.combinations(needs).first_where(
-        way => way.map(it => (it.name, it.count, it.is_marked)) == chosen[n..n + way.size]
+        way => way.map(it => Copies { ..it, joint: none }) == chosen[n..n + way.size]
       ) else panic("every requirement is met")
       uses.push(way)
       n += needs.size
@@ -184,13 +182,6 @@ test "no visit waits for a letter if its steps could all show something from the
   expect waited > 1000
 }
 
-// The papers that are put on the counters.
-fn papers_used(papers: Str, procedures: [Text], people: Str) -> Text {
-  case = cases.of(papers, procedures.map(line => line[..]), people)
-  visits = planner.plan(case.work).map.visits
-  progress.all_uses(visits).map(use => case.document(use.document)).join(" ")
-}
-
 test "steps that share a letter don't wait for it, unless one of them has to" {
   (more, expected) = each(("", "X CARD X CARD"), (", show TAX", "X TAX TAX X TAX TAX"))
   procedures = [
@@ -199,22 +190,25 @@ test "steps that share a letter don't wait for it, unless one of them has to" {
   ]
 
   people = "; holds: CARD; wants: account\nadult Ann\nadult Bo"
-  expect papers_used("X TAX CARD account", procedures, people) == expected
+  expect with_papers("X TAX CARD account", procedures.map(line => line[..]), people)
+    == "register, open/Ann open/Bo: {expected}"
 }
 
 test "a letter that's shown and then handed in isn't waited for if both steps can do without" {
-  procedures: List<Text> = [
+  procedures: [Str] = [
     "register at hall for household; gives: X; posts: LETTER",
     "open at bank for household; needs: show X, show LETTER or show CARD; gives: Y",
     "order at bank for household; needs: show Y, surrender LETTER or surrender PHOTO; gives: Z",
   ]
 
   people = "; holds: CARD, 4 PHOTO; wants: Z\nadult Ann"
-  expect papers_used("X Y Z LETTER CARD PHOTO", procedures, people) == "X CARD Y PHOTO"
+  expect with_papers("X Y Z LETTER CARD PHOTO", procedures, people)
+    == "register, open order: X CARD Y -PHOTO"
 }
 
 test "a wait is put off to the visit that can't do without the letter, but never brought forward" {
-  requirement = each("show LETTER or show CARD", "surrender LETTER or surrender CARD")
+  (requirement, card) =
+    each(("show LETTER or show CARD", "CARD"), ("surrender LETTER or surrender CARD", "-CARD"))
 
   procedures = [
     Text("register at hall for household; gives: X; posts: 2 LETTER"),
@@ -223,5 +217,6 @@ test "a wait is put off to the visit that can't do without the letter, but never
   ]
 
   people = "; holds: 4 CARD; wants: Z\nadult Ann"
-  expect papers_used("X Y Z LETTER CARD", procedures, people) == "X CARD Y LETTER"
+  expect with_papers("X Y Z LETTER CARD", procedures.map(line => line[..]), people)
+    == "register, open, insure: X {card} Y LETTER"
 }

@@ -1,6 +1,7 @@
 import ./cases { Case }
 import ./model { Copies, Folder, Town }
 import ./planner
+import ./plans { as_copies, as_job }
 
 fn updated(case: Case, text: Str, map: Roadmap, made: Size) -> Text {
   file_after(case.known, case.family, Source { file: "household", text }, map, made)
@@ -83,11 +84,7 @@ fn after_slow_post(town: Town, map: Roadmap, made: Size) -> Town {
   for visit in map.visits[..made] {
     var post = List<Copies>()
     for step in visit.steps {
-      uses = step.uses.map(use => Copies {
-        name: town.case.document(use.document),
-        count: use.count,
-        is_marked: use.is_surrendered,
-      })
+      uses = as_copies(town.case, step.uses)
 
       for use in uses {
         asked = max(use.count, model.handed_in(uses).get(use.name) else 0)
@@ -98,7 +95,7 @@ fn after_slow_post(town: Town, map: Roadmap, made: Size) -> Town {
         }
       }
 
-      job = town.jobs[Int(step.errand)]
+      job = as_job(town, step)
       later.held = model.presented(later.held, uses) else panic("the copies have come")
       model.receive(edit later.held, job.results.filter(result => not result.is_marked))
       post.append(job.results.filter(result => result.is_marked))

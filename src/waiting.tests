@@ -1,12 +1,8 @@
 import ./cases
 import ./model { Copies, Job, Town }
 import ./planner
+import ./plans { as_copies, as_job, as_jobs, planned }
 import ./roadmap { Roadmap, Step }
-
-fn planned(papers: Str, procedures: [Str], people: Str) -> Text {
-  case = cases.of(papers, procedures, people)
-  case.outline(planner.plan(case.work).map.visits)
-}
 
 const collect = "collect at hall for household; needs: show LETTER; gives: PERMIT"
 
@@ -88,14 +84,6 @@ test "a step that relies on one that's put off goes with it, unless it can show 
   expect planned("letter permit visa job", permit + [work], people) == expected
 }
 
-fn copies_used(town: Town, step: Step) -> List<Copies> {
-  step.uses.map(use => Copies {
-    name: town.case.document(use.document),
-    count: use.count,
-    is_marked: use.is_surrendered,
-  })
-}
-
 // Follows the roadmap as if the awaited copies never came. Returns the first visit that can't be
 // made, and the positions of its steps that can't be taken.
 fn held_up(town: Town, map: Roadmap) -> (Size, List<Size>)? {
@@ -103,12 +91,12 @@ fn held_up(town: Town, map: Roadmap) -> (Size, List<Size>)? {
   for v, visit in map.visits {
     var stuck = List<Size>(), post = List<Copies>()
     for s, step in visit.steps {
-      folder = model.presented(folder, copies_used(town, step)) else {
+      folder = model.presented(folder, as_copies(town.case, step.uses)) else {
         stuck.push(s)
         continue
       }
 
-      results = town.jobs[Int(step.errand)].results
+      results = as_job(town, step).results
       model.receive(edit folder, results.filter(result => not result.is_marked))
       post.append(results.filter(result => result.is_marked))
     }
@@ -124,15 +112,12 @@ fn held_up(town: Town, map: Roadmap) -> (Size, List<Size>)? {
 fn kept_after(town: Town, map: Roadmap) -> model.Folder {
   var folder = town.start()
   for step in map.visits.flat_map(visit => visit.steps) {
-    folder = model.presented(folder, copies_used(town, step)) else panic("the roadmap is sound")
-    model.receive(edit folder, town.jobs[Int(step.errand)].results)
+    folder =
+      model.presented(folder, as_copies(town.case, step.uses)) else panic("the roadmap is sound")
+    model.receive(edit folder, as_job(town, step).results)
   }
 
   folder
-}
-
-fn jobs_of(town: Town, map: Roadmap) -> List<List<Job>> {
-  map.visits.map(visit => visit.steps.map(step => town.jobs[Int(step.errand)]))
 }
 
 // Whether one of these jobs is among the visits, and accepts a paper that an earlier one posts.
@@ -149,7 +134,7 @@ test "no visit could be moved to get more done before the wait, whatever the fam
     town = model.borough(u64(seed)).halfway(u64(seed))
     map = planner.plan(town.case.work).map
     (wait, _) = held_up(town, map) else continue
-    visits = jobs_of(town, map)
+    visits = as_jobs(town, map.visits)
     kept = kept_after(town, map)
     expect not town.endings(visits, kept, arrival: wait).is_empty()
     for from in 0..visits.size {
@@ -202,7 +187,7 @@ test "no steps could be put off to get more done before the wait, whatever the f
     town = model.hamlet(u64(seed)).halfway(u64(seed))
     map = planner.plan(town.case.work).map
     (wait, stuck) = held_up(town, map) else continue
-    visits = jobs_of(town, map)
+    visits = as_jobs(town, map.visits)
     kept = kept_after(town, map)
     for changed in put_off(visits, wait, stuck) {
       if may_swap_letters(changed[..wait + 1], visits[wait]) { continue }
@@ -229,7 +214,8 @@ test "a shorter wait adds no visit or errand, and costs no copy of any paper" {
     visits = shortened(work, unaware.visits) else continue
     map = roadmap.checked(work, unaware.goals, visits) else panic("the visits keep the goals")
     expect visits.size <= unaware.visits.size
-    names = [map, unaware].map(it => jobs_of(town, it).join([]).map(job => job.name).sorted())
+    names =
+      [map, unaware].map(it => as_jobs(town, it.visits).join([]).map(job => job.name).sorted())
     expect names[0] == names[1]
 
     kept = kept_after(town, map)

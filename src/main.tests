@@ -1,6 +1,6 @@
 // These tests run the real main on a simulated machine.
 import server/scenarios { CommandResult, check_all_or_nothing, read_file, run_command, write_file }
-import ./cases
+import ./cases { household_text }
 import ./phrases
 import ./reader
 
@@ -91,7 +91,7 @@ test "write saves the booklet, sums it up, and warns of what's only in German" w
       stderr: "roadmaps: no 'en' translation for the name of paper card: Ausweis\n",
     }
 
-    page = read_file("booklet.html") else panic("the booklet was saved")
+    page = saved_page()
     expect page.contains("<span>Reisepass</span><span lang='en' dir='ltr'>Passport</span>")
   })
 }
@@ -113,7 +113,7 @@ test "with a goal left open, the booklet covers the rest and the exit code is 1"
         """,
     }
 
-    page = read_file("booklet.html") else panic("the booklet was saved")
+    page = saved_page()
     expect page.contains("Besuch 1") and page.contains("Für die Beratung")
   })
 }
@@ -148,10 +148,21 @@ test "whatever fails, the booklet is the old one or the new one" with scenarios 
   })
 }
 
-fn write_for(catalog_text: Str, people: Str) -> CommandResult {
+const write_command = "write catalog.txt family.txt --out booklet.html"
+
+fn after_visits(made: Int) -> Text { "after catalog.txt family.txt {made}" }
+
+// Writes the catalog and the household's file, and runs a command, which mustn't change that file.
+fn run_on(catalog_text: Str, file: Str, command: Str = write_command) -> CommandResult {
   write_file("catalog.txt", catalog_text)
-  write_file("family.txt", cases.household_text(people))
-  run_command("write catalog.txt family.txt --out booklet.html")
+  write_file("family.txt", file)
+  result = run_command(command)
+  expect read_file("family.txt") == file
+  result
+}
+
+fn saved_page() -> Text {
+  read_file("booklet.html") else panic("the booklet was saved")
 }
 
 fn not_issued(goal: Str) -> Text {
@@ -172,7 +183,7 @@ test "the sample has no benefit without a child, and no bank or flat without an 
 
     sample = sample_files.map(((_, bytes)) => bytes.utf8_lossy()).join("\n")
     people = "; holds: shelter-confirmation, passport; wants: {goal}\n{member} Ann"
-    expect write_for(sample, people)
+    expect run_on(sample, household_text(people))
       == CommandResult { exit_code: 1, stdout: "Test: 0 of 1 goal in 0 visits\n{not_issued(name)}" }
   })
 }
@@ -187,21 +198,21 @@ test "a procedure is offered once the household has each kind of member it names
     wants = "; wants: ACCOUNT, BENEFIT"
     adult = "\nadult Ann; holds: pass"
     child = "\nchild Bo; holds: birth"
-    expect write_for(text, wants + adult) == CommandResult {
+    expect run_on(text, household_text(wants + adult)) == CommandResult {
       exit_code: 1,
       stdout: "Test: 1 of 2 goals in 1 visit\n  1. bank: open\n" + not_issued("BENEFIT"),
     }
 
-    expect write_for(text, wants + child) == CommandResult {
+    expect run_on(text, household_text(wants + child)) == CommandResult {
       exit_code: 1,
       stdout: "Test: 0 of 2 goals in 0 visits\n" + not_issued("ACCOUNT") + not_issued("BENEFIT"),
     }
 
-    expect write_for(text, wants + adult + child) == CommandResult {
+    expect run_on(text, household_text(wants + adult + child)) == CommandResult {
       stdout: "Test: 2 of 2 goals in 2 visits\n  1. bank: open\n  2. fund: apply\n",
     }
 
-    expect write_for(text.replace("a child", "a guardian"), wants + adult)
+    expect run_on(text.replace("a child", "a guardian"), household_text(wants + adult))
       == refusal("catalog.txt:24: expected 'an adult' or 'a child', not 'a guardian'")
   })
 }
@@ -213,20 +224,21 @@ test "one letter registers two adults, unless the line names a group" with scena
     ])
 
     people = "; holds: LETTER; wants: X\nadult Ann\nadult Bo"
-    expect write_for(text, people)
+    expect run_on(text, household_text(people))
       == CommandResult { stdout: "Test: 1 of 1 goal in 1 visit\n  1. hall: register\n" }
-    expect write_for(text.replace("needs", "needs from each person"), people) == CommandResult {
-      exit_code: 1,
-      stdout: """
-        Test: 0 of 1 goal in 0 visits
+    expect run_on(text.replace("needs", "needs from each person"), household_text(people))
+      == CommandResult {
+        exit_code: 1,
+        stdout: """
+          Test: 0 of 1 goal in 0 visits
 
-        "LETTER" is still needed after it's surrendered
-          It's kept by "register" (hall).
-          Please ask for another one, or whether a photocopy will do.
-          Holds up: "X"
+          "LETTER" is still needed after it's surrendered
+            It's kept by "register" (hall).
+            Please ask for another one, or whether a photocopy will do.
+            Holds up: "X"
 
-        """,
-    }
+          """,
+      }
   })
 }
 
@@ -237,7 +249,7 @@ test "the duplicate is fetched first, and the passport stays at home" with scena
       "fetch at consulate for each person; gives: duplicate",
     ])
 
-    expect write_for(text, "\nadult Ann; holds: passport; wants: permit, duplicate")
+    expect run_on(text, household_text("\nadult Ann; holds: passport; wants: permit, duplicate"))
       == CommandResult {
         stdout: "Test: 2 of 2 goals in 2 visits\n  1. consulate: fetch\n  2. hall: apply\n",
       }
@@ -245,7 +257,7 @@ test "the duplicate is fetched first, and the passport stays at home" with scena
     expect read_file("booklet.html")?.contains("passport") == false
 
     // Nobody is sent for a duplicate just to keep a paper that isn't a goal.
-    expect write_for(text, "\nadult Ann; holds: passport; wants: permit")
+    expect run_on(text, household_text("\nadult Ann; holds: passport; wants: permit"))
       == CommandResult { stdout: "Test: 1 of 1 goal in 1 visit\n  1. hall: apply\n" }
   })
 }
@@ -260,7 +272,7 @@ test "nine adults with eight vouchers are told of the shortage, as seven with si
 
     size = 2 * copies + 1
     people = "; holds: {copies} CITY, {copies} STATE; wants: course{cases.adults(size)}"
-    expect write_for(text, people) == CommandResult {
+    expect run_on(text, household_text(people)) == CommandResult {
       exit_code: 1,
       stdout: """
         Test: {size - 1} of {size} goals in 1 visit
@@ -280,6 +292,15 @@ const leipzig = """
   office town-hall
     name: Bürgerbüro
     address: Musterstraße 1
+  office bank
+    name: Bank
+    address: Musterstraße 1
+  office translator
+    name: Übersetzungsbüro
+    address: Musterstraße 1
+  office insurer
+    name: Krankenkasse
+    address: Musterstraße 1
   office immigration
     name: Ausländerbehörde
     address: Musterstraße 1
@@ -292,6 +313,9 @@ const leipzig = """
   paper photo
     for: each person
     name: Passfoto
+  paper birth-certificate
+    for: each person
+    name: Geburtsurkunde
   paper landlord-letter
     for: household
     name: Wohnungsgeberbestätigung
@@ -301,6 +325,15 @@ const leipzig = """
   paper tax-id
     for: each person
     name: Steuer-ID
+  paper account
+    for: household
+    name: Kontobestätigung
+  paper birth-translation
+    for: each person
+    name: Übersetzung der Geburtsurkunde
+  paper insurance
+    for: each person
+    name: Versicherungsnachweis
   paper interim-permit
     for: each person
     name: Fiktionsbescheinigung
@@ -320,6 +353,24 @@ const leipzig = """
     needs: show passport, surrender landlord-letter
     gives: registration
     posts: tax-id
+  procedure open-account
+    office: bank
+    for: household
+    name: Konto eröffnen
+    needs: show passport, show registration
+    gives: account
+  procedure translate-birth
+    office: translator
+    for: each person
+    name: Geburtsurkunde übersetzen lassen
+    needs: show birth-certificate
+    gives: birth-translation
+  procedure insure
+    office: insurer
+    for: each person
+    name: Krankenversicherung beantragen
+    needs: show registration, surrender photo
+    gives: insurance
   procedure apply-permit
     office: immigration
     for: each person
@@ -341,16 +392,6 @@ const leipzig = """
     needs: show registration
     posts: benefit-notice
   """
-
-// Runs `write`, or else `after` with this number.
-fn come_back(file: Str, number: Str? = none) -> CommandResult {
-  write_file("catalog.txt", leipzig)
-  write_file("family.txt", file)
-  made = number else return run_command("write catalog.txt family.txt --out booklet.html")
-  result = run_command("after catalog.txt family.txt {made}")
-  expect read_file("family.txt") == file
-  result
-}
 
 const first_time = """
   # Comes on Tuesdays.
@@ -384,7 +425,7 @@ test "the job center doesn't wait for the letter about the permit" with scenario
 
       """
 
-    expect come_back(file) == CommandResult {
+    expect run_on(leipzig, file) == CommandResult {
       stdout: """
         Familie Test: 2 of 2 goals in 2 visits
           1. Jobcenter: Grundsicherung beantragen
@@ -414,7 +455,7 @@ test "one member's collection is put off until the other's" with scenarios {
 
       """
 
-    expect come_back(file) == CommandResult {
+    expect run_on(leipzig, file) == CommandResult {
       stdout: """
         Familie Test: 2 of 2 goals in 2 visits
           1. Ausländerbehörde: Aufenthaltstitel beantragen
@@ -441,7 +482,7 @@ test "a tax number that's neither held nor awaited was issued already" with scen
 
       """
 
-    expect come_back(file) == CommandResult {
+    expect run_on(leipzig, file) == CommandResult {
       exit_code: 1,
       stdout: """
         Familie Test: 1 of 2 goals in 0 visits
@@ -459,7 +500,7 @@ test "a tax number that's neither held nor awaited was issued already" with scen
 
 test "after prints the file as it stands, with its comments" with scenarios {
   with_tool(() => {
-    expect come_back(first_time, "2") == CommandResult {
+    expect run_on(leipzig, first_time, after_visits(2)) == CommandResult {
       stdout: """
         # Comes on Tuesdays.
         household Familie Test
@@ -499,7 +540,7 @@ test "after counts only the copies that must have come" with scenarios {
 
       """
 
-    expect come_back(file, "2") == CommandResult {
+    expect run_on(leipzig, file, after_visits(2)) == CommandResult {
       stdout: """
         household Familie Test
           holds: registration
@@ -533,7 +574,7 @@ test "after no visit, what's personal moves under each person" with scenarios {
 
       """
 
-    expect come_back(file, "0") == CommandResult {
+    expect run_on(leipzig, file, after_visits(0)) == CommandResult {
       stdout: """
         household Familie Test
           done: register
@@ -556,17 +597,18 @@ test "after no visit, what's personal moves under each person" with scenarios {
 
 test "any other number of visits is refused, with how many there are" with scenarios {
   with_tool(() => {
-    expect come_back(first_time, each("4", "-1", "1.5", "99999999999999999999", "two"))
+    number = each("4", "-1", "1.5", "99999999999999999999", "two")
+    expect run_on(leipzig, first_time, "after catalog.txt family.txt {number}")
       == refusal("the booklet has 3 visits, so N runs from 0 to 3")
-    expect come_back(first_time, "3").exit_code == 0
+    expect run_on(leipzig, first_time, after_visits(3)).exit_code == 0
   })
 }
 
 test "after exits with 0 even if a goal is open" with scenarios {
   with_tool(() => {
     file = "household H\n  language: de\n  wants: permit\nadult Amal\n"
-    expect come_back(file).exit_code == 1
-    expect come_back(file, "0") == CommandResult { stdout: file }
+    expect run_on(leipzig, file).exit_code == 1
+    expect run_on(leipzig, file, after_visits(0)) == CommandResult { stdout: file }
   })
 }
 
@@ -583,86 +625,11 @@ test "a household procedure that's done under a person is refused" with scenario
 
       """
 
-    expect come_back(file, each(none, some("0")))
+    command = each(Text(write_command), after_visits(0))
+    expect run_on(leipzig, file, command)
       == refusal("family.txt:7: 'register' is a household procedure, so list it under 'household'")
   })
 }
-
-const four_offices = """
-  office bank
-    name: Bank
-    address: Musterstraße 1
-  office translator
-    name: Übersetzungsbüro
-    address: Musterstraße 1
-  office insurer
-    name: Krankenkasse
-    address: Musterstraße 1
-  office immigration
-    name: Ausländerbehörde
-    address: Musterstraße 1
-  paper passport
-    for: each person
-    name: Reisepass
-  paper photo
-    for: each person
-    name: Passfoto
-  paper birth-certificate
-    for: each person
-    name: Geburtsurkunde
-  paper registration
-    for: household
-    name: Meldebestätigung
-  paper account
-    for: household
-    name: Kontobestätigung
-  paper birth-translation
-    for: each person
-    name: Übersetzung der Geburtsurkunde
-  paper insurance
-    for: each person
-    name: Versicherungsnachweis
-  paper interim-permit
-    for: each person
-    name: Fiktionsbescheinigung
-  paper permit-letter
-    for: each person
-    name: Abholbrief
-  paper permit
-    for: each person
-    name: Aufenthaltstitel
-  procedure open-account
-    office: bank
-    for: household
-    name: Konto eröffnen
-    needs: show passport, show registration
-    gives: account
-  procedure translate-birth
-    office: translator
-    for: each person
-    name: Geburtsurkunde übersetzen lassen
-    needs: show birth-certificate
-    gives: birth-translation
-  procedure insure
-    office: insurer
-    for: each person
-    name: Krankenversicherung beantragen
-    needs: show registration, surrender photo
-    gives: insurance
-  procedure apply-permit
-    office: immigration
-    for: each person
-    name: Aufenthaltstitel beantragen
-    needs: show passport, show registration, surrender photo
-    gives: interim-permit
-    posts: permit-letter
-  procedure collect-permit
-    office: immigration
-    for: each person
-    name: Aufenthaltstitel abholen
-    needs: show permit-letter, surrender interim-permit
-    gives: permit
-  """
 
 fn with_appointment(office: Str, wants: Str = "account, birth-translation, insurance") -> Text {
   """
@@ -673,23 +640,14 @@ fn with_appointment(office: Str, wants: Str = "account, birth-translation, insur
       wants: {wants}
 
     adult Amal
-      holds: passport, 2 photo, birth-certificate
+      holds: passport, 3 photo, birth-certificate
 
     """
 }
 
-fn run_for(
-  file: Str,
-  command: Str = "write catalog.txt family.txt --out booklet.html",
-) -> CommandResult {
-  write_file("catalog.txt", four_offices)
-  write_file("family.txt", file)
-  run_command(command)
-}
-
 test "the booklet begins at the office where there's an appointment" with scenarios {
   with_tool(() => {
-    expect run_for(with_appointment("insurer")) == CommandResult {
+    expect run_on(leipzig, with_appointment("insurer")) == CommandResult {
       stdout: """
         Familie Test: 3 of 3 goals in 3 visits
           1. Krankenkasse: Krankenversicherung beantragen
@@ -703,18 +661,19 @@ test "the booklet begins at the office where there's an appointment" with scenar
 
 test "a later visit to that office keeps its place, and waits for visit 1's letter" with scenarios {
   with_tool(() => {
-    expect run_for(with_appointment("immigration", "account, insurance, permit")) == CommandResult {
-      stdout: """
-        Familie Test: 3 of 3 goals in 4 visits
-          1. Ausländerbehörde: Aufenthaltstitel beantragen
-          2. Bank: Konto eröffnen
-          3. Krankenkasse: Krankenversicherung beantragen
-          4. Ausländerbehörde: Aufenthaltstitel abholen
+    expect run_on(leipzig, with_appointment("immigration", "account, insurance, permit"))
+      == CommandResult {
+        stdout: """
+          Familie Test: 3 of 3 goals in 4 visits
+            1. Ausländerbehörde: Aufenthaltstitel beantragen
+            2. Bank: Konto eröffnen
+            3. Krankenkasse: Krankenversicherung beantragen
+            4. Ausländerbehörde: Aufenthaltstitel abholen
 
-        """,
-    }
+          """,
+      }
 
-    sheets = reader.pieces(read_file("booklet.html") else panic("the booklet was saved"))
+    sheets = reader.pieces(saved_page())
     expect sheets[0].join(" ").contains("Ausländerbehörde Bank Krankenkasse Ausländerbehörde")
     expect sheets[1][..2] == ["Besuch 1", "Ausländerbehörde"]
     expect sheets[4].has("Beantragt bei Besuch 1")
@@ -724,10 +683,10 @@ test "a later visit to that office keeps its place, and waits for visit 1's lett
 test "an appointment goes first even if its visit has to wait for a letter" with scenarios {
   with_tool(() => {
     file = with_appointment("immigration", "account, permit").replace(
-      "2 photo, birth-certificate",
+      "3 photo, birth-certificate",
       "interim-permit\n  awaits: permit-letter\n  done: apply-permit",
     )
-    expect run_for(file) == CommandResult {
+    expect run_on(leipzig, file) == CommandResult {
       stdout: """
         Familie Test: 2 of 2 goals in 2 visits
           1. Ausländerbehörde: Aufenthaltstitel abholen
@@ -736,7 +695,7 @@ test "an appointment goes first even if its visit has to wait for a letter" with
         """,
     }
 
-    sheets = reader.pieces(read_file("booklet.html") else panic("the booklet was saved"))
+    sheets = reader.pieces(saved_page())
     expect sheets[1].has("Schon früher beantragt")
   })
 }
@@ -745,7 +704,7 @@ test "an appointment without a visit gets a warning, and changes nothing else" w
   with_tool(() => {
     warning = "roadmaps: no visit to 'immigration' is planned\n"
     file = with_appointment("immigration")
-    expect run_for(file) == CommandResult {
+    expect run_on(leipzig, file) == CommandResult {
       stdout: """
         Familie Test: 3 of 3 goals in 3 visits
           1. Bank: Konto eröffnen
@@ -757,26 +716,27 @@ test "an appointment without a visit gets a warning, and changes nothing else" w
     }
 
     no_passport = file.replace("passport, ", "")
-    usual = run_for(no_passport.replace("appointment", "#"))
+    usual = run_on(leipzig, no_passport.replace("appointment", "#"))
     expect usual.exit_code == 1
-    expect run_for(no_passport) == CommandResult { ..usual, stderr: warning }
+    expect run_on(leipzig, no_passport) == CommandResult { ..usual, stderr: warning }
   })
 }
 
 // With no account, there's no insurance.
 fn account_first() -> Text {
-  four_offices.replace("needs: show registration, surrender photo", "needs: show account")
+  leipzig.replace("needs: show registration, surrender photo", "needs: show account")
 }
 
 test "a visit that can't be first gets a warning, and the booklet stays as it is" with scenarios {
   with_tool(() => {
     people = "; holds: registration; wants: insurance\nadult Amal; holds: passport"
-    usual = write_for(account_first(), people)
+    usual = run_on(account_first(), household_text(people))
     page = read_file("booklet.html")
-    expect write_for(account_first(), "; appointment: insurer{people}") == CommandResult {
-      stdout: usual.stdout,
-      stderr: "roadmaps: 'insurer' stays visit 2, since a paper would be missing if it came first\n",
-    }
+    expect run_on(account_first(), household_text("; appointment: insurer{people}"))
+      == CommandResult {
+        stdout: usual.stdout,
+        stderr: "roadmaps: 'insurer' stays visit 2, since a paper would be missing if it came first\n",
+      }
 
     expect read_file("booklet.html") == page
   })
@@ -795,7 +755,7 @@ test "for a crowd that shares out vouchers at one counter, the search may give u
     ])
 
     people = "; appointment: school; holds: {copies} CITY, {copies} STATE; wants: X{cases.adults(2 * copies + 1)}"
-    expect write_for(text, people) == CommandResult {
+    expect run_on(text, household_text(people)) == CommandResult {
       stdout: "Test: 1 of 1 goal in 2 visits\n  1. hall: fetch\n  2. school: enroll\n",
       stderr: "roadmaps: 'school' stays visit 2, since {reason}\n",
     }
@@ -804,9 +764,9 @@ test "for a crowd that shares out vouchers at one counter, the search may give u
 
 test "an unknown office and a second appointment are refused" with scenarios {
   with_tool(() => {
-    expect run_for(with_appointment("jobcenter"))
-      == refusal("family.txt:4: the catalog has no office 'jobcenter'")
-    expect run_for(with_appointment("bank\n  appointment: insurer"))
+    expect run_on(leipzig, with_appointment("embassy"))
+      == refusal("family.txt:4: the catalog has no office 'embassy'")
+    expect run_on(leipzig, with_appointment("bank\n  appointment: insurer"))
       == refusal("family.txt:5: 'appointment' is given twice")
     expect read_file("booklet.html") is none
   })
@@ -815,8 +775,8 @@ test "an unknown office and a second appointment are refused" with scenarios {
 test "after counts in the new order, and drops the appointment with its visit" with scenarios {
   with_tool(() => {
     file = with_appointment("insurer")
-    expect run_for(file, "after catalog.txt family.txt 0") == CommandResult { stdout: file }
-    expect run_for(file, "after catalog.txt family.txt 1") == CommandResult {
+    expect run_on(leipzig, file, after_visits(0)) == CommandResult { stdout: file }
+    expect run_on(leipzig, file, after_visits(1)) == CommandResult {
       stdout: """
         household Familie Test
           holds: registration
@@ -824,7 +784,7 @@ test "after counts in the new order, and drops the appointment with its visit" w
           wants: account, birth-translation, insurance
 
         adult Amal
-          holds: passport, photo, birth-certificate, insurance
+          holds: passport, 2 photo, birth-certificate, insurance
           done: insure
 
         """,
@@ -838,20 +798,17 @@ test "after keeps the appointment as written until a visit to its office is made
       each(("insurer", 1, true), ("insurer", 2, false), ("translator", 2, true))
     line = "\tappointment :  {office} \r\n"
     people = "{line}; holds: registration; wants: insurance\nadult Amal; holds: passport"
-    expect write_for(account_first(), people).exit_code == 0
+    expect run_on(account_first(), household_text(people)).exit_code == 0
 
-    result = run_command("after catalog.txt family.txt {made}")
+    result = run_on(account_first(), household_text(people), after_visits(made))
     expect result.exit_code == 0 and result.stderr == ""
     expect result.stdout.contains(line) == is_kept
     expect result.stdout.contains("appointment") == is_kept
   })
 }
 
-// The lines of the file that `after` prints, apart from those that never change.
-fn standing_after(made: Int, catalog_text: Str, people: Str) -> List<Text> {
-  write_file("catalog.txt", catalog_text)
-  write_file("family.txt", cases.household_text(people))
-  result = run_command("after catalog.txt family.txt {made}")
+// The lines of the file that `after` has printed, apart from those that never change.
+fn standing(result: CommandResult) -> List<Text> {
   expect result.exit_code == 0 and result.stderr == ""
   result.stdout.lines()
     .map(line => Text(line.trim()))
@@ -866,7 +823,7 @@ test "the hall takes the copy if the bank can do without it, and else the passpo
     ])
 
     people = "; holds: copy, passport; wants: permit, account\nadult Amal; holds: card\nadult Karim"
-    expect standing_after(2, text, people) == [
+    expect standing(run_on(text, household_text(people), after_visits(2))) == [
       "adult Amal",
       "holds: passport, permit, card, account",
       "done: apply, open",
@@ -886,8 +843,13 @@ test "a copy is handed in once it's been shown, whatever other procedures would 
       "exchange at embassy for each person; needs: surrender copy; gives: certificate",
     ])
 
-    expect standing_after(2, text, "; holds: copy, passport; wants: permit\nadult Amal")
-      == ["adult Amal", "holds: passport, permit, account", "done: apply, open"]
+    expect standing(
+      run_on(
+        text,
+        household_text("; holds: copy, passport; wants: permit\nadult Amal"),
+        after_visits(2),
+      )
+    ) == ["adult Amal", "holds: passport, permit, account", "done: apply, open"]
   })
 }
 
@@ -899,12 +861,15 @@ test "a letter that the visit waits for anyway is handed in before the passport"
       "order-card at bank for household; needs: show ACCOUNT, surrender letter or surrender passport; gives: CARD",
     ])
 
-    expect standing_after(2, text, "; holds: passport; wants: CARD\nadult Amal") == [
-      "holds: REGISTRATION, ACCOUNT, CARD",
-      "done: register, open, order-card",
-      "adult Amal",
-      "holds: passport",
-    ]
+    expect standing(
+      run_on(text, household_text("; holds: passport; wants: CARD\nadult Amal"), after_visits(2))
+    )
+      == [
+        "holds: REGISTRATION, ACCOUNT, CARD",
+        "done: register, open, order-card",
+        "adult Amal",
+        "holds: passport",
+      ]
   })
 }
 
@@ -915,13 +880,16 @@ test "a photo in the folder is handed in before a letter that's been sent for" w
       "open at bank for household; needs: show REGISTRATION, surrender letter or surrender photo; gives: ACCOUNT",
     ])
 
-    expect standing_after(2, text, "; holds: 4 photo; wants: ACCOUNT\nadult Amal") == [
-      "holds: REGISTRATION, ACCOUNT",
-      "done: register, open",
-      "adult Amal",
-      "holds: 3 photo",
-      "awaits: letter",
-    ]
+    expect standing(
+      run_on(text, household_text("; holds: 4 photo; wants: ACCOUNT\nadult Amal"), after_visits(2))
+    )
+      == [
+        "holds: REGISTRATION, ACCOUNT",
+        "done: register, open",
+        "adult Amal",
+        "holds: 3 photo",
+        "awaits: letter",
+      ]
   })
 }
 
@@ -933,16 +901,23 @@ test "a card that's held, or has been waited for, spares the wait for a tax numb
       "open at bank for household; needs: show NOTICE, show tax-id or show card; gives: ACCOUNT",
     ])
 
-    expect standing_after(3, text, "; wants: ACCOUNT\nadult Amal; holds: card\nadult Karim") == [
-      "holds: REGISTRATION, NOTICE, ACCOUNT",
-      "done: register, ask, open",
-      "adult Amal",
-      "holds: card",
-      "awaits: tax-id, card",
-      "adult Karim",
-      "holds: card",
-      "awaits: tax-id",
-    ]
+    expect standing(
+      run_on(
+        text,
+        household_text("; wants: ACCOUNT\nadult Amal; holds: card\nadult Karim"),
+        after_visits(3),
+      )
+    )
+      == [
+        "holds: REGISTRATION, NOTICE, ACCOUNT",
+        "done: register, ask, open",
+        "adult Amal",
+        "holds: card",
+        "awaits: tax-id, card",
+        "adult Karim",
+        "holds: card",
+        "awaits: tax-id",
+      ]
   })
 }
 
@@ -959,10 +934,11 @@ test "however many we are, the appointment takes the copies and not the awaited 
     adults = cases.adults(size)
     people = "; appointment: bank; holds: photo, copy; awaits: letter"
       + "; wants: registration, insurance, account{adults}"
-    expect standing_after(1, text, people) == adults.trim()
-      .lines()
-      .flat_map(adult => [Text(adult), "holds: photo, account", "awaits: letter", "done: open"])
-    expect write_for(text, people).stderr == ""
+    expect standing(run_on(text, household_text(people), after_visits(1)))
+      == adults.trim()
+        .lines()
+        .flat_map(adult => [Text(adult), "holds: photo, account", "awaits: letter", "done: open"])
+    expect run_on(text, household_text(people)).stderr == ""
   })
 }
 
@@ -980,12 +956,12 @@ test "if the search for a way to spare the appointment's wait is given up, write
     ])
 
     people = "; appointment: bank; holds: {size} PHOTO, {size} COPY; awaits: {size} LETTER; wants: X, Y, Z{cases.adults(size)}"
-    expect write_for(text, people) == CommandResult {
+    expect run_on(text, household_text(people)) == CommandResult {
       stdout: "Test: 3 of 3 goals in 3 visits\n  1. bank: open\n  2. hall: register\n  3. insurer: insure\n",
       stderr,
     }
 
-    sheets = reader.pieces(read_file("booklet.html") else panic("the booklet was saved"))
+    sheets = reader.pieces(saved_page())
     expect sheets[1].has("Schon früher beantragt") == (stderr == warning)
   })
 }
@@ -1028,7 +1004,10 @@ test "a circle that only touches another goal doesn't hold up the course" with s
 
     papers = "VOUCHER course ACCOUNT LEASE passport card insurance"
     text = cases.catalog_text(papers, [enrol] + voucher_circle + others)
-    expect write_for(text, "; holds: VOUCHER; wants: insurance, course\nadult Amal\nadult Karim")
+    expect run_on(
+      text,
+      household_text("; holds: VOUCHER; wants: insurance, course\nadult Amal\nadult Karim"),
+    )
       == CommandResult {
         exit_code: 1,
         stdout: "Test: 3 of 4 goals in 3 visits\n  1. school: enrol\n  2. hall: identify\n  3. insurer: insure\n"
@@ -1036,7 +1015,7 @@ test "a circle that only touches another goal doesn't hold up the course" with s
           + voucher_circle_note,
       }
 
-    page = read_file("booklet.html") else panic("the booklet was saved")
+    page = saved_page()
     expect page.contains("„LEASE“ gibt es über „rent“") and not page.contains("embassy")
   })
 }
@@ -1047,7 +1026,10 @@ test "a circle that cuts off a voucher is spelled out, though the form is short 
     enrol =
       "enrol at school for each person; needs: surrender VOUCHER, surrender FORM; gives: course"
     text = cases.catalog_text("VOUCHER FORM course ACCOUNT LEASE", [enrol] + voucher_circle)
-    expect write_for(text, "; holds: VOUCHER, FORM; wants: course\nadult Amal\nadult Karim")
+    expect run_on(
+      text,
+      household_text("; holds: VOUCHER, FORM; wants: course\nadult Amal\nadult Karim"),
+    )
       == CommandResult {
         exit_code: 1,
         stdout: "Test: 1 of 2 goals in 1 visit\n  1. school: enrol\n"

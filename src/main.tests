@@ -93,6 +93,18 @@ test "check reads a folder's .txt files, and lists what isn't translated" with s
   })
 }
 
+test "check skips a subfolder, and lists a phrase that isn't translated" with scenarios {
+  with_tool(() => {
+    write_file("catalog/old/town.txt", town)
+    write_file("catalog/en.txt", english().replace(" phrase idle: idle\n", ""))
+    expect run_command("check catalog") == CommandResult {
+      stdout: "The catalog has 1 procedure, 2 papers, 1 office.\n"
+        + "no 'en' translation for the phrase idle: Zurzeit ist kein Besuch geplant.\n"
+        + "no 'en' translation for the name of paper card: Ausweis\n",
+    }
+  })
+}
+
 test "a catalog that can't be used is refused" with scenarios {
   with_tool(() => {
     expect run_command("check nowhere") == refusal("nowhere: no such file or folder")

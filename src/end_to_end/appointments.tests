@@ -116,6 +116,36 @@ test "a visit that can't be first gets a warning, and the booklet stays as it is
   })
 }
 
+test "one step keeps its whole visit from being first" with scenarios {
+  with_tool(() => {
+    text = cases.catalog_text("REGISTRATION ACCOUNT ADVICE", [
+      "register at hall for household; gives: REGISTRATION",
+      "open at bank for household; needs: show REGISTRATION; gives: ACCOUNT",
+      "advise at bank for household; gives: ADVICE",
+    ])
+
+    file = household_text("; appointment: bank; wants: ACCOUNT, ADVICE\nadult Amal")
+    expect run_on(text, file) == CommandResult {
+      stdout: "Test: 2 of 2 goals in 2 visits\n  1. hall: register\n  2. bank: open, advise\n",
+      stderr: "roadmaps: 'bank' stays visit 2, since a paper would be missing if it came first\n",
+    }
+  })
+}
+
+test "an appointment may cost the passport, with no warning" with scenarios {
+  with_tool(() => {
+    text = cases.catalog_text("copy passport permit", [
+      "certify at embassy for each person; gives: copy",
+      "apply at hall for each person; needs: show copy or surrender passport; gives: permit",
+    ])
+
+    file = household_text("; appointment: hall; holds: passport; wants: copy, permit\nadult Amal")
+    expect run_on(text, file).stderr == ""
+    expect standing(run_on(text, file, after_visits(1)))
+      == ["adult Amal", "holds: permit", "done: apply"]
+  })
+}
+
 test "for a crowd that shares out vouchers at one counter, the search may give up" with scenarios {
   with_tool(() => {
     (copies, reason) = each(

@@ -135,3 +135,60 @@ test "a circle that cuts off a voucher is spelled out, though the form is short 
       }
   })
 }
+
+test "a substitute for a scarce voucher was issued already" with scenarios {
+  with_tool(() => {
+    text = cases.catalog_text("VOUCHER WAIVER course RECEIPT", [
+      "enrol at school for each person; needs: surrender VOUCHER or show WAIVER; gives: course",
+      "waive at hall for household; gives: WAIVER, RECEIPT",
+    ])
+
+    file = household_text("; done: waive; holds: VOUCHER; wants: course\nadult Amal\nadult Karim")
+    gone = """
+
+      "WAIVER" was issued already
+        It comes from "waive" (hall), which is done.
+        Please ask whether it's lost, handed in or still in the post.
+        Holds up: "course" (Karim)
+
+      """
+
+    expect run_on(text, file) == CommandResult {
+      exit_code: 1,
+      stdout: "Test: 1 of 2 goals in 1 visit\n  1. school: enrol\n"
+        + shortage_note("VOUCHER")
+        + gone,
+    }
+  })
+}
+
+test "a circle that takes several copies also gets the note on too few" with scenarios {
+  with_tool(() => {
+    text = cases.catalog_text("photo ACCOUNT", [
+      "open at bank for household; needs: surrender 2 photo; gives: ACCOUNT",
+      "pose at studio for each person; needs: show ACCOUNT; gives: 4 photo",
+    ])
+
+    expect run_on(text, household_text("; holds: photo; wants: ACCOUNT\nadult Amal"))
+      == CommandResult {
+        exit_code: 1,
+        stdout: """
+          Test: 0 of 1 goal in 0 visits
+
+          Circular requirements
+            "ACCOUNT" comes from "open" (bank), which needs 2 × "photo". No substitute is recorded.
+            "photo" comes from "pose" (studio), which needs "ACCOUNT". No substitute is recorded.
+            Please ask these offices whether one of them will accept a substitute.
+            Concerns: Amal
+            Holds up: "ACCOUNT"
+
+          There aren't enough of "photo"
+            "open" (bank) asks for 2.
+            Obtainable: 1.
+            Concerns: Amal
+            Holds up: "ACCOUNT"
+
+          """,
+      }
+  })
+}

@@ -128,3 +128,43 @@ test "a card that's held, or has been waited for, spares the wait for a tax numb
       ]
   })
 }
+
+test "everyone shows the household's card, and its tax number stays in the post" with scenarios {
+  with_tool(() => {
+    text = cases.catalog_text("REGISTRATION TAX-ID CARD account", [
+      "register at hall for household; gives: REGISTRATION; posts: TAX-ID",
+      "open at bank for each person; needs: show REGISTRATION, show TAX-ID or show CARD; gives: account",
+    ])
+
+    file = household_text("; holds: CARD; wants: account\nadult Amal\nadult Karim")
+    expect standing(run_on(text, file, after_visits(2))) == [
+      "holds: REGISTRATION, CARD",
+      "awaits: TAX-ID",
+      "done: register",
+      "adult Amal",
+      "holds: account",
+      "done: open",
+      "adult Karim",
+      "holds: account",
+      "done: open",
+    ]
+  })
+}
+
+test "the bank doesn't wait for a letter just because the insurer will need it" with scenarios {
+  with_tool(() => {
+    text = cases.catalog_text("REGISTRATION LETTER CARD ACCOUNT POLICY", [
+      "register at hall for household; gives: REGISTRATION; posts: LETTER",
+      "open at bank for household; needs: show REGISTRATION, show LETTER or show CARD; gives: ACCOUNT",
+      "insure at insurer for household; needs: show ACCOUNT, show LETTER; gives: POLICY",
+    ])
+
+    file = household_text("; holds: CARD; wants: POLICY\nadult Amal")
+    expect standing(run_on(text, file, after_visits(2))) == [
+      "holds: REGISTRATION, CARD, ACCOUNT",
+      "awaits: LETTER",
+      "done: register, open",
+      "adult Amal",
+    ]
+  })
+}

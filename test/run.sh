@@ -20,6 +20,7 @@ expect_text() {
 
 example=$(dirname "$0")/../example
 
+# The first examples that README.md shows.
 expect_exit 0 "$PROGRAM" check "$example/catalog"
 echo 'The catalog has 10 procedures, 16 papers, 9 offices.' | diff - out
 
@@ -104,7 +105,21 @@ echo "roadmaps: 'bank' stays visit 2, since a paper would be missing if it came 
 cmp haddad.html booked.html
 
 expect_exit 1 "$PROGRAM" write "$example/catalog" "$example/okafor.txt" --out okafor.html
-expect_text out 'Circular requirements'
+diff - out <<END
+Ngozi Okafor: 1 of 2 goals in 1 visit
+  1. Übersetzungsbüro: Geburtsurkunde übersetzen lassen
+
+Circular requirements
+  "Meldebestätigung" comes from "Wohnsitz anmelden" (Bürgerbüro), which needs "Wohnungsgeberbestätigung" or "Bescheinigung der Unterkunft". None of these can be had.
+  "Wohnungsgeberbestätigung" comes from "Wohnung mieten" (Wohnungsgesellschaft), which needs "Kontobestätigung". No substitute is recorded.
+  "Kontobestätigung" comes from "Konto eröffnen" (Bank), which needs "Meldebestätigung". No substitute is recorded.
+  Please ask these offices whether one of them will accept a substitute.
+  Holds up: "Mitgliedsbescheinigung der Krankenkasse" (Ngozi Okafor)
+
+"Bescheinigung der Unterkunft" is missing
+  No recorded procedure issues it in this case.
+  Holds up: "Mitgliedsbescheinigung der Krankenkasse" (Ngozi Okafor)
+END
 expect_text okafor.html '„Kontobestätigung“ gibt es über „Konto eröffnen“ (Bank)'
 
 # If the search gives up, the goal is still named as open.

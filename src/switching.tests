@@ -75,7 +75,7 @@ fn has_more(folder: Folder, than: Folder, name: Str) -> Bool {
   (folder.get(name) else 0) > (than.get(name) else 0)
 }
 
-// The rank of the worst of these uses, as NOTES.md gives it. With them, the copies in `come` have
+// The rank of the worst of these uses, as README.md gives it. With them, the copies in `come` have
 // to have come by their visit, and without them those in `anyway`.
 fn rank(uses: [Copies], needs: [List<Copies>], come: Folder, anyway: Folder) -> (Bool, Bool, Int) {
   uses

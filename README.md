@@ -386,9 +386,8 @@ code that they judge, however alike they look.
 
 ### Where the searches stop
 - **A route.** The search gives up in 3 of 1,000 drawn catalogs of 15 to 40 papers, with up to seven
-  people and many surrenders. Those three took 2 to 6 seconds, and no other took longer. It's more
-  often where six or more people share a few copies of a paper: with one lifelike catalog, the
-  search for a goal or for its reasons gave up for 105 of 2,120 households.
+  people and many surrenders. Those three took 2 to 6 seconds, and no other took longer. It gives up
+  more often where six or more people share a few copies of one paper.
 - **Shared papers.** If people each have to surrender one of several household papers, a plain
   shortage is found by counting, however many they are. If each of those papers has its own
   procedure, it takes a search, which settles 13 people who share two papers, and gives up on 15.
